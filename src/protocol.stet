@@ -1,0 +1,56 @@
+// The text that goes in and out of the server. README.md describes it.
+import ./desk { Reply, Request }
+import ./drawdown { Drawdown, Level }
+import ./site { WellId }
+import ./well { Status }
+
+pub const max_message_size = 256
+
+pub table BadCommand | message: Str {
+  unknown_command    | "the commands are REGISTER id static shut-off, and STATUS [id]"
+  bad_id             | "an id is 1 to 32 letters, digits, dots, dashes or underscores"
+  bad_level          | "a level is a whole number of millimetres"
+  no_drawdown        | "the level at shut-off has to be below the static level"
+}
+
+pub fn parse_command(line: [u8]) -> Request fails BadCommand {
+  text = line.utf8() else fail :unknown_command
+  match text.words().list() {
+    ["REGISTER", id, static_level, shutoff_level] =>
+      :register(parse_id(id), parse_drawdown(static_level, shutoff_level))
+    ["STATUS", id] => :status(parse_id(id))
+    ["STATUS"] => :all_statuses
+    else => fail :unknown_command
+  }
+}
+
+fn parse_id(word: Str) -> WellId fails BadCommand { WellId.of(word) else fail :bad_id }
+
+fn parse_level(word: Str) -> Level? { Level.of(try word.to_int()) }
+
+fn parse_drawdown(static_word: Str, shutoff_word: Str) -> Drawdown fails BadCommand {
+  static_level = parse_level(static_word) else fail :bad_level
+  shutoff_level = parse_level(shutoff_word) else fail :bad_level
+  Drawdown.between(static_level, shutoff_level) else fail :no_drawdown
+}
+
+pub fn error_line(code: Str, message: Str) -> Text { "ERR {code} {message}\n" }
+
+pub fn reply_lines(reply: Reply) -> Text {
+  match reply {
+    :done => "OK\n"
+    :statuses(wells) => listing(wells.map(((id, status)) => status_line(id, status)))
+    :refused(refusal) => error_line(refusal.name, refusal.message)
+  }
+}
+
+fn listing(lines: [Text]) -> Text { "OK {lines.size}\n{lines.join("")}" }
+
+fn status_line(id: WellId, status: Status) -> Text {
+  var line = "{id}"
+  if status.drawdown is some(drawdown) {
+    line.add(" static={drawdown.static_level} shutoff={drawdown.shutoff_level}")
+  }
+
+  line + "\n"
+}
