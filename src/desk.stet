@@ -1,11 +1,19 @@
 // The one task that owns the wells. Every other task reaches them by `ask`, so requests take effect
 // one at a time.
+import server/config
 import server/mailbox
 import ./drawdown { Drawdown }
+import ./reading { Reading }
+import ./report
 import ./site { Refusal, Site, WellId }
 import ./well { Status }
 
-pub type Request = register(WellId, Drawdown) | status(WellId) | all_statuses
+pub type Request =
+  | register(WellId, Drawdown)
+  | file(WellId, Reading)
+  | status(WellId)
+  | all_statuses
+
 pub type Reply = done | statuses(List<(WellId, Status)>) | refused(Refusal)
 
 pub shared port Desk = mailbox.Mailbox<Request, Reply>
@@ -29,6 +37,15 @@ fn Clerk.answer(edit self, request: Request) -> Reply fails Refusal {
     :register(id, drawdown) => {
       @site.check_registration(id)
       @site.register(id, drawdown)
+      :done
+    }
+    :file(id, reading) => {
+      if not @site.has_filed(id, reading) {
+        @site.check_logger(id)
+        if not config.has_memory_for_growth() { fail :out_of_memory }
+      }
+
+      report.log_filing(id, reading, @site.file(id, reading))
       :done
     }
     :status(id) => :statuses([(id, @site.status(id))])

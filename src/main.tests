@@ -1,15 +1,25 @@
 // These tests run the real main on a simulated network and clock.
-import server/scenarios { checkpoint, send_sigterm, write_bytes }
+import server/scenarios { checkpoint, send_sigterm, udp_connect_to, write_bytes }
 
 with scenarios
 
 fn with_server(scenario: fn()) {
-  scenarios.run(main, settings: ["--operator", "127.0.0.1:8090"], scenario)
+  scenarios.run(
+    main,
+    settings: ["--loggers", "127.0.0.1:8091", "--operator", "127.0.0.1:8090"],
+    scenario,
+  )
 }
 
 // Sends one of the operator's commands, and returns the reply.
 fn command(line: Str, connection: Str = "operator") -> Text {
   write_bytes(connection, "{line}\n", 1s).bytes().utf8_lossy()
+}
+
+// Sends a logger's datagram, and returns the reply, which is empty if there's none.
+fn radio(datagram: Str, logger: Str = "logger") -> Text {
+  udp_connect_to(logger, 8091)
+  write_bytes(logger, datagram, 1s).bytes().utf8_lossy()
 }
 
 test "registered wells are listed in order of id" {
@@ -18,8 +28,8 @@ test "registered wells are listed in order of id" {
     expect command("REGISTER OW2 -3000 -4500") == "OK\n"
     expect command("REGISTER OW1 12000 10000") == "OK\n"
     expect command("STATUS", connection: "another")
-      == "OK 2\nOW1 static=12000 shutoff=10000\nOW2 static=-3000 shutoff=-4500\n"
-    expect command("STATUS OW1") == "OK 1\nOW1 static=12000 shutoff=10000\n"
+      == "OK 2\nOW1 readings=0 static=12000 shutoff=10000\nOW2 readings=0 static=-3000 shutoff=-4500\n"
+    expect command("STATUS OW1") == "OK 1\nOW1 readings=0 static=12000 shutoff=10000\n"
     expect command("STATUS OW3") == "ERR unknown_well no such well\n"
   })
 }
@@ -41,6 +51,60 @@ test "a line that isn't a command closes the connection" {
     for line, code in Map.of_pairs([("HELLO", "unknown_command"), ("x".repeat(300), "too_long")]) {
       reply = write_bytes(code, "{line}\nREGISTER OW1 12000 10000\n", 1s)
       expect reply.bytes().starts_with("ERR {code} ") and reply.is_closed()
+    }
+
+    expect command("STATUS") == "OK 0\n"
+  })
+}
+
+test "a well shows its newest reading, through a wrap, a late reading and a copy" {
+  with_server(() => {
+    since = checkpoint()
+    expect radio("OW1 65534 100 10100") == "OK OW1 65534\n"
+    expect radio("OW1 1 103 10400\n") == "OK OW1 1\n"
+    expect radio("OW1 65535 101 10200") == "OK OW1 65535\n"
+    expect radio("OW1 65534 100 10100") == "OK OW1 65534\n"
+    expect radio("OW1 0 900 10900") == "OK OW1 0\n"
+    expect command("STATUS") == "OK 1\nOW1 readings=4 level=10400 sequence=1 time=103\n"
+    expect since.log_lines() == [
+      `info: sequence wrapped well="OW1" sequence=1 taken=103 mm=10400`,
+      `info: late reading well="OW1" sequence=65535 taken=101 mm=10200`,
+      `info: duplicate reading well="OW1" sequence=65534 taken=100 mm=10100`,
+      `warn: reading counts as older, but is timed after the latest well="OW1" sequence=0 taken=900 mm=10900`,
+    ]
+  })
+}
+
+test "each logger has its own sequence numbers" {
+  with_server(() => {
+    expect radio("OW1 500 100 10100") == "OK OW1 500\n"
+    expect radio("OW2 500 100 10100") == "OK OW2 500\n"
+    expect radio("OW2 501 101 -7") == "OK OW2 501\n"
+    expect command("STATUS") == """
+      OK 2
+      OW1 readings=1 level=10100 sequence=500 time=100
+      OW2 readings=2 level=-7 sequence=501 time=101
+
+      """
+  })
+}
+
+test "a datagram that isn't a reading gets no reply, and files nothing" {
+  with_server(() => {
+    for datagram in [
+      "OW1 1 100",
+      "OW1 1 100 5 6",
+      "OW1 65536 100 5",
+      "OW1 -1 100 5",
+      "OW1 1 -1 5",
+      "OW1 1 100 5.5",
+      "OW1 1 100 2147483648",
+      "OW/1 1 100 5",
+      "OK OW1 1\n",
+      "STATUS",
+      "OW1 1 100 5{" ".repeat(300)}6",
+    ] {
+      expect radio(datagram) == ""
     }
 
     expect command("STATUS") == "OK 0\n"

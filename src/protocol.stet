@@ -1,10 +1,28 @@
 // The text that goes in and out of the server. README.md describes it.
 import ./desk { Reply, Request }
 import ./drawdown { Drawdown, Level }
+import ./reading { Reading, Time }
 import ./site { WellId }
 import ./well { Status }
 
 pub const max_message_size = 256
+
+// ## Loggers
+
+pub fn parse_reading(datagram: [u8]) -> (WellId, Reading)? {
+  [id, sequence, time, level] = (try datagram.utf8()).words().list()[..] else return none
+  reading = Reading {
+    sequence: try u16.of(try sequence.to_int()),
+    time: try Time.of(try time.to_int()),
+    level: try parse_level(level),
+  }
+
+  (try WellId.of(id), reading)
+}
+
+pub fn acknowledgment(id: WellId, reading: Reading) -> Text { "OK {id} {reading.sequence}\n" }
+
+// ## The operator
 
 pub table BadCommand | message: Str {
   unknown_command    | "the commands are REGISTER id static shut-off, and STATUS [id]"
@@ -47,7 +65,11 @@ pub fn reply_lines(reply: Reply) -> Text {
 fn listing(lines: [Text]) -> Text { "OK {lines.size}\n{lines.join("")}" }
 
 fn status_line(id: WellId, status: Status) -> Text {
-  var line = "{id}"
+  var line = "{id} readings={status.reading_count}"
+  if status.latest is some(latest) {
+    line.add(" level={latest.level} sequence={latest.sequence} time={latest.time}")
+  }
+
   if status.drawdown is some(drawdown) {
     line.add(" static={drawdown.static_level} shutoff={drawdown.shutoff_level}")
   }

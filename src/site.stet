@@ -1,8 +1,13 @@
 // All the wells of one pumping test.
 import ./drawdown { Drawdown }
-import ./well { Status, Well }
+import ./reading { Reading }
+import ./well { Filing, Status, Well }
 
 const max_wells = 2_000
+
+// A new logger's readings stop sooner, so that strays can't leave the operator without room.
+const max_wells_for_new_logger = 1_000
+
 const max_id_size = 32
 const id_characters = ascii_set_where(c => c is 'a'..='z' | 'A'..='Z' | '0'..='9' | '-' | '_' | '.')
 
@@ -16,6 +21,7 @@ pub fn is_well_id(text: Str) -> Bool {
 pub table Refusal | message: Str {
   unknown_well    | "no such well"
   too_many_wells  | "there's no room for another well"
+  out_of_memory   | "there's no room for another reading"
   unavailable     | "try again"
 }
 
@@ -29,6 +35,19 @@ pub fn Site.check_registration(self, id: WellId) fails Refusal {
 
 pub fn Site.register(edit self, id: WellId, drawdown: Drawdown) {
   @wells.get_or_insert(id, Well.new()).register(drawdown)
+}
+
+pub fn Site.has_filed(self, id: WellId, reading: Reading) -> Bool {
+  @wells.get(id) is some(well) and well.filed.has(reading)
+}
+
+pub fn Site.check_logger(self, id: WellId) fails Refusal {
+  if not @wells.has(id) and @wells.size >= max_wells_for_new_logger { fail :too_many_wells }
+}
+
+// Loggers report while the pump runs, so a well needn't be registered yet.
+pub fn Site.file(edit self, id: WellId, reading: Reading) -> Filing {
+  @wells.get_or_insert(id, Well.new()).file(reading)
 }
 
 pub fn Site.status(self, id: WellId) -> Status fails Refusal {

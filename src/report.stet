@@ -1,0 +1,28 @@
+// What the log says about each well.
+import logging
+import ./reading { Reading }
+import ./site { WellId }
+import ./well { Filing }
+
+pub fn log_filing(id: WellId, reading: Reading, filing: Filing) {
+  match filing {
+    :duplicate => log_reading(:info, "duplicate reading", id, reading)
+
+    // The logger may have restarted its counter, which holds up the well's status.
+    :older(latest) if reading.time > latest.time =>
+      log_reading(:warn, "reading counts as older, but is timed after the latest", id, reading)
+    :older(_) => log_reading(:info, "late reading", id, reading)
+    :newest(some(previous)) if reading.sequence < previous.sequence =>
+      log_reading(:info, "sequence wrapped", id, reading)
+    :newest(_) => {}
+  }
+}
+
+fn log_reading(level: logging.Level, message: LogLine, id: WellId, reading: Reading) {
+  numbers: List<(LogLine, Int)> = [
+    ("sequence", Int(reading.sequence)),
+    ("taken", reading.time),
+    ("mm", reading.level),
+  ]
+  logging.log(level, message, [("well", "{id}")], numbers)
+}

@@ -1,0 +1,19 @@
+const two_metres = Drawdown { static_level: 12_000, shutoff_level: 10_000 }
+
+test "stray loggers can't take the room that the operator needs" {
+  var site = Site.new()
+  for number in 0..1_000 {
+    site.check_logger("stray{number}")
+    _ = site.file("stray{number}", Reading { sequence: 0, time: 0, level: 0 })
+  }
+
+  expect site.check_logger("OW0") fails :too_many_wells
+  for number in 0..1_000 {
+    site.check_registration("OW{number}")
+    site.register("OW{number}", two_metres)
+  }
+
+  site.check_logger("OW0")
+  site.check_registration("stray0")
+  expect site.check_registration("OW1000") fails :too_many_wells
+}
