@@ -35,7 +35,7 @@ pub fn Clerk.serve(edit self) {
 fn Clerk.answer(edit self, request: Request) -> Reply fails Refusal {
   match request {
     :register(id, drawdown) => {
-      @site.check_registration(id)
+      @site.check_registration(id, drawdown)
       @site.register(id, drawdown)
       :done
     }
@@ -45,7 +45,9 @@ fn Clerk.answer(edit self, request: Request) -> Reply fails Refusal {
         if not config.has_memory_for_growth() { fail :out_of_memory }
       }
 
-      report.log_filing(id, reading, @site.file(id, reading))
+      filing = @site.file(id, reading)
+      report.log_filing(id, reading, filing)
+      if filing is :newest(_, true) { report.announce(id, reading) }
       :done
     }
     :status(id) => :statuses([(id, @site.status(id))])

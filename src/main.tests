@@ -27,9 +27,13 @@ test "registered wells are listed in order of id" {
     expect command("STATUS") == "OK 0\n"
     expect command("REGISTER OW2 -3000 -4500") == "OK\n"
     expect command("REGISTER OW1 12000 10000") == "OK\n"
-    expect command("STATUS", connection: "another")
-      == "OK 2\nOW1 readings=0 static=12000 shutoff=10000\nOW2 readings=0 static=-3000 shutoff=-4500\n"
-    expect command("STATUS OW1") == "OK 1\nOW1 readings=0 static=12000 shutoff=10000\n"
+    expect command("STATUS", connection: "another") == """
+      OK 2
+      OW1 recovering readings=0 static=12000 shutoff=10000
+      OW2 recovering readings=0 static=-3000 shutoff=-4500
+
+      """
+    expect command("STATUS OW1") == "OK 1\nOW1 recovering readings=0 static=12000 shutoff=10000\n"
     expect command("STATUS OW3") == "ERR unknown_well no such well\n"
   })
 }
@@ -65,7 +69,8 @@ test "a well shows its newest reading, through a wrap, a late reading and a copy
     expect radio("OW1 65535 101 10200") == "OK OW1 65535\n"
     expect radio("OW1 65534 100 10100") == "OK OW1 65534\n"
     expect radio("OW1 0 900 10900") == "OK OW1 0\n"
-    expect command("STATUS") == "OK 1\nOW1 readings=4 level=10400 sequence=1 time=103\n"
+    expect command("STATUS")
+      == "OK 1\nOW1 unregistered readings=4 level=10400 sequence=1 time=103\n"
     expect since.log_lines() == [
       `info: sequence wrapped well="OW1" sequence=1 taken=103 mm=10400`,
       `info: late reading well="OW1" sequence=65535 taken=101 mm=10200`,
@@ -82,8 +87,8 @@ test "each logger has its own sequence numbers" {
     expect radio("OW2 501 101 -7") == "OK OW2 501\n"
     expect command("STATUS") == """
       OK 2
-      OW1 readings=1 level=10100 sequence=500 time=100
-      OW2 readings=2 level=-7 sequence=501 time=101
+      OW1 unregistered readings=1 level=10100 sequence=500 time=100
+      OW2 unregistered readings=2 level=-7 sequence=501 time=101
 
       """
   })
@@ -108,6 +113,57 @@ test "a datagram that isn't a reading gets no reply, and files nothing" {
     }
 
     expect command("STATUS") == "OK 0\n"
+  })
+}
+
+test "a well is announced at ninety-five percent, and only once" {
+  with_server(() => {
+    since = checkpoint()
+    expect command("REGISTER OW1 12000 10000") == "OK\n"
+    _ = radio("OW1 1 100 11899")
+    expect command("STATUS OW1")
+      == "OK 1\nOW1 recovering readings=1 level=11899 sequence=1 time=100"
+        + " static=12000 shutoff=10000 residual=101 percent=94.9\n"
+    expect since.output() == ""
+
+    for datagram in ["OW1 2 110 11900", "OW1 2 110 11900", "OW1 3 120 11800", "OW1 4 130 11950"] {
+      _ = radio(datagram)
+      expect since.output() == "RECOVERED OW1 level=11900 time=110\n"
+    }
+
+    expect since.log_lines().filter(line => line.contains("announced"))
+      == [`info: recovery announced well="OW1" sequence=2 taken=110 mm=11900`]
+    expect command("STATUS OW1")
+      == "OK 1\nOW1 recovered readings=4 level=11950 sequence=4 time=130"
+        + " static=12000 shutoff=10000 residual=50 percent=97.5 recovered_at=110\n"
+  })
+}
+
+test "a reading from before the registration, or a late one, announces nothing" {
+  with_server(() => {
+    since = checkpoint()
+    _ = radio("OW1 1 100 12000")
+    expect command("REGISTER OW1 12000 10000") == "OK\n"
+    for datagram in ["OW1 1 100 12000", "OW1 9 900 10000", "OW1 2 200 11990"] {
+      _ = radio(datagram)
+    }
+
+    expect since.output() == ""
+      and command("STATUS").contains(" recovering readings=3 level=10000 ")
+  })
+}
+
+test "a well's levels can be corrected until it's announced" {
+  with_server(() => {
+    since = checkpoint()
+    expect command("REGISTER OW1 21000 10000") == "OK\n"
+    _ = radio("OW1 1 100 11950")
+    expect command("REGISTER OW1 12000 10000") == "OK\n"
+    _ = radio("OW1 2 110 11960")
+    expect command("REGISTER OW1 12000 11000").starts_with("ERR already_recovered ")
+    expect command("REGISTER OW1 12000 10000") == "OK\n"
+    _ = radio("OW1 3 120 11970")
+    expect since.output() == "RECOVERED OW1 level=11960 time=110\n"
   })
 }
 

@@ -65,14 +65,23 @@ pub fn reply_lines(reply: Reply) -> Text {
 fn listing(lines: [Text]) -> Text { "OK {lines.size}\n{lines.join("")}" }
 
 fn status_line(id: WellId, status: Status) -> Text {
-  var line = "{id} readings={status.reading_count}"
+  var line = "{id} {stage(status)} readings={status.reading_count}"
   if status.latest is some(latest) {
     line.add(" level={latest.level} sequence={latest.sequence} time={latest.time}")
   }
 
   if status.drawdown is some(drawdown) {
     line.add(" static={drawdown.static_level} shutoff={drawdown.shutoff_level}")
+    if status.latest?.level is some(level) {
+      line.add(" residual={drawdown.residual(level)} percent={drawdown.percent_recovered(level)}")
+    }
   }
 
+  if status.recovered_by is some(reading) { line.add(" recovered_at={reading.time}") }
   line + "\n"
+}
+
+fn stage(status: Status) -> Str {
+  if status.drawdown is none { return "unregistered" }
+  if status.recovered_by is none { "recovering" } else { "recovered" }
 }

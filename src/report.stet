@@ -1,8 +1,13 @@
-// What the log says about each well.
+// What the crew is told about each well, on standard output and in the log.
 import logging
 import ./reading { Reading }
 import ./site { WellId }
 import ./well { Filing }
+
+pub fn announce(id: WellId, reading: Reading) {
+  Console.print("RECOVERED {id} level={reading.level} time={reading.time}")
+  log_reading(:info, "recovery announced", id, reading)
+}
 
 pub fn log_filing(id: WellId, reading: Reading, filing: Filing) {
   match filing {
@@ -12,9 +17,9 @@ pub fn log_filing(id: WellId, reading: Reading, filing: Filing) {
     :older(latest) if reading.time > latest.time =>
       log_reading(:warn, "reading counts as older, but is timed after the latest", id, reading)
     :older(_) => log_reading(:info, "late reading", id, reading)
-    :newest(some(previous)) if reading.sequence < previous.sequence =>
+    :newest(some(previous), _) if reading.sequence < previous.sequence =>
       log_reading(:info, "sequence wrapped", id, reading)
-    :newest(_) => {}
+    :newest(_, _) => {}
   }
 }
 

@@ -18,21 +18,26 @@ pub fn is_well_id(text: Str) -> Bool {
   1 <= text.size <= max_id_size and text.bytes.all(byte => id_characters.has(byte))
 }
 
-pub table Refusal | message: Str {
-  unknown_well    | "no such well"
-  too_many_wells  | "there's no room for another well"
-  out_of_memory   | "there's no room for another reading"
-  unavailable     | "try again"
+pub table Refusal   | message: Str {
+  unknown_well      | "no such well"
+  too_many_wells    | "there's no room for another well"
+  out_of_memory     | "there's no room for another reading"
+  already_recovered | "its levels can't change once it has been announced"
+  unavailable       | "try again"
 }
 
 pub type Site { wells: Map<WellId, Well> = Map() }
 
 pub fn Site.new() -> Site { Site {} }
 
-pub fn Site.check_registration(self, id: WellId) fails Refusal {
-  if not @wells.has(id) and @wells.size >= max_wells { fail :too_many_wells }
+pub fn Site.check_registration(self, id: WellId, drawdown: Drawdown) fails Refusal {
+  match @wells.get(id) {
+    some(well) => if not well.can_register(drawdown) { fail :already_recovered }
+    none => if @wells.size >= max_wells { fail :too_many_wells }
+  }
 }
 
+// Call `check_registration` first.
 pub fn Site.register(edit self, id: WellId, drawdown: Drawdown) {
   @wells.get_or_insert(id, Well.new()).register(drawdown)
 }

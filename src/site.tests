@@ -9,11 +9,11 @@ test "stray loggers can't take the room that the operator needs" {
 
   expect site.check_logger("OW0") fails :too_many_wells
   for number in 0..1_000 {
-    site.check_registration("OW{number}")
+    site.check_registration("OW{number}", two_metres)
     site.register("OW{number}", two_metres)
   }
 
   site.check_logger("OW0")
-  site.check_registration("stray0")
-  expect site.check_registration("OW1000") fails :too_many_wells
+  site.check_registration("stray0", two_metres)
+  expect site.check_registration("OW1000", two_metres) fails :too_many_wells
 }

@@ -8,19 +8,46 @@ pub type Well {
   pub readonly drawdown: Drawdown? = none,
   pub readonly filed: Set<Reading> = Set(),  // in order of arrival
   pub readonly latest: Reading? = none,
+  pub readonly recovered_by: Reading? = none,  // the reading that was announced
 }
   claim if @latest is some(latest) { @filed.has(latest) }
 
+  // A recovered well has a reading on file that bears that out.
+  claim if @recovered_by is some(reading) {
+    @filed.has(reading) and @is_within_five_percent(reading)
+  }
+
+  // A recovery is never taken back, so it can't be declared again.
+  claim every method {
+    if old @recovered_by is not none { @recovered_by == old @recovered_by }
+  }
+
+spec fn Well.is_within_five_percent(self, reading: Reading) -> Bool {
+  @drawdown is some(drawdown) and drawdown.is_within_five_percent(reading.level)
+}
+
 pub fn Well.new() -> Well { Well {} }
 
+// The operator can correct a well's levels until its recovery has been declared by them.
+pub fn Well.can_register(self, drawdown: Drawdown) -> Bool {
+  @recovered_by is none or @drawdown == drawdown
+}
+
+// This never declares recovery. The pump is still running, so a reading that's already on file and
+// near the static level is from before the water fell.
 pub fn Well.register(edit self, drawdown: Drawdown) {
+  require @can_register(drawdown)
+
   claim identical(self, Well { ..old self, drawdown })
 
   @drawdown = drawdown
 }
 
 // How a reading stood to the ones before it.
-pub type Filing = duplicate | older(latest: Reading) | newest(previous: Reading?)
+pub type Filing =
+  | duplicate
+  | older(latest: Reading)
+  | newest(previous: Reading?, declares_recovery: Bool)
 
 pub fn Well.file(edit self, reading: Reading) -> Filing {
   spec is_copy = (old @filed).has(reading)
@@ -39,18 +66,38 @@ pub fn Well.file(edit self, reading: Reading) -> Filing {
   claim if is_copy { identical(self, old self) }
 
   // **Order.** Only a newer reading becomes the latest, and it always does.
-  claim (result is :newest(_)) == is_newest
+  claim (result is :newest(_, _)) == is_newest
   claim @latest == if is_newest { some(reading) } else { old @latest }
+
+  // **Recovery.** It's declared by the first latest reading within five percent, and by no other.
+  claim (result is :newest(_, true))
+    == (is_newest and old @recovered_by is none and @is_within_five_percent(reading))
+  claim @recovered_by == if result is :newest(_, true) { some(reading) } else { old @recovered_by }
 
   if @filed.has(reading) { return :duplicate }
   @filed.add(reading)
   if @latest is some(latest) and not reading.is_newer_than(latest) { return :older(latest) }
-  :newest(replace(edit @latest, reading))
+
+  declares_recovery = @recovered_by is none
+    and @drawdown is some(drawdown)
+    and drawdown.is_recovered_at(reading.level)
+  if declares_recovery { @recovered_by = reading }
+  :newest(replace(edit @latest, reading), declares_recovery)
 }
 
 // What a status query shows of a well.
-pub data Status { drawdown: Drawdown?, latest: Reading?, reading_count: Size }
+pub data Status {
+  drawdown: Drawdown?,
+  latest: Reading?,
+  recovered_by: Reading?,
+  reading_count: Size,
+}
 
 pub fn Well.status(self) -> Status {
-  Status { drawdown: @drawdown, latest: @latest, reading_count: @filed.size }
+  Status {
+    drawdown: @drawdown,
+    latest: @latest,
+    recovered_by: @recovered_by,
+    reading_count: @filed.size,
+  }
 }

@@ -7,10 +7,11 @@ fn taken(count: Size, level: Level = 10_000) -> Reading {
 
 test "a late reading is filed, and doesn't become the latest" {
   var well = Well.new()
-  expect well.file(taken(65_537)) == :newest(none)
+  expect well.file(taken(65_537)) == :newest(none, false)
   expect well.file(taken(65_535)) == :older(taken(65_537))
-  expect well.file(taken(65_538)) == :newest(taken(65_537))
-  expect well.status() == Status { drawdown: none, latest: taken(65_538), reading_count: 3 }
+  expect well.file(taken(65_538)) == :newest(taken(65_537), false)
+  expect well.status()
+    == Status { drawdown: none, latest: taken(65_538), recovered_by: none, reading_count: 3 }
 }
 
 test "a second reading with the latest one's number is filed as older" {
@@ -23,11 +24,43 @@ test "a second reading with the latest one's number is filed as older" {
 test "through three wraps, each reading is the newest once and a duplicate ever after" {
   var well = Well.new()
   for count in 0..200_000 {
-    expect well.file(taken(count)) is :newest(_)
+    expect well.file(taken(count)) is :newest(_, _)
     for lag in [0, 1, 32_767, 32_768, 65_535, 65_536, 131_071] {
       if count % 97 == 0 and lag <= count { expect well.file(taken(count - lag)) is :duplicate }
     }
   }
 
   expect well.latest == taken(199_999) and well.filed.size == 200_000
+}
+
+fn registered() -> Well {
+  var well = Well.new()
+  well.register(Drawdown { static_level: 12_000, shutoff_level: 10_000 })
+  well
+}
+
+test "a copy from before the water fell declares nothing, though its number looks ahead" {
+  var well = Well.new()
+  _ = well.file(taken(0, level: 12_000))
+  for count in [30_000, 60_000, 65_535] { _ = well.file(taken(count)) }
+
+  well.register(Drawdown { static_level: 12_000, shutoff_level: 10_000 })
+  expect well.file(taken(0, level: 12_000)) is :duplicate
+  expect well.recovered_by is none and well.latest == taken(65_535)
+}
+
+test "nor does a reading from then that was lost until now" {
+  var well = registered()
+  _ = well.file(taken(40_000))
+  expect well.file(taken(each(0, 7_232, 7_233, 39_999), level: 12_000)) is :older(_)
+  expect well.recovered_by is none
+}
+
+test "a well that falls back and recovers again is declared once" {
+  var well = registered()
+  expect well.file(taken(1, level: 11_899)) is :newest(_, false)
+  expect well.file(taken(2, level: 11_900)) is :newest(_, true)
+  expect well.file(taken(3, level: 11_000)) is :newest(_, false)
+  expect well.file(taken(4, level: 12_000)) is :newest(_, false)
+  expect well.recovered_by == taken(2, level: 11_900)
 }
