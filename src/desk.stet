@@ -3,10 +3,13 @@
 import server/config
 import server/mailbox
 import ./drawdown { Drawdown }
+import ./journal
 import ./reading { Reading }
 import ./report
 import ./site { Refusal, Site, WellId }
 import ./well { Status }
+
+const max_batch_size = 256  // This many requests can share one sync.
 
 pub type Request =
   | register(WellId, Drawdown)
@@ -23,19 +26,30 @@ pub fn ask(request: Request) -> Reply {
   mailbox.call(Desk, request) catch _ { :refused(:unavailable) }
 }
 
-pub type Clerk { site: Site }
+pub type Clerk { site: Site, announcements_due: List<(WellId, Reading)> = [] }
 
-pub fn Clerk.new() -> Clerk { Clerk { site: Site.new() } }
+pub fn Clerk.new(take site: Site) -> Clerk { Clerk { site } }
 
 // Answers requests until this task is canceled.
 pub fn Clerk.serve(edit self) {
-  mailbox.serve(Desk, request => @answer(request) catch refusal { :refused(refusal) })
+  mailbox.serve_batches(Desk, max_batch_size, requests => @answer_batch(requests))
+}
+
+// Nothing is acknowledged, shown or announced until it's on disk. Otherwise a power failure could
+// undo a recovery, and the well would be announced again.
+fn Clerk.answer_batch(edit self, requests: [Request]) -> List<Reply> {
+  replies = requests.map(request => @answer(request) catch refusal { :refused(refusal) })
+  if not journal.wait_until_saved() { return requests.map(_ => :refused(:unavailable)) }
+
+  for (id, reading) in replace(edit @announcements_due, []) { report.announce(id, reading) }
+  replies
 }
 
 fn Clerk.answer(edit self, request: Request) -> Reply fails Refusal {
   match request {
     :register(id, drawdown) => {
       @site.check_registration(id, drawdown)
+      journal.append(:registered(id, drawdown))
       @site.register(id, drawdown)
       :done
     }
@@ -43,11 +57,12 @@ fn Clerk.answer(edit self, request: Request) -> Reply fails Refusal {
       if not @site.has_filed(id, reading) {
         @site.check_logger(id)
         if not config.has_memory_for_growth() { fail :out_of_memory }
+        journal.append(:filed(id, reading))
       }
 
       filing = @site.file(id, reading)
       report.log_filing(id, reading, filing)
-      if filing is :newest(_, true) { report.announce(id, reading) }
+      if filing is :newest(_, true) { @announcements_due.push((id, reading)) }
       :done
     }
     :status(id) => :statuses([(id, @site.status(id))])

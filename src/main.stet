@@ -1,4 +1,4 @@
-// recovery-watch --loggers HOST:PORT --operator HOST:PORT
+// recovery-watch --loggers HOST:PORT --operator HOST:PORT --data FOLDER
 //
 // Follows the wells of a pumping test as they recover. README.md describes the protocol.
 import cli
@@ -8,13 +8,18 @@ import serving
 import tasks
 import server/listener
 import server/mailbox
+import server/wal
 import ./desk { Clerk, Desk }
+import ./journal
 import ./loggers
 import ./operator
+import ./report
+import ./site { Site }
 
 data Options is cli.Cli {
   loggers: net.Address,   // where loggers send their readings, over UDP
   operator: net.Address,  // where the operator connects, over TCP
+  data: cli.File,         // the folder that holds this pumping test
 }
 
 // Runs until SIGTERM. Returns false if it couldn't listen, or if the loggers' socket failed.
@@ -45,14 +50,23 @@ fn serve_operator(address: net.Address) -> Bool {
   )
 }
 
-// The exit code is 2 for a bad option, and 1 for any other failure.
+// The listeners stop first, then the clerk, and the journal last.
+fn serve_site(options: Options, take site: Site) -> Bool {
+  var clerk = Clerk.new(site)
+  with Desk = mailbox.new() {
+    tasks.cancel_when_with(edit clerk, () => serve(options), lent => lent.serve())
+  }
+}
+
+// The exit code is 2 for a bad option, 3 if the data is in use, 4 if it's damaged, and 1 for any
+// other failure.
 fn main() -> u8 {
   options = cli.read<Options>("recovery-watch")
   _serving = serving.begin()
-  var clerk = Clerk.new()
-  with Desk = mailbox.new() {
-    was_told_to_stop =
-      tasks.cancel_when_with(edit clerk, () => serve(options), lent => lent.serve())
-    if was_told_to_stop { 0 } else { 1 }
+  var site = Site.new()
+  var writer = journal.open(options.data.path(), edit site)
+  report.log_restored(site)
+  with wal.Wal = edit writer {
+    if tasks.cancel_when(() => serve_site(options, site), journal.run_writer) { 0 } else { 1 }
   }
 }

@@ -1,12 +1,16 @@
 // These tests run the real main on a simulated network and clock.
-import server/scenarios { checkpoint, send_sigterm, udp_connect_to, write_bytes }
+import tasks
+import server/scenarios {
+  checkpoint, wait, kill, power_loss, send_sigterm, set_disk_fault, start, udp_connect_to,
+  write_bytes,
+}
 
 with scenarios
 
 fn with_server(scenario: fn()) {
   scenarios.run(
     main,
-    settings: ["--loggers", "127.0.0.1:8091", "--operator", "127.0.0.1:8090"],
+    settings: ["--data", "data", "--loggers", "127.0.0.1:8091", "--operator", "127.0.0.1:8090"],
     scenario,
   )
 }
@@ -173,5 +177,80 @@ test "a shutdown doesn't wait for an idle operator" {
     since = checkpoint()
     send_sigterm()
     expect since.exit_codes() == [0] and checkpoint().at - since.at < 1000
+  })
+}
+
+test "a restart keeps the wells, knows copies, and doesn't announce again" {
+  with_server(() => {
+    expect command("REGISTER OW1 12000 10000") == "OK\n"
+    for datagram in ["OW1 65535 100 10000", "OW1 0 110 11900", "OW2 7 100 500"] {
+      _ = radio(datagram)
+    }
+
+    before = command("STATUS")
+    since = checkpoint()
+    match each(0..3) {
+      0 => send_sigterm()
+      1 => kill()
+      else => power_loss()
+    }
+
+    start([])
+    expect radio("OW1 0 110 11900") == "OK OW1 0\n"
+    expect command("STATUS", connection: "later") == before
+    expect since.was_logged(`well restored well="OW1" stage="recovered" readings=2`)
+    expect radio("OW1 1 120 11990") == "OK OW1 1\n"
+    expect not since.output().contains("RECOVERED")
+  })
+}
+
+test "while the disk fails nothing is acknowledged or announced, and then a copy brings both" {
+  with_server(() => {
+    expect command("REGISTER OW1 12000 10000") == "OK\n"
+    since = checkpoint()
+    set_disk_fault(each(:full, :error))
+    expect radio("OW1 1 100 11900") == ""
+    wait(10s)
+    expect since.output() == ""
+
+    set_disk_fault(:ok)
+    wait(10s)
+    expect radio("OW1 1 100 11900") == "OK OW1 1\n"
+    expect since.output() == "RECOVERED OW1 level=11900 time=100\n"
+  })
+}
+
+test "a shutdown during a slow sync still announces the well" {
+  with_server(() => {
+    expect command("REGISTER OW1 12000 10000") == "OK\n"
+    since = checkpoint()
+    set_disk_fault(:slow(2s))
+    expect radio("OW1 1 100 11900") == ""
+    send_sigterm()
+    expect since.output() == "RECOVERED OW1 level=11900 time=100\n" and since.exit_codes() == [0]
+  })
+}
+
+test "whatever fails, no acknowledged reading is lost and no well is announced twice" {
+  with_server(() => {
+    ids: List<Text> = ["OW1", "OW2"]
+    for id in ids { expect command("REGISTER {id} 12000 10000") == "OK\n" }
+
+    since = checkpoint()
+    replies = simulate(() => tasks.map(ids, id => radio("{id} 1 100 11900", logger: id)))
+    power_loss()
+    start([])
+    for at, id in ids {
+      was_announced = since.output().contains("RECOVERED {id} ")
+      if replies[at] != "" or was_announced {
+        expect was_announced
+        expect command("STATUS {id}", connection: "later").contains(" recovered readings=1 ")
+      }
+
+      expect radio("{id} 1 100 11900") == "OK {id} 1\n"
+      expect radio("{id} 2 110 11950") == "OK {id} 2\n"
+      expect command("STATUS {id}", connection: "later").contains(" recovered readings=2 ")
+      expect since.output().count("RECOVERED {id} ") <= 1
+    }
   })
 }

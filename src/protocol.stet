@@ -65,7 +65,7 @@ pub fn reply_lines(reply: Reply) -> Text {
 fn listing(lines: [Text]) -> Text { "OK {lines.size}\n{lines.join("")}" }
 
 fn status_line(id: WellId, status: Status) -> Text {
-  var line = "{id} {stage(status)} readings={status.reading_count}"
+  var line = "{id} {status.stage().name} readings={status.reading_count}"
   if status.latest is some(latest) {
     line.add(" level={latest.level} sequence={latest.sequence} time={latest.time}")
   }
@@ -79,9 +79,4 @@ fn status_line(id: WellId, status: Status) -> Text {
 
   if status.recovered_by is some(reading) { line.add(" recovered_at={reading.time}") }
   line + "\n"
-}
-
-fn stage(status: Status) -> Str {
-  if status.drawdown is none { return "unregistered" }
-  if status.recovered_by is none { "recovering" } else { "recovered" }
 }

@@ -1,12 +1,20 @@
 // What the crew is told about each well, on standard output and in the log.
 import logging
 import ./reading { Reading }
-import ./site { WellId }
+import ./site { Site, WellId }
 import ./well { Filing }
 
 pub fn announce(id: WellId, reading: Reading) {
   Console.print("RECOVERED {id} level={reading.level} time={reading.time}")
   log_reading(:info, "recovery announced", id, reading)
+}
+
+// A crash can come between saving a recovery and announcing it, so this says where each well stood.
+pub fn log_restored(site: Site) {
+  for (id, status) in site.statuses() {
+    fields: List<(LogLine, LogLine)> = [("well", "{id}"), ("stage", "{status.stage().name}")]
+    logging.log(:info, "well restored", fields, [("readings", status.reading_count)])
+  }
 }
 
 pub fn log_filing(id: WellId, reading: Reading, filing: Filing) {

@@ -23,7 +23,7 @@ pub table Refusal   | message: Str {
   too_many_wells    | "there's no room for another well"
   out_of_memory     | "there's no room for another reading"
   already_recovered | "its levels can't change once it has been announced"
-  unavailable       | "try again"
+  unavailable       | "the server is stopping, or can't save its data"
 }
 
 pub type Site { wells: Map<WellId, Well> = Map() }

@@ -101,3 +101,10 @@ pub fn Well.status(self) -> Status {
     reading_count: @filed.size,
   }
 }
+
+pub type Stage = unregistered | recovering | recovered
+
+pub fn Status.stage(self) -> Stage {
+  if @drawdown is none { return :unregistered }
+  if @recovered_by is none { :recovering } else { :recovered }
+}
