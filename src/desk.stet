@@ -16,8 +16,13 @@ pub type Request =
   | file(WellId, Reading)
   | status(WellId)
   | all_statuses
+  | readings(WellId, skip: Size)
 
-pub type Reply = done | statuses(List<(WellId, Status)>) | refused(Refusal)
+pub type Reply =
+  | done
+  | statuses(List<(WellId, Status)>)
+  | readings(List<Reading>)
+  | refused(Refusal)
 
 pub shared port Desk = mailbox.Mailbox<Request, Reply>
 
@@ -67,5 +72,6 @@ fn Clerk.answer(edit self, request: Request) -> Reply fails Refusal {
     }
     :status(id) => :statuses([(id, @site.status(id))])
     :all_statuses => :statuses(@site.statuses())
+    :readings(id, skip) => :readings(@site.readings(id, skip))
   }
 }

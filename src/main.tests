@@ -84,6 +84,18 @@ test "a well shows its newest reading, through a wrap, a late reading and a copy
   })
 }
 
+test "the operator can read a well's file, in order of arrival" {
+  with_server(() => {
+    for datagram in ["OW1 2 102 20", "OW1 1 101 10", "OW1 2 102 20"] { _ = radio(datagram) }
+
+    expect command("READINGS OW1") == "OK 2\n2 102 20\n1 101 10\n"
+    expect command("READINGS OW1 1") == "OK 1\n1 101 10\n"
+    expect command("READINGS OW1 72057594037927936") == "OK 0\n"
+    expect command("READINGS OW1 -1").starts_with("ERR bad_skip ")
+    expect command("READINGS OW2").starts_with("ERR unknown_well ")
+  })
+}
+
 test "each logger has its own sequence numbers" {
   with_server(() => {
     expect radio("OW1 500 100 10100") == "OK OW1 500\n"

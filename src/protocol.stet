@@ -25,9 +25,10 @@ pub fn acknowledgment(id: WellId, reading: Reading) -> Text { "OK {id} {reading.
 // ## The operator
 
 pub table BadCommand | message: Str {
-  unknown_command    | "the commands are REGISTER id static shut-off, and STATUS [id]"
+  unknown_command    | "the commands are REGISTER id static shut-off, STATUS [id], READINGS id [skip]"
   bad_id             | "an id is 1 to 32 letters, digits, dots, dashes or underscores"
   bad_level          | "a level is a whole number of millimetres"
+  bad_skip           | "the number to skip is a whole number from 0"
   no_drawdown        | "the level at shut-off has to be below the static level"
 }
 
@@ -38,11 +39,15 @@ pub fn parse_command(line: [u8]) -> Request fails BadCommand {
       :register(parse_id(id), parse_drawdown(static_level, shutoff_level))
     ["STATUS", id] => :status(parse_id(id))
     ["STATUS"] => :all_statuses
+    ["READINGS", id] => :readings(parse_id(id), 0)
+    ["READINGS", id, skip] => :readings(parse_id(id), parse_skip(skip) else fail :bad_skip)
     else => fail :unknown_command
   }
 }
 
 fn parse_id(word: Str) -> WellId fails BadCommand { WellId.of(word) else fail :bad_id }
+
+fn parse_skip(word: Str) -> Size? { Size.of(try word.to_int()) }
 
 fn parse_level(word: Str) -> Level? { Level.of(try word.to_int()) }
 
@@ -58,11 +63,14 @@ pub fn reply_lines(reply: Reply) -> Text {
   match reply {
     :done => "OK\n"
     :statuses(wells) => listing(wells.map(((id, status)) => status_line(id, status)))
+    :readings(readings) => listing(readings.map(reading_line))
     :refused(refusal) => error_line(refusal.name, refusal.message)
   }
 }
 
 fn listing(lines: [Text]) -> Text { "OK {lines.size}\n{lines.join("")}" }
+
+fn reading_line(reading: Reading) -> Text { "{reading.sequence} {reading.time} {reading.level}\n" }
 
 fn status_line(id: WellId, status: Status) -> Text {
   var line = "{id} {status.stage().name} readings={status.reading_count}"

@@ -8,6 +8,7 @@ const max_wells = 2_000
 // A new logger's readings stop sooner, so that strays can't leave the operator without room.
 const max_wells_for_new_logger = 1_000
 
+const readings_per_page = 1_000
 const max_id_size = 32
 const id_characters = ascii_set_where(c => c is 'a'..='z' | 'A'..='Z' | '0'..='9' | '-' | '_' | '.')
 
@@ -58,6 +59,18 @@ pub fn Site.file(edit self, id: WellId, reading: Reading) -> Filing {
 pub fn Site.status(self, id: WellId) -> Status fails Refusal {
   well = @wells.get(id) else fail :unknown_well
   well.status()
+}
+
+// The next page of a well's readings after the first `skip`. They're in order of arrival, so a
+// reading that comes between two pages doesn't shift them.
+pub fn Site.readings(self, id: WellId, skip: Size) -> List<Reading> fails Refusal {
+  well = @wells.get(id) else fail :unknown_well
+  var page = List<Reading>()
+  for at in skip..min(skip + readings_per_page, well.filed.size) {
+    page.push(well.filed.key_at(at))
+  }
+
+  page
 }
 
 // In order of id.

@@ -17,3 +17,13 @@ test "stray loggers can't take the room that the operator needs" {
   site.check_registration("stray0", two_metres)
   expect site.check_registration("OW1000", two_metres) fails :too_many_wells
 }
+
+test "the pages of a well's file hold each reading once" {
+  var site = Site.new()
+  sent = List.filled_by(2_001, count => Reading { sequence: u16(count), time: 0, level: 0 })
+  for reading in sent { _ = site.file("OW1", reading) }
+
+  pages = [0, 1_000, 2_000, 2_001].map(skip => site.readings("OW1", Size(skip)))
+  expect pages.map(page => page.size) == [1_000, 1_000, 1, 0]
+  expect pages.flat_map(page => page) == sent
+}
