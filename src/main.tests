@@ -1,9 +1,11 @@
 // These tests run the real main on a simulated network and clock.
+import concurrency_check { Timing }
 import tasks
 import server/scenarios {
   checkpoint, wait, kill, power_loss, send_sigterm, set_disk_fault, start, udp_connect_to,
   write_bytes,
 }
+import ./model { Model, Name, Step }
 
 with scenarios
 
@@ -264,5 +266,57 @@ test "whatever fails, no acknowledged reading is lost and no well is announced t
       expect command("STATUS {id}", connection: "later").contains(" recovered readings=2 ")
       expect since.output().count("RECOVERED {id} ") <= 1
     }
+  })
+}
+
+fn take_step(step: Step, caller: Int = 0) -> Text {
+  if step is :send(_, _, _) { return radio(step.message(), logger: "logger-{caller}") }
+  command(step.message(), connection: "operator-{caller}")
+}
+
+test "the server agrees with a plain model" (steps: List<Step>) {
+  with_server(() => {
+    since = checkpoint()
+    var expected = Model {}
+    for step in steps {
+      expect take_step(step).starts_with(expected.reply_to(step))
+      expect since.output() == expected.announcements
+    }
+
+    for name in Name.all {
+      expect take_step(:status(name)).starts_with(expected.reply_to(:status(name)))
+    }
+  })
+}
+
+test "some order of concurrent readings and queries explains every reply" {
+  callers: List<List<Step>> = [
+    [:send(:east, :before_wrap, :nearly), :send(:east, :at_wrap, :just_enough), :status(:east)],
+    [:send(:east, :after_wrap, :above_static), :send(:east, :before_wrap, :nearly), :status(:east)],
+    [:send(:east, :at_wrap, :just_enough), :status(:east), :send(:east, :last, :just_enough)],
+    [:register(:east, :right), :status(:east), :register(:east, :mistyped), :status(:east)],
+  ]
+
+  with_server(() => {
+    since = checkpoint()
+    pace = Timing { gaps: [0s, 0s, 1ms, 150ms] }
+    calls = simulate(
+      only: [],
+      () => concurrency_check.merge(tasks.map_index(callers.size, caller => {
+        callers[caller].map(
+          step => concurrency_check.call(step, pace, step_taken => take_step(step_taken, caller))
+        )
+      })),
+    )
+
+    violation = concurrency_check.find_violation(Model {}, calls, (expected, call) => {
+      reply = expected.reply_to(call.request)
+      call.result is some(text) and text.starts_with(reply)
+    })
+
+    expect violation is none
+
+    is_recovered = command("STATUS east").contains(" recovered ")
+    expect since.output().count("RECOVERED east ") == if is_recovered { 1 } else { 0 }
   })
 }

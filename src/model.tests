@@ -1,0 +1,107 @@
+// A plain model of the server, written from the spec. It calls none of the server's code, and it
+// knows each reading's true count, which never wraps.
+
+pub type Name = east | west
+
+// These lie on both sides of a wrap, and the ends are one short of half the range apart.
+pub table Turn | count: Int {
+  first        | 50_000
+  before_wrap  | 65_535
+  at_wrap      | 65_536
+  after_wrap   | 65_537
+  last         | 82_767
+}
+
+pub table Water | level: Int {
+  at_shutoff    | 10_000
+  nearly        | 11_899
+  just_enough   | 11_900
+  above_static  | 12_100
+}
+
+pub table Survey | static_level: Int | shutoff_level: Int {
+  right          | 12_000            | 10_000
+  mistyped       | 12_001            | 10_000
+}
+
+pub type Step = register(Name, Survey) | send(Name, Turn, Water) | status(Name)
+
+pub fn Step.message(self) -> Text {
+  match self {
+    :register(name, survey) => "REGISTER {name.name} {survey.static_level} {survey.shutoff_level}"
+    :send(name, turn, water) => "{name.name} {turn.count % 65_536} {turn.count} {water.level}"
+    :status(name) => "STATUS {name.name}"
+  }
+}
+
+data ModelWell {
+  survey: Survey? = none,
+  heard: List<(Turn, Water)> = [],
+  recovered_at: Int? = none,
+}
+
+pub data Model { wells: Map<Name, ModelWell> = Map(), announcements: Text = "" }
+
+// Takes a step, and returns how the server's reply should begin.
+pub fn Model.reply_to(edit self, step: Step) -> Text {
+  match step {
+    :register(name, survey) => {
+      edit well = @wells.get_or_insert(name, ModelWell {})
+      if well.recovered_at is not none and well.survey != survey { return "ERR already_recovered " }
+      well.survey = survey
+      "OK\n"
+    }
+    :send(name, turn, water) => {
+      if @wells.get_or_insert(name, ModelWell {}).hear(turn, water) {
+        @announcements.add("RECOVERED {name.name} level={water.level} time={turn.count}\n")
+      }
+
+      "OK {name.name} {turn.count % 65_536}\n"
+    }
+    :status(name) => {
+      well = @wells.get(name) else return "ERR unknown_well "
+      "OK 1\n{name.name} {well.describe()}\n"
+    }
+  }
+}
+
+// Returns whether the well is announced.
+fn ModelWell.hear(edit self, turn: Turn, water: Water) -> Bool {
+  is_newest = @heard.all(((earlier, _)) => earlier.count < turn.count)
+  @heard.push_unique((turn, water))
+  survey = @survey else return false
+  share_left =
+    F64(survey.static_level - water.level) / F64(survey.static_level - survey.shutoff_level)
+  if not is_newest or share_left > 0.05 or @recovered_at is not none { return false }
+  @recovered_at = turn.count
+  true
+}
+
+fn ModelWell.describe(self) -> Text {
+  stage = if @recovered_at is not none {
+    "recovered"
+  } else if @survey is not none {
+    "recovering"
+  } else {
+    "unregistered"
+  }
+
+  var text = "{stage} readings={@heard.size}"
+  latest = @heard.sorted_by(((turn, _)) => -turn.count).first()
+  if latest is some((turn, water)) {
+    text.add(" level={water.level} sequence={turn.count % 65_536} time={turn.count}")
+  }
+
+  if @survey is some(survey) {
+    text.add(" static={survey.static_level} shutoff={survey.shutoff_level}")
+    if latest is some((_, water)) {
+      drawdown = survey.static_level - survey.shutoff_level
+      residual = survey.static_level - water.level
+      tenths = (drawdown - residual) * 1_000 / drawdown
+      text.add(" residual={residual} percent={tenths / 10}.{tenths % 10}")
+    }
+  }
+
+  if @recovered_at is some(time) { text.add(" recovered_at={time}") }
+  text
+}
