@@ -1,25 +1,80 @@
-// Runs the built server on real sockets.
+// Runs the built server on real sockets and a real disk: a logger that wraps three times, a kill,
+// and then as many wells as the server allows.
 import exec
 import net
 import settings
+import streams
+import tasks
+
+const reading_count = 200_000
+const burst_size = 100  // This many datagrams fit in a socket's buffer.
+
+type Server { child: exec.Child, operator: net.Conn, replies: streams.LineReader }
+
+fn Server.start(port: net.Port) -> Server {
+  program = Env.get("PROGRAM") else panic("PROGRAM isn't set")
+  address = "127.0.0.1:{port}"
+  command =
+    exec.any_program(program, ["--data", "data", "--loggers", address, "--operator", address])
+  :started(child) =
+    exec.start(command, exec.Start { output: :pipe }) else panic("the server didn't start")
+  if Exec.stream(child, :output)?.next() is none { panic("the server didn't start") }
+  Server { child, operator: net.connect("127.0.0.1", port), replies: streams.LineReader.new(256) }
+}
+
+fn Server.next_reply(edit self) -> Text {
+  if not @operator.next_line(edit @replies) { panic("the server hung up") }
+  @replies.line().utf8_lossy()
+}
+
+fn Server.command(edit self, line: Str, expected: [Str]) {
+  @operator.add("{line}\n")
+  for wanted in expected {
+    got = @next_reply()
+    if got != wanted { panic("{line}: got {got}, and not {wanted}") }
+  }
+}
+
+// The water rises a millimetre with each reading.
+fn send_burst(logger: net.Socket, first: Int) {
+  for count in first..first + burst_size {
+    if Udp.write(logger, "OW1 {count % 65_536} {count} {count}") is not :sent {
+      panic("can't send")
+    }
+  }
+
+  for _ in 0..burst_size {
+    var reply = List<u8>()
+    _ = tasks.limit_waits(30s, () => Udp.receive(logger, edit reply, 256))
+    if not reply.starts_with("OK OW1 ") { panic("a reading wasn't acknowledged") }
+  }
+}
 
 fn main() {
-  program = Env.get("PROGRAM") else panic("PROGRAM isn't set")
   port = settings.port("PORT") else panic("PORT isn't set")
-  command = exec.any_program(program, [
-    "--data",
-    "data",
-    "--loggers",
-    "127.0.0.1:{port}",
-    "--operator",
-    "127.0.0.1:{port}",
-  ])
-  :started(server) = exec.start(command, exec.Start { output: :pipe, error: :inherit })
-    else panic("the server didn't start")
-  if Exec.stream(server, :output)?.next() is none { panic("the server didn't start") }
+  var server = Server.start(port)
+  :ok(logger) = Udp.connect("127.0.0.1", port) else panic("no socket for the logger")
+  server.command("REGISTER OW1 200000 0", ["OK"])
+  for first in 0..reading_count by burst_size { send_burst(logger, first) }
 
-  operator = net.connect("127.0.0.1", port)
-  operator.add("REGISTER OW1 12000 10000\n")
-  if (operator.next() else []) != "OK\n" { panic("the well wasn't registered") }
-  if exec.stop(server, :term, 10s) is not :exited(0) { panic("the server didn't stop cleanly") }
+  output = (Exec.stream(server.child, :output)?.next() else []).utf8_lossy()
+  if output != "RECOVERED OW1 level=190000 time=190000\n" { panic("wrong announcement: {output}") }
+
+  _ = exec.stop(server.child, :kill, 10s)
+  server = Server.start(port)
+  for first in 0..reading_count by 10_000 { send_burst(logger, first) }
+
+  status = "OW1 recovered readings=200000 level=199999 sequence=3391 time=199999"
+    + " static=200000 shutoff=0 residual=1 percent=99.9 recovered_at=190000"
+  server.command("STATUS", ["OK 1", status])
+
+  for number in 1..2_000 { server.command("REGISTER {number.zero_pad(32)} 1 0", ["OK"]) }
+  server.command("REGISTER OW2 1 0", ["ERR too_many_wells there's no room for another well"])
+  server.command("STATUS", ["OK 2000"])
+  for _ in 1..2_000 { _ = server.next_reply() }
+  if server.next_reply() != status { panic("the list of wells is wrong") }
+
+  if exec.stop(server.child, :term, 10s) is not :exited(0) {
+    panic("the server didn't stop cleanly")
+  }
 }
