@@ -51,8 +51,7 @@ fn serve_operator(address: net.Address) -> Bool {
 }
 
 // The listeners stop first, then the clerk, and the journal last.
-fn serve_site(options: Options, take site: Site) -> Bool {
-  var clerk = Clerk.new(site)
+fn serve_site(options: Options, edit clerk: Clerk) -> Bool {
   with Desk = mailbox.new() {
     tasks.cancel_when_with(edit clerk, () => serve(options), lent => lent.serve())
   }
@@ -66,7 +65,8 @@ fn main() -> u8 {
   var site = Site.new()
   var writer = journal.open(options.data.path(), edit site)
   report.log_restored(site)
+  var clerk = Clerk.new(site)
   with wal.Wal = edit writer {
-    if tasks.cancel_when(() => serve_site(options, site), journal.run_writer) { 0 } else { 1 }
+    if tasks.cancel_when(() => serve_site(options, edit clerk), journal.run_writer) { 0 } else { 1 }
   }
 }
