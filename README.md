@@ -1,2 +1,50 @@
 # Recovery Watch
-A server that follows the observation wells of a pumping test as they recover.
+A server for the field laptop at a pumping test. Loggers in the observation wells send it water levels over UDP. It files every reading, shows each well's latest level and percentage recovered, and announces when a well has recovered ninety-five percent of its drawdown.
+
+## Running it
+    stet build
+    tmp/main --loggers 127.0.0.1:7400 --operator 127.0.0.1:7401 --data data
+
+In the field, give `--loggers` the address of the radio link. Nobody signs in, so keep `--operator` on 127.0.0.1. Give each pumping test a `--data` folder of its own, and start with the same one to carry on after a restart. SIGTERM stops the server.
+
+To try it, from another bash shell:
+
+    exec 3<>/dev/tcp/127.0.0.1/7401
+    echo "REGISTER OW1 12000 10000" >&3; head -1 <&3
+    echo "OW1 65535 1799312400 11000" >/dev/udp/127.0.0.1/7400
+    echo "OW1 0 1799312460 11900" >/dev/udp/127.0.0.1/7400
+    sleep 1; echo "STATUS OW1" >&3; head -2 <&3
+
+The server announces the well on its standard output, and its log goes to standard error:
+
+    RECOVERED OW1 level=11900 time=1799312460
+
+## The protocol
+Everything is text, and a datagram or a command is at most 256 bytes. A well goes by its logger's id, which is 1 to 32 letters, digits, dots, dashes or underscores. A level is the water's height in whole millimetres above any fixed datum, and fits in 32 bits with a sign. A time is in seconds since 1970.
+
+**A logger** sends one reading in each datagram, as `id sequence time level`. The reply is `OK id sequence` once the reading is on disk, and a copy gets the same. Anything else gets no reply.
+
+**The operator** sends a command on each line, over TCP. The reply is `OK`, or `OK n` and n lines, or `ERR code explanation`.
+
+| Command | What it does |
+|-|-|
+| `REGISTER id static shut-off` | Gives a well its two levels. Send it again to correct them, until the well is announced. |
+| `STATUS [id]` | Shows one well, or all of them. |
+| `READINGS id [skip]` | Lists up to 1,000 of a well's readings, after the first `skip`, as `sequence time level` in order of arrival. |
+
+A well is `unregistered`, `recovering` or `recovered`, and its status leaves out what isn't known yet:
+
+    OW1 recovered readings=2 level=11900 sequence=0 time=1799312460 static=12000 shutoff=10000 residual=100 percent=95.0 recovered_at=1799312460
+
+## What's proved
+These are about one well's record, in src/well.stet, src/reading.stet and src/drawdown.stet.
+- A reading less than half the range behind the latest never replaces it, however often the counter has wrapped. A new one that's ahead always does, unless it's both over 1,024 ahead and timed earlier.
+- Filing a reading adds it and loses no other. A copy of a filed reading changes nothing.
+- Recovery is declared by the first reading that becomes the latest of a registered well with a residual drawdown of at most five percent, and by no other.
+- A declared recovery is never taken back or declared again.
+- The percentage is 95.0 or more exactly when the level is within that five percent.
+
+The rest is only tested: reading and writing the protocol, finding the right well, printing each declared recovery once, the log, concurrent callers, and that acknowledged readings and announcements survive a kill, a power failure or a failing disk.
+
+## The source
+src/loggers.stet and src/operator.stet take requests, in the words of src/protocol.stet, to the one task in src/desk.stet. That owns the wells (src/site.stet), saves each change (src/journal.stet), and then tells the crew (src/report.stet).
