@@ -28,10 +28,37 @@ pub table Refusal   | message: Str {
 }
 
 pub type Site { wells: Map<WellId, Well> = Map() }
+  // No well is dropped, and none loses a reading or its recovery.
+  claim every method {
+    every id, was in old @wells {
+      @wells.get(id) is some(now)
+        and (every reading in was.filed { now.filed.has(reading) })
+        and (if was.recovered_by is not none { now.recovered_by == was.recovered_by })
+    }
+  }
 
-pub fn Site.new() -> Site { Site {} }
+pub fn Site.new() -> Site {
+  claim result.wells.size == 0
+
+  Site {}
+}
+
+// A well that hasn't been heard of has an empty record.
+pub spec fn Site.record(self, id: WellId) -> Well { @wells.get(id) else Well.new() }
+
+pub spec fn Site.differs_only_at(self, id: WellId, was: Site) -> Bool {
+  every other: WellId {
+    other == id or identical(@wells.get(other), was.wells.get(other))
+  }
+}
 
 pub fn Site.check_registration(self, id: WellId, drawdown: Drawdown) fails Refusal {
+  spec well = @record(id)
+
+  claim fails
+    == ((well.recovered_by is not none and well.drawdown != drawdown)
+      or (not @wells.has(id) and @wells.size >= 2_000))
+
   match @wells.get(id) {
     some(well) => if not well.can_register(drawdown) { fail :already_recovered }
     none => if @wells.size >= max_wells { fail :too_many_wells }
@@ -40,23 +67,51 @@ pub fn Site.check_registration(self, id: WellId, drawdown: Drawdown) fails Refus
 
 // Call `check_registration` first.
 pub fn Site.register(edit self, id: WellId, drawdown: Drawdown) {
+  spec was = (old self).record(id)
+
+  claim @wells.get(id) is some(now)
+    and now.drawdown == drawdown
+    and identical(now.filed, was.filed)
+    and now.latest == was.latest
+    and now.recovered_by == was.recovered_by
+  claim @differs_only_at(id, old self)
+
   @wells.get_or_insert(id, Well.new()).register(drawdown)
 }
 
 pub fn Site.has_filed(self, id: WellId, reading: Reading) -> Bool {
+  claim result == @record(id).filed.has(reading)
+
   @wells.get(id) is some(well) and well.filed.has(reading)
 }
 
 pub fn Site.check_logger(self, id: WellId) fails Refusal {
+  claim fails == (not @wells.has(id) and @wells.size >= 1_000)
+
   if not @wells.has(id) and @wells.size >= max_wells_for_new_logger { fail :too_many_wells }
+}
+
+// What `Well.file` makes of a record, for claims.
+pub fn after_filing(well: Well, reading: Reading) -> (Well, Filing) {
+  var after = copy well
+  filing = after.file(reading)
+  (after, filing)
 }
 
 // Loggers report while the pump runs, so a well needn't be registered yet.
 pub fn Site.file(edit self, id: WellId, reading: Reading) -> Filing {
+  // The reading is judged by its own well's record, and changes no other.
+  claim @wells.get(id) is some(now)
+    and identical((now, result), after_filing((old self).record(id), reading))
+  claim @differs_only_at(id, old self)
+  claim if (old self).has_filed(id, reading) { identical(self, old self) }
+
   @wells.get_or_insert(id, Well.new()).file(reading)
 }
 
 pub fn Site.status(self, id: WellId) -> Status fails Refusal {
+  claim if @wells.get(id) is some(well) { succeeds and result.shows(well) } else { fails }
+
   well = @wells.get(id) else fail :unknown_well
   well.status()
 }
@@ -64,6 +119,13 @@ pub fn Site.status(self, id: WellId) -> Status fails Refusal {
 // The next page of a well's readings after the first `skip`. They're in order of arrival, so a
 // reading that comes between two pages doesn't shift them.
 pub fn Site.readings(self, id: WellId, skip: Size) -> List<Reading> fails Refusal {
+  spec filed = @record(id).filed.keys()
+
+  claim fails == not @wells.has(id)
+  claim if succeeds {
+    result == filed[min(skip, filed.size)..min(skip + 1_000, filed.size)]
+  }
+
   well = @wells.get(id) else fail :unknown_well
   var page = List<Reading>()
   for at in skip..min(skip + readings_per_page, well.filed.size) {
@@ -75,5 +137,14 @@ pub fn Site.readings(self, id: WellId, skip: Size) -> List<Reading> fails Refusa
 
 // In order of id.
 pub fn Site.statuses(self) -> List<(WellId, Status)> {
+  // Each well is listed once, beside its own status.
+  claim result.size == @wells.size
+  claim every at in 1..result.size { result[at - 1].0 <= result[at].0 }
+  claim every id, _ in @wells {
+    any listed in result { listed.0 == id }
+  }
+
+  claim every listed in result { @wells.get(listed.0) is some(well) and listed.1.shows(well) }
+
   @wells.keys().sorted().map(id => (id, @wells[id].status()))
 }

@@ -26,7 +26,12 @@ spec fn Well.is_within_five_percent(self, reading: Reading) -> Bool {
   @drawdown is some(drawdown) and drawdown.is_within_five_percent(reading.level)
 }
 
-pub fn Well.new() -> Well { Well {} }
+pub fn Well.new() -> Well {
+  claim result.drawdown is none and result.filed.size == 0
+  claim result.latest is none and result.recovered_by is none
+
+  Well {}
+}
 
 // The operator can correct a well's levels until its recovery has been declared by them.
 pub fn Well.can_register(self, drawdown: Drawdown) -> Bool {
@@ -54,11 +59,12 @@ pub fn Well.file(edit self, reading: Reading) -> Filing {
   spec is_newest =
     not is_copy and (if old @latest is some(last) { reading.is_newer_than(last) } else { true })
 
-  // The reading is filed, and no other is added or lost.
+  // The reading is filed last, and no other is added, moved or lost.
   claim every other: Reading {
     @filed.has(other) == (other == reading or (old @filed).has(other))
   }
 
+  claim @filed.keys() == if is_copy { (old @filed).keys() } else { (old @filed).keys() + [reading] }
   claim @drawdown == old @drawdown
 
   // **Copies.** A copy changes nothing, however late it comes.
@@ -93,7 +99,20 @@ pub data Status {
   reading_count: Size,
 }
 
+pub spec fn Status.shows(self, well: Well) -> Bool {
+  @drawdown == well.drawdown
+    and @latest == well.latest
+    and @recovered_by == well.recovered_by
+    and @reading_count == well.filed.size
+}
+
 pub fn Well.status(self) -> Status {
+  claim result.shows(self)
+
+  // The stage says that a well has recovered only if a reading on file bears that out.
+  claim (result.stage() is :recovered) == (@recovered_by is not none)
+  claim (result.stage() is :unregistered) == (@drawdown is none)
+
   Status {
     drawdown: @drawdown,
     latest: @latest,
