@@ -2,8 +2,8 @@
 import concurrency_check { Timing }
 import tasks
 import server/scenarios {
-  checkpoint, wait, kill, power_loss, send_sigterm, set_disk_fault, start, udp_connect_to,
-  write_bytes,
+  Checkpoint, checkpoint, close, wait, kill, power_loss, send_sigterm, set_disk_fault, start,
+  udp_connect_to, write_bytes,
 }
 import ./model { Model, Name, Step }
 
@@ -26,6 +26,30 @@ fn command(line: Str, connection: Str = "operator") -> Text {
 fn radio(datagram: Str, logger: Str = "logger") -> Text {
   udp_connect_to(logger, 8091)
   write_bytes(logger, datagram, 1s).bytes().utf8_lossy()
+}
+
+type Stop = sigterm | kill | power_loss
+
+fn stop_server(stop: Stop) {
+  match stop {
+    :sigterm => send_sigterm()
+    :kill => kill()
+    :power_loss => power_loss()
+  }
+}
+
+fn restart(stop: Stop) {
+  stop_server(stop)
+  start([])
+
+  // The operator's next command needs a new connection, and only an open one can be closed.
+  _ = write_bytes("operator", "", 1ms)
+  close("operator")
+}
+
+// The lines of the server's output that announce a well.
+fn announcements(since: Checkpoint) -> Text {
+  since.output().replace("listening on 127.0.0.1:8090\n", "")
 }
 
 test "registered wells are listed in order of id" {
@@ -203,18 +227,41 @@ test "a restart keeps the wells, knows copies, and doesn't announce again" {
 
     before = command("STATUS")
     since = checkpoint()
-    match each(0..3) {
-      0 => send_sigterm()
-      1 => kill()
-      else => power_loss()
-    }
-
-    start([])
+    restart(each(Stop.all))
     expect radio("OW1 0 110 11900") == "OK OW1 0\n"
-    expect command("STATUS", connection: "later") == before
+    expect command("STATUS") == before
     expect since.was_logged(`well restored well="OW1" stage="recovered" readings=2`)
     expect radio("OW1 1 120 11990") == "OK OW1 1\n"
     expect not since.output().contains("RECOVERED")
+  })
+}
+
+test "a restart keeps late readings, in their order of arrival" {
+  with_server(() => {
+    for datagram in ["OW1 1 103 30", "OW1 65535 101 10", "OW1 1 103 31", "OW1 2 104 40"] {
+      expect radio(datagram).starts_with("OK ")
+    }
+
+    restart(each(Stop.all))
+    expect command("READINGS OW1") == "OK 4\n1 103 30\n65535 101 10\n1 103 31\n2 104 40\n"
+  })
+}
+
+test "after a restart, a well is judged by its corrected levels, and not by refused ones" {
+  with_server(() => {
+    since = checkpoint()
+    stop = each(Stop.all)
+    expect command("REGISTER OW1 11000 10000") == "OK\n"
+    expect command("REGISTER OW1 12000 10000") == "OK\n"
+    restart(stop)
+    expect radio("OW1 1 100 11000") == "OK OW1 1\n" and announcements(since) == ""
+    expect radio("OW1 2 110 11900") == "OK OW1 2\n"
+    expect command("REGISTER OW1 13000 10000").starts_with("ERR already_recovered ")
+
+    restart(stop)
+    expect radio("OW1 3 120 13000") == "OK OW1 3\n"
+    expect command("STATUS OW1").contains(" static=12000 ")
+    expect announcements(since) == "RECOVERED OW1 level=11900 time=110\n"
   })
 }
 
@@ -269,24 +316,50 @@ test "whatever fails, no acknowledged reading is lost and no well is announced t
   })
 }
 
-fn take_step(step: Step, caller: Int = 0) -> Text {
-  if step is :send(_, _, _) { return radio(step.message(), logger: "logger-{caller}") }
-  command(step.message(), connection: "operator-{caller}")
+fn take_step(step: Step, logger: Str = "logger", connection: Str = "operator") -> Text {
+  if step is :send(_, _, _) {
+    radio(step.message(), logger)
+  } else {
+    command(step.message(), connection)
+  }
 }
 
-test "the server agrees with a plain model" (steps: List<Step>) {
+// The model knows nothing of restarts, since they should change nothing.
+type Event = step(Step) | restart(Stop)
+
+fn compare_with_model(events: [Event]) {
   with_server(() => {
     since = checkpoint()
     var expected = Model {}
-    for step in steps {
-      expect take_step(step).starts_with(expected.reply_to(step))
-      expect since.output() == expected.announcements
-    }
+    for event in events {
+      match event {
+        :step(step) => expect take_step(step) == expected.reply_to(step)
+        :restart(stop) => restart(stop)
+      }
 
-    for name in Name.all {
-      expect take_step(:status(name)).starts_with(expected.reply_to(:status(name)))
+      expect announcements(since) == expected.announcements
     }
   })
+}
+
+const read_everything: List<Event> = [
+  :step(:all_statuses),
+  :step(:status(:east)),
+  :step(:status(:west)),
+  :step(:readings(:east, false)),
+  :step(:readings(:west, false)),
+]
+
+test "the server agrees with a plain model" (steps: List<Step>) {
+  compare_with_model(steps.map(step => Event.step(step)) + read_everything)
+}
+
+test "it still does if it's restarted between steps" (runs: List<(List<Step>, Stop)>) {
+  compare_with_model(
+    runs.flat_map(
+      ((steps, stop)) => steps.map(step => Event.step(step)) + [:restart(stop)] + read_everything
+    )
+  )
 }
 
 test "some order of concurrent readings and queries explains every reply" {
@@ -295,6 +368,7 @@ test "some order of concurrent readings and queries explains every reply" {
     [:send(:east, :after_wrap, :above_static), :send(:east, :before_wrap, :nearly), :status(:east)],
     [:send(:east, :at_wrap, :just_enough), :status(:east), :send(:east, :last, :just_enough)],
     [:register(:east, :right), :status(:east), :register(:east, :mistyped), :status(:east)],
+    [:send(:west, :at_wrap, :just_enough), :readings(:east, false), :all_statuses],
   ]
 
   with_server(() => {
@@ -304,14 +378,18 @@ test "some order of concurrent readings and queries explains every reply" {
       only: [],
       () => concurrency_check.merge(tasks.map_index(callers.size, caller => {
         callers[caller].map(
-          step => concurrency_check.call(step, pace, step_taken => take_step(step_taken, caller))
+          step => concurrency_check.call(
+            step,
+            pace,
+            step_taken => take_step(step_taken, "logger-{caller}", "operator-{caller}"),
+          )
         )
       })),
     )
 
     violation = concurrency_check.find_violation(Model {}, calls, (expected, call) => {
       reply = expected.reply_to(call.request)
-      call.result is some(text) and text.starts_with(reply)
+      call.result == reply
     })
 
     expect violation is none

@@ -24,13 +24,20 @@ pub table Survey | static_level: Int | shutoff_level: Int {
   mistyped       | 12_001            | 10_000
 }
 
-pub type Step = register(Name, Survey) | send(Name, Turn, Water) | status(Name)
+pub type Step =
+  | register(Name, Survey)
+  | send(Name, Turn, Water)
+  | status(Name)
+  | all_statuses
+  | readings(Name, skips_first: Bool)
 
 pub fn Step.message(self) -> Text {
   match self {
     :register(name, survey) => "REGISTER {name.name} {survey.static_level} {survey.shutoff_level}"
     :send(name, turn, water) => "{name.name} {turn.count % 65_536} {turn.count} {water.level}"
     :status(name) => "STATUS {name.name}"
+    :all_statuses => "STATUS"
+    :readings(name, skips_first) => "READINGS {name.name}{if skips_first { " 1" } else { "" }}"
   }
 }
 
@@ -42,12 +49,15 @@ data ModelWell {
 
 pub data Model { wells: Map<Name, ModelWell> = Map(), announcements: Text = "" }
 
-// Takes a step, and returns how the server's reply should begin.
+// Takes a step, and returns the reply that the server should give.
 pub fn Model.reply_to(edit self, step: Step) -> Text {
   match step {
     :register(name, survey) => {
       edit well = @wells.get_or_insert(name, ModelWell {})
-      if well.recovered_at is not none and well.survey != survey { return "ERR already_recovered " }
+      if well.recovered_at is not none and well.survey != survey {
+        return "ERR already_recovered its levels can't change once it has been announced\n"
+      }
+
       well.survey = survey
       "OK\n"
     }
@@ -59,10 +69,26 @@ pub fn Model.reply_to(edit self, step: Step) -> Text {
       "OK {name.name} {turn.count % 65_536}\n"
     }
     :status(name) => {
-      well = @wells.get(name) else return "ERR unknown_well "
-      "OK 1\n{name.name} {well.describe()}\n"
+      well = @wells.get(name) else return unknown_well
+      listing(["{name.name} {well.describe()}"])
+    }
+    :all_statuses =>
+      listing(Name.all.filter_map(name => "{name.name} {(try @wells.get(name)).describe()}"))
+    :readings(name, skips_first) => {
+      well = @wells.get(name) else return unknown_well
+      shown = if skips_first and well.heard.size > 0 { well.heard[1..] } else { well.heard[..] }
+      listing(shown.map(((turn, water)) => "{turn.count % 65_536} {turn.count} {water.level}"))
     }
   }
+}
+
+const unknown_well = "ERR unknown_well no such well\n"
+
+fn listing(lines: [Text]) -> Text {
+  var text = "OK {lines.size}\n"
+  for line in lines { text.add("{line}\n") }
+
+  text
 }
 
 // Returns whether the well is announced.
