@@ -19,9 +19,13 @@ pub fn open(folder: Path, edit site: Site) -> wal.Writer {
   writer
 }
 
+// Returns false for a record that the server couldn't have written, and then it doesn't start.
 fn replay(edit site: Site, record: [u8]) -> Bool {
   match bytes.try_decode<Entry>(record) else return false {
-    :registered(id, drawdown) => site.register(id, drawdown)
+    :registered(id, drawdown) => {
+      if not site.can_register(id, drawdown) { return false }
+      site.register(id, drawdown)
+    }
     :filed(id, reading) => _ = site.file(id, reading)
   }
 

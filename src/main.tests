@@ -1,10 +1,15 @@
 // These tests run the real main on a simulated network and clock.
+import bytes
 import concurrency_check { Timing }
 import tasks
 import server/scenarios {
-  Checkpoint, checkpoint, close, wait, kill, power_loss, send_sigterm, set_disk_fault, start,
-  udp_connect_to, write_bytes,
+  Checkpoint, checkpoint, close, main_host, read_file_bytes, start_command, write_file, wait, kill,
+  power_loss, send_sigterm, set_disk_fault, start, udp_connect_to, write_bytes,
 }
+import server/wal
+import ./drawdown { Drawdown }
+import ./journal { Entry }
+import ./reading { Reading }
 import ./model { Model, Name, Step }
 
 with scenarios
@@ -262,6 +267,84 @@ test "after a restart, a well is judged by its corrected levels, and not by refu
     expect radio("OW1 3 120 13000") == "OK OW1 3\n"
     expect command("STATUS OW1").contains(" static=12000 ")
     expect announcements(since) == "RECOVERED OW1 level=11900 time=110\n"
+  })
+}
+
+const journal_files: List<Text> = ["data/journal.0", "data/journal.1"]
+
+// Starts another server on the same data, and returns its exit code if it refuses to serve.
+fn refused_start() -> Int? {
+  process = start_command("--data data --loggers 127.0.0.1:8093 --operator 127.0.0.1:8092")
+  code = process.wait_for_exit(60s)
+  if process.stdout() == "" { code } else { none }
+}
+
+test "a second server refuses data that's in use, and the first carries on" {
+  with_server(() => {
+    expect radio("OW1 1 100 10") == "OK OW1 1\n"
+    expect refused_start() == 3
+    expect radio("OW1 2 110 20") == "OK OW1 2\n"
+    restart(:kill)
+    expect command("READINGS OW1") == "OK 2\n1 100 10\n2 110 20\n"
+  })
+}
+
+test "the server refuses a journal that's damaged or cut short, and leaves it to be mended" {
+  with_server(() => {
+    for count in 0..4 { expect radio("OW{count} 1 100 10") == "OK OW{count} 1\n" }
+
+    before = command("STATUS")
+    send_sigterm()
+    intact = read_file_bytes(journal_files[0]) else panic("there's no journal")
+    at = intact.find_bytes("OW{each(0..4)}") else panic("a reading isn't in the journal")
+    var damaged = copy intact
+    if each(true, false) { damaged[at] = 'X' } else { damaged.truncate(at) }
+    write_file(journal_files[0], damaged)
+    expect refused_start() == 4
+    expect read_file_bytes(journal_files[0]) == damaged
+
+    write_file(journal_files[0], intact)
+    start([])
+    expect command("STATUS", connection: "later") == before
+  })
+}
+
+// Adds a record to a stopped server's journal, with a checksum that's right.
+fn plant_record(record: [u8]) {
+  main_host().run_function(() => {
+    var log = wal.open_blocking("data", "journal", _ => true) catch e { panic("can't open: {e}") }
+    log.append(record) catch e { panic("can't append: {e}") }
+    wal.ended(log)
+  })
+}
+
+test "the server refuses a record that it can't read, rather than skip it" {
+  with_server(() => {
+    expect radio("OW1 1 100 10") == "OK OW1 1\n"
+    send_sigterm()
+    whole = bytes.encode(Entry.filed("OW1", Reading { sequence: 2, time: 110, level: 20 }))
+    plant_record(match each(0..4) {
+      0 => copy "not an entry".bytes
+      1 => copy whole[..whole.size - 1]
+      2 => whole + [0]
+      else => whole.replace("OW1", "OW/")
+    })
+
+    expect refused_start() == 4
+  })
+}
+
+test "it also refuses a record that changes an announced well's levels" {
+  with_server(() => {
+    expect command("REGISTER OW1 12000 10000") == "OK\n"
+    expect radio("OW1 1 100 11900") == "OK OW1 1\n"
+    send_sigterm()
+    plant_record(bytes.encode(Entry.registered("OW1", Drawdown {
+      static_level: 13_000,
+      shutoff_level: 10_000,
+    })))
+
+    expect refused_start() == 4
   })
 }
 

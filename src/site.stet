@@ -52,6 +52,10 @@ pub spec fn Site.differs_only_at(self, id: WellId, was: Site) -> Bool {
   }
 }
 
+pub fn Site.can_register(self, id: WellId, drawdown: Drawdown) -> Bool {
+  if @wells.get(id) is some(well) { well.can_register(drawdown) } else { true }
+}
+
 pub fn Site.check_registration(self, id: WellId, drawdown: Drawdown) fails Refusal {
   spec well = @record(id)
 
@@ -59,14 +63,13 @@ pub fn Site.check_registration(self, id: WellId, drawdown: Drawdown) fails Refus
     == ((well.recovered_by is not none and well.drawdown != drawdown)
       or (not @wells.has(id) and @wells.size >= 2_000))
 
-  match @wells.get(id) {
-    some(well) => if not well.can_register(drawdown) { fail :already_recovered }
-    none => if @wells.size >= max_wells { fail :too_many_wells }
-  }
+  if not @can_register(id, drawdown) { fail :already_recovered }
+  if not @wells.has(id) and @wells.size >= max_wells { fail :too_many_wells }
 }
 
-// Call `check_registration` first.
 pub fn Site.register(edit self, id: WellId, drawdown: Drawdown) {
+  proved require @can_register(id, drawdown)
+
   spec was = (old self).record(id)
 
   claim @wells.get(id) is some(now)
