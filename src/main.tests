@@ -270,7 +270,7 @@ test "after a restart, a well is judged by its corrected levels, and not by refu
   })
 }
 
-const journal_files: List<Text> = ["data/journal.0", "data/journal.1"]
+const journal_file = "data/journal.0"
 
 // Starts another server on the same data, and returns its exit code if it refuses to serve.
 fn refused_start() -> Int? {
@@ -295,25 +295,28 @@ test "the server refuses a journal that's damaged or cut short, and leaves it to
 
     before = command("STATUS")
     send_sigterm()
-    intact = read_file_bytes(journal_files[0]) else panic("there's no journal")
+    intact = read_file_bytes(journal_file) else panic("there's no journal")
     at = intact.find_bytes("OW{each(0..4)}") else panic("a reading isn't in the journal")
     var damaged = copy intact
     if each(true, false) { damaged[at] = 'X' } else { damaged.truncate(at) }
-    write_file(journal_files[0], damaged)
+    write_file(journal_file, damaged)
     expect refused_start() == 4
-    expect read_file_bytes(journal_files[0]) == damaged
+    expect read_file_bytes(journal_file) == damaged
 
-    write_file(journal_files[0], intact)
+    write_file(journal_file, intact)
     start([])
     expect command("STATUS", connection: "later") == before
   })
 }
 
-// Adds a record to a stopped server's journal, with a checksum that's right.
-fn plant_record(record: [u8]) {
+// Adds records to a stopped server's journal, with checksums that are right.
+fn plant_records(records: [List<u8>]) {
   main_host().run_function(() => {
     var log = wal.open_blocking("data", "journal", _ => true) catch e { panic("can't open: {e}") }
-    log.append(record) catch e { panic("can't append: {e}") }
+    for record in records {
+      log.append(record) catch e { panic("can't append: {e}") }
+    }
+
     wal.ended(log)
   })
 }
@@ -323,13 +326,14 @@ test "the server refuses a record that it can't read, rather than skip it" {
     expect radio("OW1 1 100 10") == "OK OW1 1\n"
     send_sigterm()
     whole = bytes.encode(Entry.filed("OW1", Reading { sequence: 2, time: 110, level: 20 }))
-    plant_record(match each(0..4) {
+    record = match each(0..4) {
       0 => copy "not an entry".bytes
       1 => copy whole[..whole.size - 1]
       2 => whole + [0]
       else => whole.replace("OW1", "OW/")
-    })
+    }
 
+    plant_records([record])
     expect refused_start() == 4
   })
 }
@@ -339,12 +343,58 @@ test "it also refuses a record that changes an announced well's levels" {
     expect command("REGISTER OW1 12000 10000") == "OK\n"
     expect radio("OW1 1 100 11900") == "OK OW1 1\n"
     send_sigterm()
-    plant_record(bytes.encode(Entry.registered("OW1", Drawdown {
-      static_level: 13_000,
-      shutoff_level: 10_000,
-    })))
-
+    changed = Drawdown { static_level: 13_000, shutoff_level: 10_000 }
+    plant_records([bytes.encode(Entry.registered("OW1", changed))])
     expect refused_start() == 4
+  })
+}
+
+fn journal_size() -> Int {
+  var records = 0
+  main_host().run_function(() => {
+    wal.read("data", "journal", _ => {
+      records += 1
+      true
+    }) catch e {
+      panic("can't read: {e}")
+    }
+  })
+
+  records
+}
+
+test "copies, queries and refused requests don't grow the journal" {
+  with_server(() => {
+    datagrams = ["OW1 2 110 11900", "OW1 1 100 11000"]
+    expect command("REGISTER OW1 12000 10000") == "OK\n"
+    for datagram in datagrams { expect radio(datagram).starts_with("OK ") }
+
+    if each(false, true) { restart(:kill) }
+    for datagram in datagrams { expect radio(datagram).starts_with("OK ") }
+
+    expect command("REGISTER OW1 13000 10000").starts_with("ERR already_recovered ")
+    expect command("STATUS").starts_with("OK 1\n") and command("READINGS OW1").starts_with("OK 2\n")
+    expect journal_size() == 3
+  })
+}
+
+test "once there are a thousand wells, a new logger is only heard if it's registered" {
+  with_server(() => {
+    send_sigterm()
+    reading = Reading { sequence: 1, time: 100, level: 10 }
+    plant_records(
+      List.filled_by(999, number => bytes.encode(Entry.filed("stray{number}", reading)))
+    )
+    start([])
+    since = checkpoint()
+    expect radio("OW1 1 100 10") == "OK OW1 1\n"
+    expect radio("OW2 1 100 10") == ""
+    expect since.was_logged(`reading not acknowledged well="OW2" why="too_many_wells"`)
+    expect command("STATUS OW2").starts_with("ERR unknown_well ") and journal_size() == 1_000
+
+    expect radio("OW1 2 110 20") == "OK OW1 2\n"
+    expect command("REGISTER OW2 12000 10000") == "OK\n"
+    expect radio("OW2 1 100 10") == "OK OW2 1\n"
   })
 }
 
