@@ -3,50 +3,18 @@
 import exec
 import net
 import settings
-import streams
-import tasks
+import ./server { Server, burst_size, next_datagram, send_datagram }
 
 const reading_count = 200_000
-const burst_size = 100  // This many datagrams fit in a socket's buffer.
-
-type Server { child: exec.Child, operator: net.Conn, replies: streams.LineReader }
-
-fn Server.start(port: net.Port) -> Server {
-  program = Env.get("PROGRAM") else panic("PROGRAM isn't set")
-  address = "127.0.0.1:{port}"
-  command =
-    exec.any_program(program, ["--data", "data", "--loggers", address, "--operator", address])
-  :started(child) =
-    exec.start(command, exec.Start { output: :pipe }) else panic("the server didn't start")
-  if Exec.stream(child, :output)?.next() is none { panic("the server didn't start") }
-  Server { child, operator: net.connect("127.0.0.1", port), replies: streams.LineReader.new(256) }
-}
-
-fn Server.next_reply(edit self) -> Text {
-  if not @operator.next_line(edit @replies) { panic("the server hung up") }
-  @replies.line().utf8_lossy()
-}
-
-fn Server.command(edit self, line: Str, expected: [Str]) {
-  @operator.add("{line}\n")
-  for wanted in expected {
-    got = @next_reply()
-    if got != wanted { panic("{line}: got {got}, and not {wanted}") }
-  }
-}
 
 // The water rises a millimetre with each reading.
 fn send_burst(logger: net.Socket, first: Int) {
   for count in first..first + burst_size {
-    if Udp.write(logger, "OW1 {count % 65_536} {count} {count}") is not :sent {
-      panic("can't send")
-    }
+    send_datagram(logger, "OW1 {count % 65_536} {count} {count}")
   }
 
   for _ in 0..burst_size {
-    var reply = List<u8>()
-    _ = tasks.limit_waits(30s, () => Udp.receive(logger, edit reply, 256))
-    if not reply.starts_with("OK OW1 ") { panic("a reading wasn't acknowledged") }
+    if not next_datagram(logger).starts_with("OK OW1 ") { panic("a reading wasn't acknowledged") }
   }
 }
 

@@ -1,0 +1,59 @@
+// Fills the built server's memory with readings. It has to refuse new ones, go on acknowledging
+// copies and answering the operator, and start again with every reading that it acknowledged.
+import exec
+import io
+import net
+import settings
+import ./server { Server, burst_size, next_datagram, send_datagram }
+
+const most_readings = 1_000_000  // This many can't fit in 16 MB.
+
+// Sends new readings and then a copy, and returns how many of the new ones were acknowledged. The
+// server takes them in order, so the copy's acknowledgment comes last.
+fn send_burst(logger: net.Socket, first: Int) -> Int {
+  for count in first..first + burst_size { send_datagram(logger, "OW1 {count % 65_536} {count} 5") }
+
+  send_datagram(logger, "OW2 0 0 5")
+  var acknowledged = 0
+  loop {
+    reply = next_datagram(logger)
+    if reply == "OK OW2 0\n" { return acknowledged }
+    if not reply.starts_with("OK OW1 ") { panic("a copy wasn't acknowledged") }
+    acknowledged += 1
+  }
+}
+
+fn check_filed(edit server: Server, count: Int) {
+  server.command("STATUS OW1", ["OK 1"])
+  status = server.next_reply()
+  if not status.contains(" readings={count} ") { panic("{count} were acknowledged, but: {status}") }
+}
+
+fn main() {
+  port = settings.port("PORT") else panic("PORT isn't set")
+  limit = [exec.EnvVar { name: "STET_MEMORY", value: "16M" }]
+  var server = Server.start(port, limit)
+  :ok(logger) = Udp.connect("127.0.0.1", port) else panic("no socket for the logger")
+  send_datagram(logger, "OW2 0 0 5")
+  if next_datagram(logger) != "OK OW2 0\n" { panic("the first reading wasn't acknowledged") }
+
+  var filed = 0
+  for first in 0..most_readings by burst_size {
+    acknowledged = send_burst(logger, first)
+    filed += acknowledged
+    if acknowledged == 0 { break }
+  }
+
+  if not (100_000 <= filed < most_readings) { panic("{filed} readings were taken") }
+  check_filed(edit server, filed)
+  if not io.read("log").contains(`well="OW1" why="out_of_memory"`) {
+    panic("the log doesn't say why")
+  }
+
+  _ = exec.stop(server.child, :kill, 10s)
+  server = Server.start(port, limit)
+  check_filed(edit server, filed)
+  if exec.stop(server.child, :term, 10s) is not :exited(0) {
+    panic("the server didn't stop cleanly")
+  }
+}

@@ -1,0 +1,44 @@
+// Drives the built server, for the scripts in this folder.
+import exec
+import net
+import streams
+import tasks
+
+pub const burst_size = 100  // This many datagrams fit in a socket's buffer.
+
+pub type Server { pub child: exec.Child, operator: net.Conn, replies: streams.LineReader }
+
+pub fn Server.start(port: net.Port, settings: [exec.EnvVar] = []) -> Server {
+  program = Env.get("PROGRAM") else panic("PROGRAM isn't set")
+  address = "127.0.0.1:{port}"
+  command =
+    exec.any_program(program, ["--data", "data", "--loggers", address, "--operator", address])
+  options = exec.Start { output: :pipe, error: :file("log", :append), settings: copy settings }
+  :started(child) = exec.start(command, options) else panic("the server didn't start")
+  if Exec.stream(child, :output)?.next() is none { panic("the server didn't start") }
+  Server { child, operator: net.connect("127.0.0.1", port), replies: streams.LineReader.new(256) }
+}
+
+pub fn Server.next_reply(edit self) -> Text {
+  if not @operator.next_line(edit @replies) { panic("the server hung up") }
+  @replies.line().utf8_lossy()
+}
+
+pub fn Server.command(edit self, line: Str, expected: [Str]) {
+  @operator.add("{line}\n")
+  for wanted in expected {
+    got = @next_reply()
+    if got != wanted { panic("{line}: got {got}, and not {wanted}") }
+  }
+}
+
+pub fn send_datagram(logger: net.Socket, text: Str) {
+  if Udp.write(logger, text) is not :sent { panic("can't send") }
+}
+
+// This is empty if nothing comes.
+pub fn next_datagram(logger: net.Socket) -> Text {
+  var reply = List<u8>()
+  _ = tasks.limit_waits(30s, () => Udp.receive(logger, edit reply, 256))
+  reply.utf8_lossy()
+}
