@@ -5,7 +5,7 @@
 - **What about a reading that's half the range or more behind, and was never filed?** By its number it looks ahead of the newest, and a level from early in the test would then send the crew home. So a reading that's more than 1,024 ahead but timed before the newest counts as older. Otherwise time doesn't order readings, so a logger's clock may be set back. One that's exactly 32,768 away isn't "less than half" behind, so it counts as ahead.
 - **What if a logger restarts its counter, or is unheard for over 32,768 readings?** By the spec its readings may then count as older, and they do until the counter passes the newest. They're filed, and the log warns that they're timed after the newest.
 - **When did the pump stop?** A registration gives no time, so it stands for that moment: a reading filed before it never declares recovery, and the next one that becomes the latest can. If a logger's first readings to arrive are from before the water fell, and they come after the registration, the well is announced wrongly. So register a well once its status shows it drawn down.
-- **Should a crash risk a second announcement, or none?** None, as the spec forbids a second. If the server dies between saving a recovery and printing it, the well shows as recovered in its status and in the log at the next start, but isn't announced.
+- **Should a crash risk a second announcement, or none?** None, as the spec forbids a second. If the server dies between saving a recovery and printing it, the well shows as recovered in its status and in the log at the next start, but isn't announced. The same can happen if it's stopped while the disk is failing, and the disk doesn't mend in the 5 s that a shutdown allows it.
 
 ## Rules that must always hold
 1. A reading less than half the range behind the newest never becomes my well's latest level, however often the counter has wrapped.
@@ -23,5 +23,7 @@
 - A recovered well stays recovered if its level falls again, and its readings are still filed.
 - There's room for 2,000 wells. Once there are 1,000, a new logger has to be registered before its readings are taken.
 - When memory or the disk is full, new readings get no reply, and the log says why. A month of readings from one logger, at one a second, takes about 100 MB of each.
+- A recovery isn't announced until it's on disk. If the disk is slow or failing, the announcement comes about a second after the disk has caught up, even if nobody sends anything more.
 - A registration that's answered with `ERR unavailable` may have been saved. It's safe to send again.
+- The server won't start on data that's in use (exit code 3), or on a journal that's damaged or has a record that it can't replay (exit code 4). But after a kill or a power failure, damage to the last records that were synced looks like an unfinished write. They're dropped, and the log says so.
 - A line that isn't a command closes the operator's connection, and so does a day of silence.

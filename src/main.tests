@@ -425,6 +425,66 @@ test "a shutdown during a slow sync still announces the well" {
   })
 }
 
+test "a recovery whose sync outlasts its reply is announced as soon as it's on disk" {
+  with_server(() => {
+    expect command("REGISTER OW1 12000 10000") == "OK\n"
+    since = checkpoint()
+    set_disk_fault(each(:slow(8s), :error))
+    expect radio("OW1 1 100 11900") == ""
+    wait(6s)
+    expect since.output() == ""
+
+    set_disk_fault(:ok)
+    wait(30s)
+    expect since.output() == "RECOVERED OW1 level=11900 time=100\n"
+  })
+}
+
+test "a shutdown just after the disk has mended still announces the well" {
+  with_server(() => {
+    expect command("REGISTER OW1 12000 10000") == "OK\n"
+    since = checkpoint()
+    set_disk_fault(each(:slow(8s), :error))
+    expect radio("OW1 1 100 11900") == ""
+    wait(6s)
+    set_disk_fault(:ok)
+    wait(each(0s, 1s, 3s, 30s))
+    restart(:sigterm)
+    expect radio("OW1 1 100 11900") == "OK OW1 1\n"
+    expect announcements(since) == "RECOVERED OW1 level=11900 time=100\n"
+  })
+}
+
+test "so does a shutdown during which it mends" {
+  with_server(() => {
+    expect command("REGISTER OW1 12000 10000") == "OK\n"
+    since = checkpoint()
+    set_disk_fault(:error)
+    expect radio("OW1 1 100 11900") == ""
+    wait(6s)
+    tasks.all(send_sigterm, () => {
+      wait(2s)
+      set_disk_fault(:ok)
+    })
+
+    expect since.output() == "RECOVERED OW1 level=11900 time=100\n" and since.exit_codes() == [0]
+  })
+}
+
+test "a shutdown doesn't wait for ever on a disk that stays broken, and announces nothing" {
+  with_server(() => {
+    expect command("REGISTER OW1 12000 10000") == "OK\n"
+    since = checkpoint()
+    set_disk_fault(:error)
+    expect radio("OW1 1 100 11900") == ""
+    expect write_bytes("operator", "STATUS OW1\n", 10s).bytes().starts_with("ERR unavailable ")
+
+    stopping = checkpoint()
+    send_sigterm()
+    expect checkpoint().at - stopping.at < 15_000 and since.output() == ""
+  })
+}
+
 test "whatever fails, no acknowledged reading is lost and no well is announced twice" {
   with_server(() => {
     ids: List<Text> = ["OW1", "OW2"]
@@ -445,6 +505,47 @@ test "whatever fails, no acknowledged reading is lost and no well is announced t
       expect radio("{id} 2 110 11950") == "OK {id} 2\n"
       expect command("STATUS {id}", connection: "later").contains(" recovered readings=2 ")
       expect since.output().count("RECOVERED {id} ") <= 1
+    }
+  })
+}
+
+test "whatever fails, an acknowledged correction or late reading is kept" {
+  with_server(() => {
+    expect command("REGISTER OW1 11000 10000") == "OK\n"
+    expect radio("OW1 5 150 10500") == "OK OW1 5\n"
+    (corrected, late) = simulate(
+      () => tasks.all(() => command("REGISTER OW1 12000 10000"), () => radio("OW1 4 140 10400"))
+    )
+    power_loss()
+    start([])
+    status = command("STATUS OW1", connection: "later")
+    expect status.contains(" level=10500 ")
+    if corrected == "OK\n" { expect status.contains(" static=12000 ") }
+    if late != "" {
+      expect command("READINGS OW1", connection: "later") == "OK 2\n5 150 10500\n4 140 10400\n"
+    }
+  })
+}
+
+// Only the end of the process can lose an announcement, as NOTES.md says.
+test "whatever else fails, a well that shows as recovered has been announced" {
+  with_server(() => {
+    ids: List<Text> = ["OW1", "OW2"]
+    for id in ids { expect command("REGISTER {id} 12000 10000") == "OK\n" }
+
+    since = checkpoint()
+    simulate(except: [:crash, :power_loss], () => {
+      _ = tasks.map(ids, id => radio("{id} 1 100 11900", logger: id))
+
+      // This has to be inside, since the end of a simulation kills a server whose sync has failed.
+      wait(20s)
+    })
+
+    output = since.output()
+    restart(:sigterm)
+    for id in ids {
+      is_recovered = command("STATUS {id}").contains(" recovered ")
+      expect output.count("RECOVERED {id} ") == if is_recovered { 1 } else { 0 }
     }
   })
 }
@@ -488,6 +589,7 @@ test "the server agrees with a plain model" (steps: List<Step>) {
 }
 
 test "it still does if it's restarted between steps" (runs: List<(List<Step>, Stop)>) {
+  set_time_limit(120s)
   compare_with_model(
     runs.flat_map(
       ((steps, stop)) => steps.map(step => Event.step(step)) + [:restart(stop)] + read_everything
