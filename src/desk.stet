@@ -79,6 +79,56 @@ fn Clerk.announce_once_saved(edit self) -> Bool {
 }
 
 fn Clerk.answer(edit self, request: Request) -> Reply fails Refusal {
+  // **The journal.** The wells change just as the one entry that's appended says, or not at all.
+  claim journal.append.calls.size <= 1
+  claim every journal.append(entry) returned _ {
+    succeeds and identical(journal.after_entry(old @site, entry), some(@site))
+  }
+
+  claim if not (journal.append returned _) { identical(self, old self) }
+
+  // **Readings.** A copy is always accepted, and never appended. Any other is appended if and only
+  // if there's room, and is accepted if and only if that worked.
+  claim if request is :file(id, reading) {
+    if (old @site).record(id).filed.has(reading) {
+      succeeds and journal.append never called
+    } else {
+      (journal.append called)
+          == ((old @site).takes_logger(id) and config.has_memory_for_growth returned true)
+        and (if (old @site).takes_logger(id) { config.has_memory_for_growth called })
+        and succeeds == (journal.append returned _)
+        and every journal.append(entry) returned _ { entry == :filed(id, reading) }
+    }
+  }
+
+  // **Registrations.** The same goes for one that's allowed.
+  claim if request is :register(id, drawdown) {
+    (journal.append called) == (old @site).takes_registration(id, drawdown)
+      and succeeds == (journal.append returned _)
+      and every journal.append(entry) returned _ { entry == :registered(id, drawdown) }
+  }
+
+  claim if succeeds and request is :file(_, _) | :register(_, _) { result is :done }
+
+  // **Queries.** They append nothing, and show the well that was asked for.
+  claim if request is not :file(_, _) | :register(_, _) { journal.append never called }
+  claim if request is :status(id) {
+    if @site.has_well(id) {
+      succeeds and result == :statuses([(id, @site.status(id))])
+    } else {
+      fails
+    }
+  }
+
+  claim if request is :all_statuses { succeeds and result == :statuses(@site.statuses()) }
+  claim if request is :readings(id, skip) {
+    if @site.has_well(id) {
+      succeeds and result == :readings(@site.readings(id, skip))
+    } else {
+      fails
+    }
+  }
+
   match request {
     :register(id, drawdown) => {
       @site.check_registration(id, drawdown)

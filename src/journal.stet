@@ -19,8 +19,30 @@ pub fn open(folder: Path, edit site: Site) -> wal.Writer {
   writer
 }
 
+// What an entry does to the wells, for claims. The clerk and a restart both claim to do just this.
+pub fn after_entry(site: Site, entry: Entry) -> Site? {
+  var after = copy site
+  match entry {
+    :registered(id, drawdown) => {
+      if not after.can_register(id, drawdown) { return none }
+      after.register(id, drawdown)
+    }
+    :filed(id, reading) => _ = after.file(id, reading)
+  }
+
+  after
+}
+
 // Returns false for a record that the server couldn't have written, and then it doesn't start.
 fn replay(edit site: Site, record: [u8]) -> Bool {
+  // No record is skipped, and no good one is refused.
+  claim if bytes.try_decode<Entry>(record) is some(entry)
+      and after_entry(old site, entry) is some(after) {
+    result and identical(site, after)
+  } else {
+    not result
+  }
+
   match bytes.try_decode<Entry>(record) else return false {
     :registered(id, drawdown) => {
       if not site.can_register(id, drawdown) { return false }
@@ -37,6 +59,10 @@ pub fn run_writer() { wal.run_writer(_ => false, _ => false) }
 
 // Make the change to the wells straight after this, or not at all if it fails.
 pub fn append(entry: Entry) fails Refusal {
+  claim before wal.write(record) { bytes.try_decode<Entry>(record) == entry }
+  claim succeeds == (wal.write returned _)
+  claim wal.write.calls.size == 1
+
   _ = wal.write(bytes.encode(entry)) catch e {
     logging.error("can't write the journal", [("why", "{e}")])
     fail :unavailable
@@ -46,5 +72,9 @@ pub fn append(entry: Entry) fails Refusal {
 // Returns whether all that has been appended is on disk. A shutdown waits for this, since an
 // announcement may be due.
 pub fn wait_until_saved() -> Bool {
+  claim if result {
+    any wal.last_seq() returned last { wal.wait_synced(last) returned true }
+  }
+
   tasks.uncanceled(sync_timeout, () => wal.wait_synced(wal.last_seq()))
 }

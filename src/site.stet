@@ -43,6 +43,8 @@ pub fn Site.new() -> Site {
   Site {}
 }
 
+pub spec fn Site.has_well(self, id: WellId) -> Bool { @wells.has(id) }
+
 // A well that hasn't been heard of has an empty record.
 pub spec fn Site.record(self, id: WellId) -> Well { @wells.get(id) else Well.new() }
 
@@ -56,12 +58,14 @@ pub fn Site.can_register(self, id: WellId, drawdown: Drawdown) -> Bool {
   if @wells.get(id) is some(well) { well.can_register(drawdown) } else { true }
 }
 
-pub fn Site.check_registration(self, id: WellId, drawdown: Drawdown) fails Refusal {
-  spec well = @record(id)
+// An announced well's levels can't change, and there's room for 2,000 wells.
+pub spec fn Site.takes_registration(self, id: WellId, drawdown: Drawdown) -> Bool {
+  well = @wells.get(id) else return @wells.size < 2_000
+  well.recovered_by is none or well.drawdown == drawdown
+}
 
-  claim fails
-    == ((well.recovered_by is not none and well.drawdown != drawdown)
-      or (not @wells.has(id) and @wells.size >= 2_000))
+pub fn Site.check_registration(self, id: WellId, drawdown: Drawdown) fails Refusal {
+  claim succeeds == @takes_registration(id, drawdown)
 
   if not @can_register(id, drawdown) { fail :already_recovered }
   if not @wells.has(id) and @wells.size >= max_wells { fail :too_many_wells }
@@ -88,8 +92,10 @@ pub fn Site.has_filed(self, id: WellId, reading: Reading) -> Bool {
   @wells.get(id) is some(well) and well.filed.has(reading)
 }
 
+pub spec fn Site.takes_logger(self, id: WellId) -> Bool { @wells.has(id) or @wells.size < 1_000 }
+
 pub fn Site.check_logger(self, id: WellId) fails Refusal {
-  claim fails == (not @wells.has(id) and @wells.size >= 1_000)
+  claim succeeds == @takes_logger(id)
 
   if not @wells.has(id) and @wells.size >= max_wells_for_new_logger { fail :too_many_wells }
 }
