@@ -34,13 +34,44 @@ pub type Reply =
 pub shared port Desk = mailbox.Mailbox<Request, Reply>
 
 pub fn ask(request: Request) -> Reply {
+  claim result is :refused(_) or any mailbox.call<Request, Reply>(_, sent, _) returned reply {
+    sent == request and reply == result
+  }
+
   // This only fails if the caller is canceled or the server is stopping.
   mailbox.call(Desk, request) catch _ { :refused(:unavailable) }
 }
 
 pub type Clerk { site: Site, announcements_due: List<(WellId, Reading)> = [] }
+  // Each announcement that's due is of the reading that declared its well's recovery.
+  claim every due in @announcements_due { @site.record(due.0).recovered_by == due.1 }
 
-pub fn Clerk.new(take site: Site) -> Clerk { Clerk { site } }
+  // No well is due twice.
+  claim every later in 0..@announcements_due.size {
+    every earlier in 0..later { @announcements_due[earlier].0 != @announcements_due[later].0 }
+  }
+
+  // A well that has been announced never falls due again.
+  claim every method {
+    every id: WellId {
+      if (old self).is_done_with(id) { @is_done_with(id) }
+    }
+  }
+
+spec fn Clerk.is_due(self, id: WellId) -> Bool {
+  any due in @announcements_due { due.0 == id }
+}
+
+// Whether a well's announcement is in the past. One that recovered before this start counts too.
+spec fn Clerk.is_done_with(self, id: WellId) -> Bool {
+  @site.record(id).recovered_by is not none and not @is_due(id)
+}
+
+pub fn Clerk.new(take site: Site) -> Clerk {
+  claim result.announcements_due.size == 0 and identical(result.site, old site)
+
+  Clerk { site }
+}
 
 // Answers requests until this task is canceled.
 pub fn Clerk.serve(edit self) {
@@ -52,6 +83,10 @@ pub fn Clerk.serve(edit self) {
   // The next start announces nothing from the journal, so this is the last chance.
   tasks.uncanceled(shutdown_grace, () => {
     while not @announcements_due.is_empty() and not @announce_once_saved() {
+      invariant every id: WellId {
+        if (old self).is_done_with(id) { @is_done_with(id) }
+      }
+
       if tasks.sleep(shutdown_retry_interval) is not :woke { break }
     }
   })
@@ -66,12 +101,41 @@ fn remind_clerk() {
 // Nothing is acknowledged, shown or announced until it's on disk. Otherwise a power failure could
 // undo a recovery, and the well would be announced again.
 fn Clerk.answer_batch(edit self, requests: [Request]) -> List<Reply> {
+  // Every request is answered, and then the journal is synced. If that fails, all are refused.
+  claim result.size == requests.size and Clerk.answer.calls.size == requests.size
+  claim before Clerk.answer(_, _) { not journal.wait_until_saved called }
+  claim journal.wait_until_saved returned true
+    or every reply in result { reply == :refused(:unavailable) }
+
+  // Once it's synced, no announcement is left waiting.
+  claim if journal.wait_until_saved returned true { @announcements_due.size == 0 }
+
+  // A reading that's accepted is on file.
+  claim every at, request in requests {
+    if request is :file(id, reading) and result[at] is not :refused(_) {
+      @site.record(id).filed.has(reading)
+    }
+  }
+
   replies = requests.map(request => @answer(request) catch refusal { :refused(refusal) })
   if @announce_once_saved() { replies } else { requests.map(_ => :refused(:unavailable)) }
 }
 
 // Returns whether every change so far is on disk. If not, the announcements stay due.
 fn Clerk.announce_once_saved(edit self) -> Bool {
+  claim identical(@site, old @site)
+  claim result == (journal.wait_until_saved returned true)
+  claim before report.announce(id, reading) {
+    journal.wait_until_saved returned true
+      and (old @announcements_due).get(report.announce.calls.size) == (id, reading)
+  }
+
+  claim if result {
+    report.announce.calls.size == (old @announcements_due).size and @announcements_due.size == 0
+  } else {
+    @announcements_due == old @announcements_due
+  }
+
   if not journal.wait_until_saved() { return false }
 
   for (id, reading) in replace(edit @announcements_due, []) { report.announce(id, reading) }
@@ -109,6 +173,21 @@ fn Clerk.answer(edit self, request: Request) -> Reply fails Refusal {
   }
 
   claim if succeeds and request is :file(_, _) | :register(_, _) { result is :done }
+
+  // **Announcements.** One falls due just when a well's recovery is declared, and none is dropped.
+  claim every id: WellId {
+    @is_due(id)
+      == ((old self).is_due(id)
+        or ((old @site).record(id).recovered_by is none
+          and @site.record(id).recovered_by is not none))
+  }
+
+  // **The file.** No reading is lost, and one that's accepted is there.
+  claim every id: WellId {
+    every reading in (old @site).record(id).filed { @site.record(id).filed.has(reading) }
+  }
+
+  claim if succeeds and request is :file(id, reading) { @site.record(id).filed.has(reading) }
 
   // **Queries.** They append nothing, and show the well that was asked for.
   claim if request is not :file(_, _) | :register(_, _) { journal.append never called }

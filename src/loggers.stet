@@ -32,6 +32,16 @@ fn next_datagram(socket: net.Socket) -> tasks.Next<Datagram> {
 // A sender's address can be forged, so only a reading gets a reply, and that's never the longer of
 // the two.
 fn handle_datagram(socket: net.Socket, datagram: Datagram) {
+  // An acknowledgment is for the reading in this datagram, and only if the clerk accepted it.
+  claim before Udp.reply(_, peer, text) {
+    protocol.parse_reading(datagram.bytes) is some(parsed)
+      and peer == datagram.sender
+      and text == protocol.acknowledgment(parsed.0, parsed.1).bytes
+      and any desk.ask(request) returned reply {
+        request == :file(parsed.0, parsed.1) and reply is not :refused(_)
+      }
+  }
+
   (id, reading) = protocol.parse_reading(datagram.bytes)
     else return logging.warn("datagram isn't a reading", [
       ("text", "{datagram.bytes.utf8_lossy()}"),

@@ -16,6 +16,14 @@ import ./operator
 import ./report
 import ./site { Site }
 
+// These keep other code from going around the claims in src/desk.stet and src/journal.stet.
+claim never uses Clerk.answer except [Clerk.answer_batch]
+claim never uses report.announce except [Clerk.announce_once_saved]
+claim never uses wal.write except [journal.append]
+claim never uses journal.append except [Clerk.answer]
+claim never uses Site.file except [Clerk.answer, journal.replay]
+claim never uses Site.register except [Clerk.answer, journal.replay]
+
 data Options is cli.Cli {
   loggers: net.Address,   // where loggers send their readings, over UDP
   operator: net.Address,  // where the operator connects, over TCP
