@@ -37,14 +37,41 @@ A well is `unregistered`, `recovering` or `recovered`, and its status leaves out
     OW1 recovered readings=2 level=11900 sequence=0 time=1799312460 static=12000 shutoff=10000 residual=100 percent=95.0 recovered_at=1799312460
 
 ## What's proved
-These are about one well's record, in src/well.stet, src/reading.stet and src/drawdown.stet.
+**One well's record** (src/well.stet, src/reading.stet, src/drawdown.stet)
 - A reading less than half the range behind the latest never replaces it, however often the counter has wrapped. A new one that's ahead always does, unless it's both over 1,024 ahead and timed earlier.
-- Filing a reading adds it and loses no other. A copy of a filed reading changes nothing.
+- Filing a reading adds it at the end, and loses or moves no other. A copy of a filed reading changes nothing.
 - Recovery is declared by the first reading that becomes the latest of a registered well with a residual drawdown of at most five percent, and by no other.
 - A declared recovery is never taken back or declared again.
-- The percentage is 95.0 or more exactly when the level is within that five percent.
+- At every level, the residual is exact and the percentage is rounded down by less than a tenth. The percentage never falls as the water rises, and is 95.0 or more exactly when the level is within that five percent.
 
-The rest is only tested: reading and writing the protocol, finding the right well, printing each declared recovery once, the log, concurrent callers, and that acknowledged readings and announcements survive a kill, a power failure or a failing disk.
+These stop at the numbers. Reading them from a message, and writing them in a reply, are only tested.
+
+**All the wells** (src/site.stet, src/desk.stet)
+- A reading or a registration changes only its own well, and a query or a refused request changes none. The exception is `unavailable`, which may be said of a change that was made.
+- The answer to a query is the status or the readings of the well that was asked for. The list of all wells has each once, in order of id.
+- A new reading or a registration is refused only if there's no room, the journal can't take it or sync it, or it would change an announced well's levels. It's never taken without room. A copy needs no room, and isn't written to the journal.
+
+These stop at the task that owns the wells. That each answer reaches the right caller is only tested, and so is the measuring of memory.
+
+**The journal** (src/desk.stet, src/journal.stet, src/loggers.stet)
+- Every change to a well is written to the journal, including a late reading and a corrected registration. Replaying that record makes the same change.
+- Replaying rejects a record that can't be read or applied.
+- That task accepts and shows nothing until the journal has said that it's synced. A logger is only acknowledged for the reading that it sent, and only if that task accepted it.
+
+These are about one record or one batch of requests. That a restart replays every record in order, and refuses to serve if one is rejected, is only tested. So is surviving a kill, a power failure or a failing disk.
+
+**Announcements** (src/desk.stet)
+- A well is announced only after its recovery has been declared and synced, and with the reading that declared it. Whenever the task sees a sync succeed, it announces every recovery that's waiting.
+- No well is announced twice in one run, and none that was already recovered when the run began.
+
+The printed line is only tested. So is trying again after a slow or failing disk, and at shutdown. A crash can lose an announcement, as NOTES.md says.
+
+## What's only tested
+Besides what's named above, the log and concurrent callers are only tested.
+- src/main.tests runs the whole server on a simulated network and disk. It compares replies and announcements with a plain model (src/model.tests), across restarts and with concurrent callers. It also injects faults, and starts the server on data that's damaged or in use.
+- test/run.stet takes the built server through three wraps, a kill and the most wells, and test/memory.stet fills its memory.
+
+Ids, numbers and a registration's two levels are checked at run time, as they're read from a message or from the journal.
 
 ## The source
 src/loggers.stet and src/operator.stet take requests, in the words of src/protocol.stet, to the one task in src/desk.stet. That owns the wells (src/site.stet), saves each change (src/journal.stet), and then tells the crew (src/report.stet).
