@@ -83,6 +83,7 @@ pub fn Clerk.serve(edit self) {
   // The next start announces nothing from the journal, so this is the last chance.
   tasks.uncanceled(shutdown_grace, () => {
     while not @announcements_due.is_empty() and not @announce_once_saved() {
+      // Without this, the proof that no well is announced twice needs a long search.
       invariant every id: WellId {
         if (old self).is_done_with(id) { @is_done_with(id) }
       }
@@ -103,6 +104,7 @@ fn remind_clerk() {
 fn Clerk.answer_batch(edit self, requests: [Request]) -> List<Reply> {
   // Every request is answered, and then the journal is synced. If that fails, all are refused.
   claim result.size == requests.size and Clerk.answer.calls.size == requests.size
+  claim journal.wait_until_saved called
   claim before Clerk.answer(_, _) { not journal.wait_until_saved called }
   claim journal.wait_until_saved returned true
     or every reply in result { reply == :refused(:unavailable) }
@@ -124,6 +126,7 @@ fn Clerk.answer_batch(edit self, requests: [Request]) -> List<Reply> {
 // Returns whether every change so far is on disk. If not, the announcements stay due.
 fn Clerk.announce_once_saved(edit self) -> Bool {
   claim identical(@site, old @site)
+  claim journal.wait_until_saved.calls.size == 1
   claim result == (journal.wait_until_saved returned true)
   claim before report.announce(id, reading) {
     journal.wait_until_saved returned true

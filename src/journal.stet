@@ -72,8 +72,8 @@ pub fn append(entry: Entry) fails Refusal {
 // Returns whether all that has been appended is on disk. A shutdown waits for this, since an
 // announcement may be due.
 pub fn wait_until_saved() -> Bool {
-  claim if result {
-    any wal.last_seq() returned last { wal.wait_synced(last) returned true }
+  claim any wal.last_seq() returned last {
+    any wal.wait_synced(record) returned is_synced { record == last and result == is_synced }
   }
 
   tasks.uncanceled(sync_timeout, () => wal.wait_synced(wal.last_seq()))

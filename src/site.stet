@@ -55,6 +55,8 @@ pub spec fn Site.differs_only_at(self, id: WellId, was: Site) -> Bool {
 }
 
 pub fn Site.can_register(self, id: WellId, drawdown: Drawdown) -> Bool {
+  claim result == (@record(id).recovered_by is none or @record(id).drawdown == drawdown)
+
   if @wells.get(id) is some(well) { well.can_register(drawdown) } else { true }
 }
 
