@@ -109,7 +109,14 @@ fn Clerk.answer_batch(edit self, requests: [Request]) -> List<Reply> {
   claim journal.wait_until_saved returned true
     or every reply in result { reply == :refused(:unavailable) }
 
-  // Once it's synced, no announcement is left waiting.
+  // Once it's synced, each answer is passed on as it was given, and no announcement is left
+  // waiting.
+  claim if journal.wait_until_saved returned true {
+    every at, call in Clerk.answer.calls {
+      if call.result is some(reply) { result[at] == reply } else { result[at] is :refused(_) }
+    }
+  }
+
   claim if journal.wait_until_saved returned true { @announcements_due.size == 0 }
 
   // A reading that's accepted is on file.
