@@ -200,6 +200,22 @@ test "a reading from before the registration, or a late one, announces nothing" 
   })
 }
 
+test "nor does one that was lost until the counter had nearly come round to it again" {
+  with_server(() => {
+    since = checkpoint()
+    for count in [100, 30_000, 60_000, 65_000] { _ = radio("OW1 {count} {count} 10000") }
+
+    expect command("REGISTER OW1 12000 10000") == "OK\n"
+    expect radio("OW1 0 0 12000") == "OK OW1 0\n" and radio("OW1 1 1 11990") == "OK OW1 1\n"
+    expect since.output() == ""
+
+    restart(:kill)
+    expect command("STATUS").contains(" recovering readings=6 level=10000 sequence=65000 ")
+    _ = radio("OW1 65001 65001 11900")
+    expect announcements(since) == "RECOVERED OW1 level=11900 time=65001\n"
+  })
+}
+
 test "a well's levels can be corrected until it's announced" {
   with_server(() => {
     since = checkpoint()
