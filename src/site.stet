@@ -1,7 +1,7 @@
 // All the wells of one pumping test.
 import ./drawdown { Drawdown }
 import ./reading { Reading }
-import ./well { Filing, Status, Well }
+import ./well { Filing, Status, Well, after_filing }
 
 const max_wells = 2_000
 
@@ -100,13 +100,6 @@ pub fn Site.check_logger(self, id: WellId) fails Refusal {
   claim succeeds == @takes_logger(id)
 
   if not @wells.has(id) and @wells.size >= max_wells_for_new_logger { fail :too_many_wells }
-}
-
-// What `Well.file` makes of a record, for claims.
-pub fn after_filing(well: Well, reading: Reading) -> (Well, Filing) {
-  var after = copy well
-  filing = after.file(reading)
-  (after, filing)
 }
 
 // Loggers report while the pump runs, so a well needn't be registered yet.

@@ -91,6 +91,37 @@ pub fn Well.file(edit self, reading: Reading) -> Filing {
   :newest(replace(edit @latest, reading), declares_recovery)
 }
 
+// What `Well.file` makes of a record, for claims.
+pub fn after_filing(well: Well, reading: Reading) -> (Well, Filing) {
+  var after = copy well
+  filing = after.file(reading)
+  (after, filing)
+}
+
+// A logger's true count never wraps. This is how its readings relate, if it keeps a steady pace.
+spec fn is_taken_after(later: Reading, earlier: Reading, count: Int, interval: Int) -> Bool {
+  later.sequence == (earlier.sequence + count) % 65_536
+    and later.time == earlier.time + count * interval
+}
+
+// However many laps late a lost reading comes, it doesn't become the latest or declare recovery,
+// provided that one of the 32,000 that were taken after it is on file.
+pub proof fn lost_reading_stays_in_the_past(
+  well: Well,
+  lost: Reading,
+  heard: Reading,
+  interval: Size,
+  until_heard: Size,
+  until_latest: Size,
+) {
+  require interval >= 1 and until_heard <= 32_000
+  require well.filed.has(heard) and is_taken_after(heard, lost, until_heard, interval)
+  require well.latest is some(latest) and is_taken_after(latest, lost, until_latest, interval)
+
+  claim after_filing(well, lost).0.latest == well.latest
+  claim after_filing(well, lost).0.recovered_by == well.recovered_by
+}
+
 // What a status query shows of a well.
 pub data Status {
   drawdown: Drawdown?,

@@ -56,6 +56,30 @@ test "nor does a reading from then that was lost until now" {
   expect well.recovered_by is none
 }
 
+// How many readings a logger takes from one that's heard to the next, and in a minute.
+type Silence = Int where 1 <= it <= 32_000
+type Pace = Int where 1 <= it <= 1_000
+
+// The lost readings' numbers are on both sides of every edge, in each lap that has gone by.
+test "whatever its pace and losses, a logger's latest reading is the last that it took" (
+  pace: Pace,
+  silences: List<Silence>,
+) {
+  var well = Well.new(), count = 0
+  for silence in [32_000, 32_000] + silences {
+    count += silence
+    latest = Reading { ..taken(count), time: count * 60 / pace }
+    expect well.file(latest) is :newest(_, _)
+    for laps in 1..=count / 65_536 + 1 {
+      for ahead in [0, 1, 2, 500, 1_024, 1_025, 32_767, 32_768, 32_769, 65_535] {
+        lost = Size.of(count - laps * 65_536 + ahead) else continue
+        var after = copy well
+        expect after.file(Reading { ..taken(lost), time: lost * 60 / pace }) is not :newest(_, _)
+      }
+    }
+  }
+}
+
 test "a well that falls back and recovers again is declared once" {
   var well = registered()
   expect well.file(taken(1, level: 11_899)) is :newest(_, false)
