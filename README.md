@@ -38,7 +38,8 @@ A well is `unregistered`, `recovering` or `recovered`, and its status leaves out
 
 ## What's proved
 **One well's record** (src/well.stet, src/reading.stet, src/drawdown.stet)
-- A reading less than half the range behind the latest never replaces it, however often the counter has wrapped. A new one that's ahead always does, unless it's both over 1,024 ahead and timed earlier.
+- A reading less than half the range behind the latest never replaces it, however often the counter has wrapped. A new one that's ahead always does, unless it's timed earlier, and either by over an hour or while it's over 1,024 ahead.
+- A reading that was lost and comes laps late never replaces the latest or declares recovery, if one of the 32,000 taken after it is on file. That's proved for a steady pace of up to one reading a second, and only tested for a faster one.
 - Filing a reading adds it at the end, and loses or moves no other. A copy of a filed reading changes nothing.
 - Recovery is declared by the first reading that becomes the latest of a registered well with a residual drawdown of at most five percent, and by no other.
 - A declared recovery is never taken back or declared again.

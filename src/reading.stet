@@ -36,3 +36,9 @@ pub proof fn wrapping_keeps_order(earlier: Reading, later: Reading, count: Size,
 
   claim later.is_newer_than(earlier) and not earlier.is_newer_than(later)
 }
+
+// Whether this reading comes before `heard` by both number and time, and is nearer to it in time
+// than `newest` is. One from a clock that was reset is much further off.
+pub fn Reading.belongs_before(self, heard: Reading, newest: Reading) -> Bool {
+  heard.sequence -% @sequence < half_range and 0 <= heard.time - @time <= newest.time - heard.time
+}

@@ -4,6 +4,10 @@ must not panic
 import ./drawdown { Drawdown }
 import ./reading { Reading }
 
+// No counter goes a whole lap in this many seconds, so a clock that's set back by no more needs no
+// search of the file.
+const shortest_lap = 3_600
+
 pub type Well {
   pub readonly drawdown: Drawdown? = none,
   pub readonly filed: Set<Reading> = Set(),  // in order of arrival
@@ -48,6 +52,35 @@ pub fn Well.register(edit self, drawdown: Drawdown) {
   @drawdown = drawdown
 }
 
+// A reading that's a little ahead of the latest, but timed before it, may be from a clock that was
+// set back or from an earlier lap of the counter. The readings on file from that time tell which.
+fn Well.is_from_earlier_lap(self, reading: Reading, latest: Reading) -> Bool {
+  if latest.time - reading.time <= shortest_lap { return false }
+
+  // From the end, since the last lap is the likeliest and the file may hold dozens.
+  for at in reverse 0..@filed.size {
+    if reading.belongs_before(@filed.key_at(at), latest) { return true }
+  }
+
+  false
+}
+
+fn Well.is_superseded_by(self, reading: Reading) -> Bool {
+  spec is_ahead = if @latest is some(last) { reading.is_newer_than(last) } else { true }
+  spec is_long_before = @latest is some(last) and last.time - reading.time > 3_600
+  spec is_ahead_of_all = every heard in @filed {
+    0 < (Int(reading.sequence) - heard.sequence).floor_mod(65_536) < 32_768
+  }
+
+  // The file only holds back a reading that's timed over an hour before the latest, and not even
+  // that until the counter has gone half way round.
+  claim if result { is_ahead }
+  claim if is_ahead and (not is_long_before or is_ahead_of_all) { result }
+
+  latest = @latest else return true
+  reading.is_newer_than(latest) and not @is_from_earlier_lap(reading, latest)
+}
+
 // How a reading stood to the ones before it.
 pub type Filing =
   | duplicate
@@ -56,8 +89,7 @@ pub type Filing =
 
 pub fn Well.file(edit self, reading: Reading) -> Filing {
   spec is_copy = (old @filed).has(reading)
-  spec is_newest =
-    not is_copy and (if old @latest is some(last) { reading.is_newer_than(last) } else { true })
+  spec is_newest = not is_copy and (old self).is_superseded_by(reading)
 
   // The reading is filed last, and no other is added, moved or lost.
   claim every other: Reading {
@@ -81,8 +113,9 @@ pub fn Well.file(edit self, reading: Reading) -> Filing {
   claim @recovered_by == if result is :newest(_, true) { some(reading) } else { old @recovered_by }
 
   if @filed.has(reading) { return :duplicate }
+  is_newer = @is_superseded_by(reading)
   @filed.add(reading)
-  if @latest is some(latest) and not reading.is_newer_than(latest) { return :older(latest) }
+  if not is_newer and @latest is some(latest) { return :older(latest) }
 
   declares_recovery = @recovered_by is none
     and @drawdown is some(drawdown)

@@ -80,6 +80,26 @@ test "whatever its pace and losses, a logger's latest reading is the last that i
   }
 }
 
+test "a logger carries on if its clock is set back by hours, or reset, after several laps" {
+  var well = registered()
+  start = 1_800_000_000
+  for count in 0..=200_000 by 100 {
+    _ = well.file(Reading { ..taken(count), time: start + count })
+  }
+
+  time = each(start + 200_000 - each(1, 3_600, 9 * 3_600), 0, 946_684_800)
+  expect well.file(Reading { ..taken(200_001), time }) is :newest(_, false)
+  expect well.file(Reading { ..taken(200_002, level: 11_900), time: time + 1 }) is :newest(_, true)
+}
+
+test "one reading that's timed far in the future doesn't hold up the next" {
+  var well = Well.new()
+  for count in 0..=200_000 by 100 { _ = well.file(taken(count)) }
+
+  expect well.file(Reading { ..taken(200_001), time: Int.max_value() }) is :newest(_, _)
+  expect well.file(taken(200_002)) is :newest(_, _)
+}
+
 test "a well that falls back and recovers again is declared once" {
   var well = registered()
   expect well.file(taken(1, level: 11_899)) is :newest(_, false)
