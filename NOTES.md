@@ -3,6 +3,7 @@
 ## Open questions
 - **Is a level a height or a depth?** It's taken as a height, so pumping lowers it. A registration whose shut-off level isn't below its static level is refused, since with the two swapped a well would be announced at once. A logger that measures depth to water has to send negative numbers.
 - **What about a reading that's half the range or more behind, and was never filed?** By its number it looks ahead of the newest, and a level from early in the test would then send the crew home. So a reading that's timed before the newest counts as older if it's more than 1,024 ahead, or if it's timed over an hour before and fits in front of a reading on file from an earlier lap. Otherwise time doesn't order readings, so a logger's clock may be set back. One that's exactly 32,768 away isn't "less than half" behind, so it counts as ahead.
+- **Can a logger's clock be set back a long way during a test?** It can't always be told from a late reading. If it's set back while over 1,024 readings go unheard, or by more than the time of half a lap (9 hours at one reading a second) on a logger that has run that long, its readings count as older. That lasts until its clock catches up or its counter comes round, and the log warns that they're numbered after the latest. The other way about, a lost reading is still taken for a new one if its number is up to 1,024 ahead and none of the 32,000 taken after it was heard, as when the laptop is started a lap into the test. It may then announce the well wrongly. If clocks are never set back, ordering by time would close that gap.
 - **What if a logger restarts its counter, or is unheard for over 32,768 readings?** By the spec its readings may then count as older, and they do until the counter passes the newest. They're filed, and the log warns that they're timed after the newest.
 - **When did the pump stop?** A registration gives no time, so it stands for that moment: a reading filed before it never declares recovery, and the next one that becomes the latest can. If a logger's first readings to arrive are from before the water fell, and they come after the registration, the well is announced wrongly. So register a well once its status shows it drawn down.
 - **Should a crash risk a second announcement, or none?** None, as the spec forbids a second. If the server dies between saving a recovery and printing it, the well shows as recovered in its status and in the log at the next start, but isn't announced. The same can happen if it's stopped while the disk is failing, and the disk doesn't mend in the 5 s that a shutdown allows it.

@@ -216,6 +216,17 @@ test "nor does one that was lost until the counter had nearly come round to it a
   })
 }
 
+test "the log warns of a reading that's ahead, but is held back by its time" {
+  with_server(() => {
+    _ = radio("OW1 10 1800000000 10000")
+    since = checkpoint()
+    expect radio("OW1 1100 5 11990") == "OK OW1 1100\n"
+    expect since.log_lines() == [
+      `warn: reading counts as older, but is numbered after the latest well="OW1" sequence=1100 taken=5 mm=11990`,
+    ]
+  })
+}
+
 test "a well's levels can be corrected until it's announced" {
   with_server(() => {
     since = checkpoint()

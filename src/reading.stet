@@ -16,6 +16,10 @@ pub type Time = Int where it >= 0
 // alone can't tell, since it comes round again.
 pub data Reading { sequence: u16, time: Time, level: Level }
 
+pub fn Reading.is_numbered_after(self, other: Reading) -> Bool {
+  1 <= @sequence -% other.sequence <= half_range
+}
+
 pub fn Reading.is_newer_than(self, newest: Reading) -> Bool {
   // Each of these holds for counters that have wrapped any number of times.
   spec behind = (Int(newest.sequence) - @sequence).floor_mod(65_536)
@@ -24,8 +28,8 @@ pub fn Reading.is_newer_than(self, newest: Reading) -> Bool {
   claim if behind >= 32_768 and @time >= newest.time { result }
   claim if behind >= 32_768 and @time < newest.time { result == (65_536 - behind <= 1_024) }
 
-  step = @sequence -% newest.sequence
-  1 <= step <= if @time < newest.time { max_backdated_step } else { half_range }
+  @is_numbered_after(newest)
+    and (@time >= newest.time or @sequence -% newest.sequence <= max_backdated_step)
 }
 
 // The same rule, for a logger that could count without wrapping: if two readings were taken fewer
