@@ -512,6 +512,23 @@ test "a shutdown doesn't wait for ever on a disk that stays broken, and announce
   })
 }
 
+test "a recovery that can't be printed isn't logged as announced" {
+  with_server(() => {
+    send_sigterm()
+    process = start_command("--data data --loggers 127.0.0.1:8091 --operator 127.0.0.1:8090")
+    wait(1s)
+    expect command("REGISTER OW1 12000 10000") == "OK\n"
+    process.close_output()
+    expect radio("OW1 1 100 11900") == "OK OW1 1\n"
+    expect command("STATUS OW1").contains(" recovered ")
+
+    process.signal(:term)
+    code = process.wait_for_exit(15s)
+    expect not process.stderr().contains("recovery announced")
+    expect process.stderr().contains(`error: recovery was never announced well="OW1"`) and code == 1
+  })
+}
+
 test "whatever fails, no acknowledged reading is lost and no well is announced twice" {
   with_server(() => {
     ids: List<Text> = ["OW1", "OW2"]
