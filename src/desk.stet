@@ -146,6 +146,10 @@ fn Clerk.announce_once_saved(edit self) -> Bool {
     @announcements_due == old @announcements_due
   }
 
+  // An announcement stays due until standard output has taken the end of its line.
+  claim (old @announcements_due).size - @announcements_due.size
+    == Stdout.write_unbuffered.calls.count(call => call.result is :done)
+
   if not journal.wait_until_saved() { return false }
 
   for (id, reading) in replace(edit @announcements_due, []) { report.announce(id, reading) }
