@@ -6,7 +6,7 @@
 - **Can a logger's clock be set back a long way during a test?** It can't always be told from a late reading. If it's set back while over 1,024 readings go unheard, or by more than the time of half a lap (9 hours at one reading a second) on a logger that has run that long, its readings count as older. That lasts until its clock catches up or its counter comes round, and the log warns that they're numbered after the latest. The other way about, a lost reading is still taken for a new one if its number is up to 1,024 ahead and none of the 32,000 taken after it was heard, as when the laptop is started a lap into the test. It may then announce the well wrongly. If clocks are never set back, ordering by time would close that gap.
 - **What if a logger restarts its counter, or is unheard for over 32,768 readings?** By the spec its readings may then count as older, and they do until the counter passes the newest. They're filed, and the log warns that they're timed after the newest.
 - **When did the pump stop?** A registration gives no time, so it stands for that moment: a reading filed before it never declares recovery, and the next one that becomes the latest can. If a logger's first readings to arrive are from before the water fell, and they come after the registration, the well is announced wrongly. So register a well once its status shows it drawn down.
-- **Should a crash risk a second announcement, or none?** None, as the spec forbids a second. If the server dies between saving a recovery and printing it, the well shows as recovered in its status and in the log at the next start, but isn't announced. The same can happen if it's stopped while the disk is failing, and the disk doesn't mend in the 5 s that a shutdown allows it.
+- **Should a crash risk a second announcement, or none?** None, as the spec forbids a second. If the server dies between saving a recovery and printing it, the well shows as recovered in its status and in the log at the next start, but isn't announced. That's about a millisecond, unless the disk or standard output is stalled. The same happens if it's stopped while one of them is, and that doesn't mend in the 5 s that a shutdown allows it. The log then names the well, and the exit code is 1. So check STATUS after any restart.
 
 ## Rules that must always hold
 1. A reading less than half the range behind the newest never becomes my well's latest level, however often the counter has wrapped.
@@ -24,7 +24,8 @@
 - A recovered well stays recovered if its level falls again, and its readings are still filed.
 - There's room for 2,000 wells. Once there are 1,000, a new logger has to be registered before its readings are taken.
 - When memory or the disk is full, new readings get no reply, and the log says why. A month of readings from one logger, at one a second, takes about 100 MB of each.
-- A recovery isn't announced until it's on disk. If the disk is slow or failing, the announcement comes about a second after the disk has caught up, even if nobody sends anything more.
+- A recovery isn't announced until it's on disk. If the disk is slow or failing, or standard output is full or unread, the announcement comes about a second after that has caught up, even if nobody sends anything more. While it waits for standard output, the log warns of it and the server goes on serving.
+- If an announcement is printed to a file whose disk fills partway through the line, the whole line follows the part once there's room. If a terminal stalls partway through one, the line is finished, but the exit code is later 101.
 - A registration that's answered with `ERR unavailable` may have been saved. It's safe to send again.
 - The server won't start on data that's in use (exit code 3), or on a journal that's damaged or has a record that it can't replay (exit code 4). But after a kill or a power failure, damage to the last records that were synced looks like an unfinished write. They're dropped, and the log says so.
 - A line that isn't a command closes the operator's connection, and so does a day of silence.

@@ -13,7 +13,7 @@ import ./well { Status }
 const max_batch_size = 256  // This many requests can share one sync.
 const reminder_interval = 1s
 
-// How long a shutdown goes on trying to save a recovery that hasn't been announced.
+// How long a shutdown goes on trying to save and announce a recovery.
 const shutdown_grace = 5s
 const shutdown_retry_interval = 100ms
 
@@ -42,7 +42,11 @@ pub fn ask(request: Request) -> Reply {
   mailbox.call(Desk, request) catch _ { :refused(:unavailable) }
 }
 
-pub type Clerk { site: Site, announcements_due: List<(WellId, Reading)> = [] }
+pub type Clerk {
+  site: Site,
+  announcements_due: List<(WellId, Reading)> = [],
+  bytes_printed: Size = 0,  // of the first that's due
+}
   // Each announcement that's due is of the reading that declared its well's recovery.
   claim every due in @announcements_due { @site.record(due.0).recovered_by == due.1 }
 
@@ -82,18 +86,23 @@ pub fn Clerk.serve(edit self) {
 
   // The next start announces nothing from the journal, so this is the last chance.
   tasks.uncanceled(shutdown_grace, () => {
-    while not @announcements_due.is_empty() and not @announce_once_saved() {
+    while @owes_announcement() {
       // Without this, the proof that no well is announced twice needs a long search.
       invariant every id: WellId {
         if (old self).is_done_with(id) { @is_done_with(id) }
       }
 
-      if tasks.sleep(shutdown_retry_interval) is not :woke { break }
+      _ = @announce_once_saved()
+      if @owes_announcement() and tasks.sleep(shutdown_retry_interval) is not :woke { break }
     }
   })
+
+  for (id, reading) in @announcements_due { report.log_never_announced(id, reading) }
 }
 
-// A slow or failing disk may save a recovery after its batch has given up, and no logger or
+pub fn Clerk.owes_announcement(self) -> Bool { not @announcements_due.is_empty() }
+
+// The disk or standard output may catch up after a recovery's batch has given up, and no logger or
 // operator need ever call again.
 fn remind_clerk() {
   while tasks.sleep(reminder_interval) is :woke { _ = ask(:reminder) }
@@ -110,14 +119,16 @@ fn Clerk.answer_batch(edit self, requests: [Request]) -> List<Reply> {
     or every reply in result { reply == :refused(:unavailable) }
 
   // Once it's synced, each answer is passed on as it was given, and no announcement is left
-  // waiting.
+  // waiting, unless standard output didn't take one.
   claim if journal.wait_until_saved returned true {
     every at, call in Clerk.answer.calls {
       if call.result is some(reply) { result[at] == reply } else { result[at] is :refused(_) }
     }
   }
 
-  claim if journal.wait_until_saved returned true { @announcements_due.size == 0 }
+  claim not (journal.wait_until_saved returned true)
+    or @announcements_due.size == 0
+    or report.announce returned false
 
   // A reading that's accepted is on file.
   claim every at, request in requests {
@@ -132,27 +143,34 @@ fn Clerk.answer_batch(edit self, requests: [Request]) -> List<Reply> {
 
 // Returns whether every change so far is on disk. If not, the announcements stay due.
 fn Clerk.announce_once_saved(edit self) -> Bool {
+  spec was_due = old @announcements_due
+
   claim identical(@site, old @site)
   claim journal.wait_until_saved.calls.size == 1
   claim result == (journal.wait_until_saved returned true)
-  claim before report.announce(id, reading) {
+  claim before report.announce(id, reading, _) {
     journal.wait_until_saved returned true
-      and (old @announcements_due).get(report.announce.calls.size) == (id, reading)
-  }
-
-  claim if result {
-    report.announce.calls.size == (old @announcements_due).size and @announcements_due.size == 0
-  } else {
-    @announcements_due == old @announcements_due
+      and was_due.get(report.announce.calls.size) == (id, reading)
   }
 
   // An announcement stays due until standard output has taken the end of its line.
-  claim (old @announcements_due).size - @announcements_due.size
-    == Stdout.write_unbuffered.calls.count(call => call.result is :done)
+  claim @announcements_due
+    == was_due[Stdout.write_unbuffered.calls.count(call => call.result is :done)..]
+  claim if result {
+    @announcements_due.size == 0 or report.announce returned false
+  } else {
+    @announcements_due == was_due
+  }
 
   if not journal.wait_until_saved() { return false }
 
-  for (id, reading) in replace(edit @announcements_due, []) { report.announce(id, reading) }
+  var count = 0
+  for (id, reading) in @announcements_due {
+    if not report.announce(id, reading, edit @bytes_printed) { break }
+    count += 1
+  }
+
+  @announcements_due.remove_range(0, count)
   true
 }
 

@@ -61,12 +61,13 @@ fn serve_operator(address: net.Address) -> Bool {
 // The listeners stop first, then the clerk, and the journal last.
 fn serve_site(options: Options, edit clerk: Clerk) -> Bool {
   with Desk = mailbox.new() {
-    tasks.cancel_when_with(edit clerk, () => serve(options), lent => lent.serve())
+    has_served = tasks.cancel_when_with(edit clerk, () => serve(options), lent => lent.serve())
+    has_served and not clerk.owes_announcement()
   }
 }
 
 // The exit code is 2 for a bad option, 3 if the data is in use, 4 if it's damaged, and 1 for any
-// other failure.
+// other failure, such as stopping with a well still to announce.
 fn main() -> u8 {
   options = cli.read<Options>("recovery-watch")
   _serving = serving.begin()

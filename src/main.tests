@@ -509,6 +509,7 @@ test "a shutdown doesn't wait for ever on a disk that stays broken, and announce
     stopping = checkpoint()
     send_sigterm()
     expect checkpoint().at - stopping.at < 15_000 and since.output() == ""
+    expect since.was_logged(`recovery was never announced well="OW1"`) and since.exit_codes() == [1]
   })
 }
 
@@ -541,7 +542,8 @@ test "whatever fails, no acknowledged reading is lost and no well is announced t
     for at, id in ids {
       was_announced = since.output().contains("RECOVERED {id} ")
       if replies[at] != "" or was_announced {
-        expect was_announced
+        // The power may fail before a write that standard output refused is tried again.
+        expect was_announced or since.was_logged("announcement is waiting for standard output")
         expect command("STATUS {id}", connection: "later").contains(" recovered readings=1 ")
       }
 

@@ -1,12 +1,34 @@
 // What the crew is told about each well, on standard output and in the log.
 import logging
+import tasks
 import ./reading { Reading }
 import ./site { Site, WellId }
 import ./well { Filing }
 
-pub fn announce(id: WellId, reading: Reading) {
-  Console.print("RECOVERED {id} level={reading.level} time={reading.time}")
+const print_timeout = 100ms  // Requests wait this long for output that isn't being read.
+
+// Prints what's left of a well's line after `bytes_printed`, and returns whether it's all out.
+// `Console.print` won't do, since a server drops a line that its reader isn't ready for.
+pub fn announce(id: WellId, reading: Reading, edit bytes_printed: Size) -> Bool {
+  claim Stdout.write_unbuffered.calls.size == 1
+  claim result == (Stdout.write_unbuffered returned :done)
+
+  line = "RECOVERED {id} level={reading.level} time={reading.time}\n"
+  rest = line.bytes[bytes_printed..]
+  outcome = tasks.uncanceled(print_timeout, () => Stdout.write_unbuffered(rest, more_ms: 0))
+  if outcome is :torn(size) { bytes_printed += size }
+  if outcome is not :done {
+    log_reading(:warn, "announcement is waiting for standard output", id, reading)
+    return false
+  }
+
+  bytes_printed = 0
   log_reading(:info, "recovery announced", id, reading)
+  true
+}
+
+pub fn log_never_announced(id: WellId, reading: Reading) {
+  log_reading(:error, "recovery was never announced", id, reading)
 }
 
 // A crash can come between saving a recovery and announcing it, so this says where each well stood.
