@@ -1,5 +1,6 @@
 // These tests run the real main on a simulated network and clock.
 import bytes
+import codec
 import concurrency_check { Timing }
 import tasks
 import server/scenarios {
@@ -373,6 +374,32 @@ test "it also refuses a record that changes an announced well's levels" {
     changed = Drawdown { static_level: 13_000, shutoff_level: 10_000 }
     plant_records([bytes.encode(Entry.registered("OW1", changed))])
     expect refused_start() == 4
+  })
+}
+
+test "a journal in the first layout still opens, and shows the same statuses" {
+  records: List<Text> = [
+    "c28889414182a051c78219e02e191027",            // REGISTER A 12000 10000
+    "c28207414183447cd8c62bd319e02e19e80301",      // A 1 1000 12000
+    "c28207414183447cd8c62bd319102719881302",      // A 2 5000 10000
+    "c28207414283447cd8c62bd3191027198813198813",  // B 5000 5000 10000
+    "c28889414282a051c78219e02e191027",            // REGISTER B 12000 10000
+    "c28207414283447cd8c62bd319f82a19c41300",      // B 0 5060 11000
+  ]
+
+  with_server(() => {
+    send_sigterm()
+    plant_records(records.map(record => codec.from_hex(record) else panic("that isn't hex")))
+    since = checkpoint()
+    start([])
+    common = "time=5000 static=12000 shutoff=10000 residual=2000 percent=0.0"
+    expect command("STATUS") == """
+      OK 2
+      A recovered readings=2 level=10000 sequence=2 {common} recovered_at=1000
+      B recovering readings=2 level=10000 sequence=5000 {common}
+
+      """
+    expect command("REGISTER A 12000 10000") == "OK\n" and announcements(since) == ""
   })
 }
 
