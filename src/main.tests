@@ -242,6 +242,89 @@ test "a well's levels can be corrected until it's announced" {
   })
 }
 
+test "a backlog from before the shut-off time announces nothing, and a later reading does" {
+  with_server(() => {
+    since = checkpoint()
+    expect command("REGISTER A 12000 10000 5000") == "OK\n"
+    expect radio("A 1 1000 12000") == "OK A 1\n" and radio("A 2 5000 11900") == "OK A 2\n"
+    expect command("STATUS A")
+      == "OK 1\nA recovering readings=2 level=11900 sequence=2 time=5000"
+        + " static=12000 shutoff=10000 shutoff_at=5000 residual=100 percent=95.0\n"
+    expect announcements(since) == ""
+
+    restart(each(Stop.all))
+    expect radio("A 3 5001 11900") == "OK A 3\n"
+    expect command("REGISTER A 12000 10000 5000") == "OK\n"
+    expect command("REGISTER A 12000 10000 4000").starts_with("ERR already_recovered ")
+    expect command("REGISTER A 12000 10000").starts_with("ERR already_recovered ")
+    expect announcements(since) == "RECOVERED A level=11900 time=5001\n"
+  })
+}
+
+test "nor does a lost reading announce a well, if the laptop started a lap late" {
+  with_server(() => {
+    since = checkpoint()
+    expect radio("C 65000 65000 10000") == "OK C 65000\n"
+    expect command("REGISTER C 12000 10000 65000") == "OK\n"
+    expect radio("C 0 0 12000") == "OK C 0\n"
+    expect command("STATUS C").contains(" recovering readings=2 level=12000 sequence=0 ")
+    expect since.output() == ""
+    expect since.log_lines() == [
+      `info: sequence wrapped well="C" sequence=0 taken=0 mm=12000`,
+      `warn: reading would declare recovery, but isn't timed after the shut-off well="C" sequence=0 taken=0 mm=12000`,
+    ]
+  })
+}
+
+test "a time that a reading couldn't have is refused, and the connection stays open" {
+  with_server(() => {
+    expect command("REGISTER C 12000 10000 65000") == "OK\n"
+    for time in ["-1", "noon", "1.5", "9223372036854775808"] {
+      expect command("REGISTER C 12000 10000 {time}").starts_with("ERR bad_time ")
+      expect command("STATUS C").ends_with(" shutoff=10000 shutoff_at=65000\n")
+    }
+
+    for time in [0, Int.max_value()] {
+      expect command("REGISTER C 12000 10000 {time}") == "OK\n"
+      expect command("STATUS C").ends_with(" shutoff=10000 shutoff_at={time}\n")
+    }
+  })
+}
+
+test "a registration with no time removes the time" {
+  with_server(() => {
+    since = checkpoint()
+    expect command("REGISTER D 12000 10000 5000") == "OK\n"
+    expect command("REGISTER D 12000 10000") == "OK\n"
+    if each(false, true) { restart(:kill) }
+    expect radio("D 1 0 11900") == "OK D 1\n"
+    expect announcements(since) == "RECOVERED D level=11900 time=0\n"
+    expect not command("STATUS D").contains("shutoff_at")
+    expect command("REGISTER D 12000 10000 0").starts_with("ERR already_recovered ")
+  })
+}
+
+test "the log only warns of the shut-off time if nothing else stops a reading from declaring" {
+  with_server(() => {
+    since = checkpoint()
+    expect command("REGISTER A 12000 10000 5000") == "OK\n"
+    for datagram in [
+      "A 2 2000 11899",  // too low
+      "A 1 1000 12000",  // older
+      "A 3 3000 11900",
+      "A 3 3000 11900",  // a copy
+      "A 4 5001 11900",
+      "A 5 4000 11900",  // after the announcement
+    ] {
+      expect radio(datagram).starts_with("OK ")
+    }
+
+    expect since.log_lines().filter(line => line.starts_with("warn: ")) == [
+      `warn: reading would declare recovery, but isn't timed after the shut-off well="A" sequence=3 taken=3000 mm=11900`,
+    ]
+  })
+}
+
 test "a shutdown doesn't wait for an idle operator" {
   with_server(() => {
     expect command("STATUS") == "OK 0\n"
