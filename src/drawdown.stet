@@ -1,10 +1,16 @@
 // How far the pump lowered a well, and how much of that it has recovered.
 must not panic
 
+import ./reading { Time }
+
 // The water's height in millimetres above any fixed datum, so pumping lowers it.
 pub type Level = i32
 
-pub data Drawdown { static_level: Level, shutoff_level: Level } where shutoff_level < static_level
+pub data Drawdown {
+  static_level: Level,
+  shutoff_level: Level,
+  shutoff_time: Time? = none,  // when the pump stopped, if the operator has said
+} where shutoff_level < static_level
 
 // Returns none unless the pump lowered the water.
 pub fn Drawdown.between(static_level: Level, shutoff_level: Level) -> Drawdown? {

@@ -19,9 +19,12 @@ pub table Water | level: Int {
   above_static  | 12_100
 }
 
-pub table Survey | static_level: Int | shutoff_level: Int {
-  right          | 12_000            | 10_000
-  mistyped       | 12_001            | 10_000
+// A reading's time is its count, so there are readings before, at and after each shut-off time.
+pub table Survey | static_level: Int | shutoff_level: Int | shutoff_time: Int? {
+  right          | 12_000            | 10_000             | none
+  mistyped       | 12_001            | 10_000             | none
+  timed          | 12_000            | 10_000             | 65_535
+  timed_later    | 12_000            | 10_000             | 65_536
 }
 
 pub type Step =
@@ -33,7 +36,10 @@ pub type Step =
 
 pub fn Step.message(self) -> Text {
   match self {
-    :register(name, survey) => "REGISTER {name.name} {survey.static_level} {survey.shutoff_level}"
+    :register(name, survey) => {
+      line = "REGISTER {name.name} {survey.static_level} {survey.shutoff_level}"
+      if survey.shutoff_time is some(time) { "{line} {time}" } else { line }
+    }
     :send(name, turn, water) => "{name.name} {turn.count % 65_536} {turn.count} {water.level}"
     :status(name) => "STATUS {name.name}"
     :all_statuses => "STATUS"
@@ -96,6 +102,7 @@ fn ModelWell.hear(edit self, turn: Turn, water: Water) -> Bool {
   is_newest = @heard.all(((earlier, _)) => earlier.count < turn.count)
   @heard.push_unique((turn, water))
   survey = @survey else return false
+  if survey.shutoff_time is some(time) and turn.count <= time { return false }
   share_left =
     F64(survey.static_level - water.level) / F64(survey.static_level - survey.shutoff_level)
   if not is_newest or share_left > 0.05 or @recovered_at is not none { return false }
@@ -120,6 +127,7 @@ fn ModelWell.describe(self) -> Text {
 
   if @survey is some(survey) {
     text.add(" static={survey.static_level} shutoff={survey.shutoff_level}")
+    if survey.shutoff_time is some(time) { text.add(" shutoff_at={time}") }
     if latest is some((_, water)) {
       drawdown = survey.static_level - survey.shutoff_level
       residual = survey.static_level - water.level

@@ -21,6 +21,11 @@ pub type Well {
     @filed.has(reading) and @is_within_five_percent(reading)
   }
 
+  // No reading from while the pump ran, or before, sends the crew home.
+  claim if @recovered_by is some(reading) and @drawdown?.shutoff_time is some(shutoff_time) {
+    reading.time > shutoff_time
+  }
+
   // A recovery is never taken back, so it can't be declared again.
   claim every method {
     if old @recovered_by is not none { @recovered_by == old @recovered_by }
