@@ -3,9 +3,8 @@
 ## Open questions
 - **Is a level a height or a depth?** It's taken as a height, so pumping lowers it. A registration whose shut-off level isn't below its static level is refused, since with the two swapped a well would be announced at once. A logger that measures depth to water has to send negative numbers.
 - **What about a reading that's half the range or more behind, and was never filed?** By its number it looks ahead of the newest, and a level from early in the test would then send the crew home. So a reading that's timed before the newest counts as older if it's more than 1,024 ahead, or if it's timed over an hour before and fits in front of a reading on file from an earlier lap. Otherwise time doesn't order readings, so a logger's clock may be set back. One that's exactly 32,768 away isn't "less than half" behind, so it counts as ahead.
-- **Can a logger's clock be set back a long way during a test?** It can't always be told from a late reading. If it's set back while over 1,024 readings go unheard, or by more than the time of half a lap (9 hours at one reading a second) on a logger that has run that long, its readings count as older. That lasts until its clock catches up or its counter comes round, and the log warns that they're numbered after the latest. The other way about, a lost reading is still taken for a new one if its number is up to 1,024 ahead and none of the 32,000 taken after it was heard, as when the laptop is started a lap into the test. It may then announce the well wrongly. If clocks are never set back, ordering by time would close that gap.
+- **Can a logger's clock be set back a long way during a test?** It can't always be told from a late reading. If it's set back while over 1,024 readings go unheard, or by more than the time of half a lap (9 hours at one reading a second) on a logger that has run that long, its readings count as older. That lasts until its clock catches up or its counter comes round, and the log warns that they're numbered after the latest. The other way about, a lost reading is still taken for a new one if its number is up to 1,024 ahead and none of the 32,000 taken after it was heard, as when the laptop is started a lap into the test. Unless the well has a shut-off time, it may then announce it wrongly. If clocks are never set back, ordering by time would close that gap.
 - **What if a logger restarts its counter, or is unheard for over 32,768 readings?** By the spec its readings may then count as older, and they do until the counter passes the newest. They're filed, and the log warns that they're timed after the newest. Meanwhile the well's status stands still and it isn't announced, for up to 9 hours at one reading a second, or 22 days at one a minute. The alternative is to let a later time overrule the number, which the spec forbids. For now, give such a logger a new id and register it again.
-- **When did the pump stop?** A registration gives no time, so it stands for that moment: a reading filed before it never declares recovery, and the next one that becomes the latest can. If a logger's first readings to arrive are from before the water fell, and they come after the registration, the well is announced wrongly. That can't be taken back, so register a well once its status shows it drawn down. The alternative is to wait for a reading outside the five percent first, but then a well that recovers before its logger is heard would never be announced. A corrected registration also waits for the next reading, so until then a well may show over 95 percent and still be `recovering`.
 - **Should a crash risk a second announcement, or none?** None, as the spec forbids a second. If the server dies between saving a recovery and printing it, the well shows as recovered in its status and in the log at the next start, but isn't announced. That's about a millisecond, unless the disk or standard output is stalled. The same happens if it's stopped while one of them is, and that doesn't mend in the 5 s that a shutdown allows it. The log then names the well, and the exit code is 1. So check STATUS after any restart.
 - **Should the server start on a journal that has lost its end after a crash?** It does, since after a kill or a power failure that looks like an unfinished write, and so may damage to the last records that were synced. They're dropped, and the log says so if part of one was left. If the reading that declared a recovery is among them, the well can be announced a second time. The alternative is to refuse to start after any crash that leaves part of a record.
 
@@ -13,13 +12,16 @@
 1. A reading less than half the range behind the newest never becomes my well's latest level, however often the counter has wrapped.
 2. A copy of a filed reading changes nothing, however late it comes.
 3. I'm never told that a well has recovered unless its latest level is within five percent of its drawdown at shut-off.
-4. I'm told as soon as a new latest level is within that five percent.
+4. I'm told as soon as a new reading becomes the latest and is within that five percent, if it's timed after any shut-off time that I've given.
 5. No well is announced twice, even if the laptop restarts.
 6. A reading that the server has acknowledged is never lost.
+7. If I've given a shut-off time, no reading timed at or before it announces my well.
+8. A shut-off time that got `OK` survives a restart.
 
 ## Other rules
 - A copy has the same logger, sequence number, time and level. A reading that repeats only the latest one's number is filed as older.
 - Readings are filed for a well that isn't registered yet.
+- A registration, corrected or not, waits for the next reading. One that's already filed never declares recovery, so until then a well may show over 95 percent and still be `recovering`.
 - An older reading never declares recovery, even if its level is within five percent.
 - Water above its static level counts as recovered. The percentage is rounded down to a tenth, and may be below 0 or above 100.
 - A recovered well stays recovered if its level falls again, and its readings are still filed.

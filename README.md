@@ -10,7 +10,7 @@ In the field, give `--loggers` the address of the radio link. Nobody signs in, s
 To try it, from another bash shell:
 
     exec 3<>/dev/tcp/127.0.0.1/7401
-    echo "REGISTER OW1 12000 10000" >&3; head -1 <&3
+    echo "REGISTER OW1 12000 10000 1799312340" >&3; head -1 <&3
     echo "OW1 65535 1799312400 11000" >/dev/udp/127.0.0.1/7400
     echo "OW1 0 1799312460 11900" >/dev/udp/127.0.0.1/7400
     sleep 1; echo "STATUS OW1" >&3; head -2 <&3
@@ -28,20 +28,25 @@ Everything is text, and a datagram or a command is at most 256 bytes. A well goe
 
 | Command | What it does |
 |-|-|
-| `REGISTER id static shut-off` | Gives a well its two levels. Send it again to correct them, until the well is announced. |
+| `REGISTER id static shut-off [time]` | Gives a well its two levels, and the time that the pump stopped. Send it again to correct them, until the well is announced. Each replaces the last one whole, so one with no time removes the time. |
 | `STATUS [id]` | Shows one well, or all of them. |
 | `READINGS id [skip]` | Lists up to 1,000 of a well's readings, after the first `skip`, as `sequence time level` in order of arrival. |
 
 A well is `unregistered`, `recovering` or `recovered`, and its status leaves out what isn't known yet:
 
-    OW1 recovered readings=2 level=11900 sequence=0 time=1799312460 static=12000 shutoff=10000 residual=100 percent=95.0 recovered_at=1799312460
+    OW1 recovered readings=2 level=11900 sequence=0 time=1799312460 static=12000 shutoff=10000 shutoff_at=1799312340 residual=100 percent=95.0 recovered_at=1799312460
+
+### The shut-off time
+Give it by the logger's clock. A reading that's timed at or before it is filed and may become the latest, but never declares recovery. The log warns of one that otherwise would have. A time that a reading couldn't have gets `ERR bad_time`.
+
+**With no time, a well that's still drawn down can be announced,** and that can't be taken back. Any reading that becomes the latest after the registration can then declare recovery, even one from before the water fell. That happens if a logger's backlog comes late, or if the laptop is started a lap of the counter into the test and a lost reading is resent.
 
 ## What's proved
 **One well's record** (src/well.stet, src/reading.stet, src/drawdown.stet)
 - A reading less than half the range behind the latest never replaces it, however often the counter has wrapped. A new one that's ahead always does, unless it's timed earlier, and either by over an hour or while it's over 1,024 ahead.
 - A reading that was lost and comes laps late never replaces the latest or declares recovery, if one of the 32,000 taken after it is on file. That's proved for a steady pace of up to one reading a second, and only tested for a faster one.
 - Filing a reading adds it at the end, and loses or moves no other. A copy of a filed reading changes nothing.
-- Recovery is declared by the first reading that becomes the latest of a registered well with a residual drawdown of at most five percent, and by no other.
+- Recovery is declared by the first reading that becomes the latest of a registered well with a residual drawdown of at most five percent, and by no other. If the well has a shut-off time, only readings timed after it count.
 - A declared recovery is never taken back or declared again.
 - At every level, the residual is exact and the percentage is rounded down by less than a tenth. The percentage never falls as the water rises, and is 95.0 or more exactly when the level is within that five percent.
 
@@ -50,7 +55,7 @@ These stop at the numbers. Reading them from a message, and writing them in a re
 **All the wells** (src/site.stet, src/desk.stet)
 - A reading or a registration changes only its own well, and a query or a refused request changes none. The exception is `unavailable`, which may be said of a change that was made.
 - The answer to a query is the status or the readings of the well that was asked for. The list of all wells has each once, in order of id.
-- A new reading or a registration is refused only if there's no room, the journal can't take it or sync it, or it would change an announced well's levels. It's never taken without room. A copy needs no room, and isn't written to the journal.
+- A new reading or a registration is refused only if there's no room, the journal can't take it or sync it, or it would change an announced well's registration. It's never taken without room. A copy needs no room, and isn't written to the journal.
 
 These stop at the task that owns the wells. That each answer reaches the right caller is only tested, and so is the measuring of memory.
 

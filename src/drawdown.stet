@@ -1,4 +1,4 @@
-// How far the pump lowered a well, and how much of that it has recovered.
+// How far the pump lowered a well and when it stopped, and how much the well has recovered.
 must not panic
 
 import ./reading { Time }
@@ -13,13 +13,25 @@ pub data Drawdown {
 } where shutoff_level < static_level
 
 // Returns none unless the pump lowered the water.
-pub fn Drawdown.between(static_level: Level, shutoff_level: Level) -> Drawdown? {
+pub fn Drawdown.between(
+  static_level: Level,
+  shutoff_level: Level,
+  shutoff_time: Time?,
+) -> Drawdown? {
   claim (result is none) == (shutoff_level >= static_level)
   claim if result is some(drawdown) {
-    drawdown.static_level == static_level and drawdown.shutoff_level == shutoff_level
+    drawdown.static_level == static_level
+      and drawdown.shutoff_level == shutoff_level
+      and drawdown.shutoff_time == shutoff_time
   }
 
-  if shutoff_level < static_level { Drawdown { static_level, shutoff_level } } else { none }
+  if shutoff_level >= static_level { return none }
+  Drawdown { static_level, shutoff_level, shutoff_time }
+}
+
+// With no shut-off time, the pump is taken to have stopped before any reading that's still to come.
+pub fn Drawdown.is_after_shutoff(self, time: Time) -> Bool {
+  if @shutoff_time is some(shutoff_time) { time > shutoff_time } else { true }
 }
 
 fn Drawdown.at_shutoff(self) -> Int { Int(@static_level) - @shutoff_level }

@@ -670,13 +670,16 @@ test "whatever fails, an acknowledged correction or late reading is kept" {
     expect command("REGISTER OW1 11000 10000") == "OK\n"
     expect radio("OW1 5 150 10500") == "OK OW1 5\n"
     (corrected, late) = simulate(
-      () => tasks.all(() => command("REGISTER OW1 12000 10000"), () => radio("OW1 4 140 10400"))
+      () => tasks.all(() => command("REGISTER OW1 12000 10000 150"), () => radio("OW1 4 140 10400"))
     )
     power_loss()
     start([])
     status = command("STATUS OW1", connection: "later")
     expect status.contains(" level=10500 ")
-    if corrected == "OK\n" { expect status.contains(" static=12000 ") }
+    if corrected == "OK\n" {
+      expect status.contains(" static=12000 shutoff=10000 shutoff_at=150 ")
+    }
+
     if late != "" {
       expect command("READINGS OW1", connection: "later") == "OK 2\n5 150 10500\n4 140 10400\n"
     }

@@ -13,7 +13,7 @@ pub fn parse_reading(datagram: [u8]) -> (WellId, Reading)? {
   [id, sequence, time, level] = (try datagram.utf8()).words().list()[..] else return none
   reading = Reading {
     sequence: try u16.of(try sequence.to_int()),
-    time: try Time.of(try time.to_int()),
+    time: try parse_time(time),
     level: try parse_level(level),
   }
 
@@ -25,9 +25,10 @@ pub fn acknowledgment(id: WellId, reading: Reading) -> Text { "OK {id} {reading.
 // ## The operator
 
 pub table BadCommand | message: Str {
-  unknown_command    | "the commands are REGISTER id static shut-off, STATUS [id], READINGS id [skip]"
+  unknown_command    | "the commands are REGISTER id static shut-off [time], STATUS [id], READINGS id [skip]"
   bad_id             | "an id is 1 to 32 letters, digits, dots, dashes or underscores"
   bad_level          | "a level is a whole number of millimetres"
+  bad_time           | "a time is a whole number of seconds since 1970"
   bad_skip           | "the number to skip is a whole number from 0"
   no_drawdown        | "the level at shut-off has to be below the static level"
 }
@@ -36,7 +37,9 @@ pub fn parse_command(line: [u8]) -> Request fails BadCommand {
   text = line.utf8() else fail :unknown_command
   match text.words().list() {
     ["REGISTER", id, static_level, shutoff_level] =>
-      :register(parse_id(id), parse_drawdown(static_level, shutoff_level))
+      :register(parse_id(id), parse_drawdown(static_level, shutoff_level, none))
+    ["REGISTER", id, static_level, shutoff_level, time] =>
+      :register(parse_id(id), parse_drawdown(static_level, shutoff_level, time))
     ["STATUS", id] => :status(parse_id(id))
     ["STATUS"] => :all_statuses
     ["READINGS", id] => :readings(parse_id(id), 0)
@@ -51,10 +54,19 @@ fn parse_skip(word: Str) -> Size? { Size.of(try word.to_int()) }
 
 fn parse_level(word: Str) -> Level? { Level.of(try word.to_int()) }
 
-fn parse_drawdown(static_word: Str, shutoff_word: Str) -> Drawdown fails BadCommand {
+fn parse_time(word: Str) -> Time? { Time.of(try word.to_int()) }
+
+fn parse_drawdown(static_word: Str, shutoff_word: Str, time_word: Str?) -> Drawdown
+    fails BadCommand {
   static_level = parse_level(static_word) else fail :bad_level
   shutoff_level = parse_level(shutoff_word) else fail :bad_level
-  Drawdown.between(static_level, shutoff_level) else fail :no_drawdown
+  shutoff_time = if time_word is some(word) {
+    some(parse_time(word) else fail :bad_time)
+  } else {
+    none
+  }
+
+  Drawdown.between(static_level, shutoff_level, shutoff_time) else fail :no_drawdown
 }
 
 pub fn error_line(code: Str, message: Str) -> Text { "ERR {code} {message}\n" }
@@ -80,6 +92,7 @@ fn status_line(id: WellId, status: Status) -> Text {
 
   if status.drawdown is some(drawdown) {
     line.add(" static={drawdown.static_level} shutoff={drawdown.shutoff_level}")
+    if drawdown.shutoff_time is some(time) { line.add(" shutoff_at={time}") }
     if status.latest?.level is some(level) {
       line.add(" residual={drawdown.residual(level)} percent={drawdown.percent_recovered(level)}")
     }

@@ -55,6 +55,16 @@ pub fn log_filing(id: WellId, reading: Reading, filing: Filing) {
       log_reading(:info, "sequence wrapped", id, reading)
     :newest(_, _) => {}
   }
+
+  // The time may be mistyped, or the logger's clock set back, which holds up the announcement.
+  if filing is :newest(_, :too_early) {
+    log_reading(
+      :warn,
+      "reading would declare recovery, but isn't timed after the shut-off",
+      id,
+      reading,
+    )
+  }
 }
 
 fn log_reading(level: logging.Level, message: LogLine, id: WellId, reading: Reading) {

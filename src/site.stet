@@ -60,7 +60,7 @@ pub fn Site.can_register(self, id: WellId, drawdown: Drawdown) -> Bool {
   if @wells.get(id) is some(well) { well.can_register(drawdown) } else { true }
 }
 
-// An announced well's levels can't change, and there's room for 2,000 wells.
+// An announced well's registration can't change, and there's room for 2,000 wells.
 pub spec fn Site.takes_registration(self, id: WellId, drawdown: Drawdown) -> Bool {
   well = @wells.get(id) else return @wells.size < 2_000
   well.recovered_by is none or well.drawdown == drawdown

@@ -42,7 +42,7 @@ pub fn Well.new() -> Well {
   Well {}
 }
 
-// The operator can correct a well's levels until its recovery has been declared by them.
+// The operator can correct a well's registration until its recovery has been declared by it.
 pub fn Well.can_register(self, drawdown: Drawdown) -> Bool {
   @recovered_by is none or @drawdown == drawdown
 }
@@ -86,15 +86,31 @@ fn Well.is_superseded_by(self, reading: Reading) -> Bool {
   reading.is_newer_than(latest) and not @is_from_earlier_lap(reading, latest)
 }
 
+// What a new latest reading means for the crew.
+pub type Verdict =
+  | nothing_new
+  | too_early  // only the shut-off time keeps it from declaring recovery
+  | recovered
+
+fn Well.judge(self, reading: Reading) -> Verdict {
+  drawdown = @drawdown else return :nothing_new
+  if @recovered_by is not none or not drawdown.is_recovered_at(reading.level) {
+    return :nothing_new
+  }
+
+  if drawdown.is_after_shutoff(reading.time) { :recovered } else { :too_early }
+}
+
 // How a reading stood to the ones before it.
-pub type Filing =
-  | duplicate
-  | older(latest: Reading)
-  | newest(previous: Reading?, declares_recovery: Bool)
+pub type Filing = duplicate | older(latest: Reading) | newest(previous: Reading?, verdict: Verdict)
 
 pub fn Well.file(edit self, reading: Reading) -> Filing {
   spec is_copy = (old @filed).has(reading)
   spec is_newest = not is_copy and (old self).is_superseded_by(reading)
+  spec would_declare =
+    is_newest and old @recovered_by is none and (old self).is_within_five_percent(reading)
+  spec is_too_early =
+    (old @drawdown)?.shutoff_time is some(shutoff_time) and reading.time <= shutoff_time
 
   // The reading is filed last, and no other is added, moved or lost.
   claim every other: Reading {
@@ -112,21 +128,21 @@ pub fn Well.file(edit self, reading: Reading) -> Filing {
   claim (result is :newest(_, _)) == is_newest
   claim @latest == if is_newest { some(reading) } else { old @latest }
 
-  // **Recovery.** It's declared by the first latest reading within five percent, and by no other.
-  claim (result is :newest(_, true))
-    == (is_newest and old @recovered_by is none and @is_within_five_percent(reading))
-  claim @recovered_by == if result is :newest(_, true) { some(reading) } else { old @recovered_by }
+  // **Recovery.** It's declared by the first latest reading that's within five percent and after
+  // any shut-off time, and by no other.
+  claim (result is :newest(_, :recovered)) == (would_declare and not is_too_early)
+  claim (result is :newest(_, :too_early)) == (would_declare and is_too_early)
+  claim @recovered_by
+    == if result is :newest(_, :recovered) { some(reading) } else { old @recovered_by }
 
   if @filed.has(reading) { return :duplicate }
   is_newer = @is_superseded_by(reading)
   @filed.add(reading)
   if not is_newer and @latest is some(latest) { return :older(latest) }
 
-  declares_recovery = @recovered_by is none
-    and @drawdown is some(drawdown)
-    and drawdown.is_recovered_at(reading.level)
-  if declares_recovery { @recovered_by = reading }
-  :newest(replace(edit @latest, reading), declares_recovery)
+  verdict = @judge(reading)
+  if verdict is :recovered { @recovered_by = reading }
+  :newest(replace(edit @latest, reading), verdict)
 }
 
 // What `Well.file` makes of a record, for claims.

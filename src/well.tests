@@ -7,9 +7,9 @@ fn taken(count: Size, level: Level = 10_000) -> Reading {
 
 test "a late reading is filed, and doesn't become the latest" {
   var well = Well.new()
-  expect well.file(taken(65_537)) == :newest(none, false)
+  expect well.file(taken(65_537)) == :newest(none, :nothing_new)
   expect well.file(taken(65_535)) == :older(taken(65_537))
-  expect well.file(taken(65_538)) == :newest(taken(65_537), false)
+  expect well.file(taken(65_538)) == :newest(taken(65_537), :nothing_new)
   expect well.status()
     == Status { drawdown: none, latest: taken(65_538), recovered_by: none, reading_count: 3 }
 }
@@ -88,8 +88,9 @@ test "a logger carries on if its clock is set back by hours, or reset, after sev
   }
 
   time = each(start + 200_000 - each(1, 3_600, 9 * 3_600), 0, 946_684_800)
-  expect well.file(Reading { ..taken(200_001), time }) is :newest(_, false)
-  expect well.file(Reading { ..taken(200_002, level: 11_900), time: time + 1 }) is :newest(_, true)
+  expect well.file(Reading { ..taken(200_001), time }) is :newest(_, :nothing_new)
+  expect well.file(Reading { ..taken(200_002, level: 11_900), time: time + 1 })
+    is :newest(_, :recovered)
 }
 
 test "one reading that's timed far in the future doesn't hold up the next" {
@@ -102,9 +103,9 @@ test "one reading that's timed far in the future doesn't hold up the next" {
 
 test "a well that falls back and recovers again is declared once" {
   var well = registered()
-  expect well.file(taken(1, level: 11_899)) is :newest(_, false)
-  expect well.file(taken(2, level: 11_900)) is :newest(_, true)
-  expect well.file(taken(3, level: 11_000)) is :newest(_, false)
-  expect well.file(taken(4, level: 12_000)) is :newest(_, false)
+  expect well.file(taken(1, level: 11_899)) is :newest(_, :nothing_new)
+  expect well.file(taken(2, level: 11_900)) is :newest(_, :recovered)
+  expect well.file(taken(3, level: 11_000)) is :newest(_, :nothing_new)
+  expect well.file(taken(4, level: 12_000)) is :newest(_, :nothing_new)
   expect well.recovered_by == taken(2, level: 11_900)
 }
