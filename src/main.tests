@@ -325,6 +325,77 @@ test "the log only warns of the shut-off time if nothing else stops a reading fr
   })
 }
 
+test "RESYNC frees a well whose logger has restarted its counter, each time that it does" {
+  with_server(() => {
+    since = checkpoint()
+    expect radio("B 5000 5000 10000") == "OK B 5000\n"
+    expect command("REGISTER B 12000 10000 5000") == "OK\n"
+    expect radio("B 0 5060 11000") == "OK B 0\n" and radio("B 1 5120 11950") == "OK B 1\n"
+    expect command("STATUS B").contains(" level=10000 ")
+    expect command("RESYNC B") == "OK\n"
+    resynced = "OK 1\nB recovering readings=3 level=11950 sequence=1 time=5120"
+      + " static=12000 shutoff=10000 shutoff_at=5000 residual=50 percent=97.5\n"
+    expect command("STATUS B") == resynced
+
+    restart(each(Stop.all))
+    expect radio("B 5000 5000 10000") == "OK B 5000\n" and command("STATUS B") == resynced
+    expect radio("B 4999 4940 10010") == "OK B 4999\n"
+    expect command("STATUS B") == resynced.replace("readings=3", "readings=4")
+    expect announcements(since) == ""
+    expect radio("B 2 5180 11960") == "OK B 2\n"
+    expect announcements(since) == "RECOVERED B level=11960 time=5180\n"
+
+    expect radio("B 0 5240 11970") == "OK B 0\n"
+    expect command("RESYNC B") == "OK\n"
+    expect radio("B 1 5300 11980") == "OK B 1\n"
+    expect command("STATUS B")
+      == "OK 1\nB recovered readings=7 level=11980 sequence=1 time=5300"
+        + " static=12000 shutoff=10000 shutoff_at=5000 residual=20 percent=99.0 recovered_at=5180\n"
+    expect announcements(since) == "RECOVERED B level=11960 time=5180\n"
+  })
+}
+
+test "it frees one whose clock was set back a long way, which may then need a new shut-off time" {
+  with_server(() => {
+    since = checkpoint()
+    expect radio("B 10 1800000000 10000") == "OK B 10\n"
+    expect command("REGISTER B 12000 10000 1800000000") == "OK\n"
+    expect radio("B 1100 5 11000") == "OK B 1100\n"
+    expect command("STATUS B").contains(" level=10000 ")
+    expect command("RESYNC B") == "OK\n"
+    expect radio("B 1101 6 11900") == "OK B 1101\n"
+    expect command("STATUS B").contains(" recovering readings=3 level=11900 ")
+
+    expect command("REGISTER B 12000 10000 5") == "OK\n"
+    expect radio("B 1102 7 11910") == "OK B 1102\n"
+    expect since.output() == "RECOVERED B level=11910 time=7\n"
+  })
+}
+
+test "a lost reading from before a logger restarted may pass for new, and a second RESYNC mends it" {
+  with_server(() => {
+    for datagram in ["B 500 5000 10000", "B 0 5060 11000"] { _ = radio(datagram) }
+
+    expect command("RESYNC B") == "OK\n"
+    for datagram in ["B 499 4940 10010", "B 1 5120 11500"] { _ = radio(datagram) }
+
+    expect command("STATUS B").contains(" level=10010 ")
+    expect command("RESYNC B") == "OK\n"
+    expect command("STATUS B").contains(" level=11500 ")
+  })
+}
+
+test "RESYNC needs a well with a reading, and a refused one isn't saved" {
+  with_server(() => {
+    expect command("RESYNC D").starts_with("ERR unknown_well ")
+    expect command("RESYNC D/").starts_with("ERR bad_id ")
+    expect command("STATUS") == "OK 0\n"
+    expect command("REGISTER D 12000 10000 5000") == "OK\n"
+    expect command("RESYNC D").starts_with("ERR no_readings ")
+    expect journal_size() == 1
+  })
+}
+
 test "a shutdown doesn't wait for an idle operator" {
   with_server(() => {
     expect command("STATUS") == "OK 0\n"
