@@ -757,6 +757,23 @@ test "whatever fails, an acknowledged correction or late reading is kept" {
   })
 }
 
+test "whatever fails, an acknowledged RESYNC is kept, and announces nothing" {
+  with_server(() => {
+    expect command("REGISTER OW1 12000 10000") == "OK\n"
+    for datagram in ["OW1 500 100 10000", "OW1 0 110 11950"] {
+      expect radio(datagram).starts_with("OK ")
+    }
+
+    since = checkpoint()
+    reply = simulate(() => command("RESYNC OW1"))
+    power_loss()
+    start([])
+    status = command("STATUS OW1", connection: "later")
+    expect status.contains(" recovering readings=2 ") and not since.output().contains("RECOVERED")
+    if reply == "OK\n" { expect status.contains(" level=11950 ") }
+  })
+}
+
 // Only the end of the process can lose an announcement, as NOTES.md says.
 test "whatever else fails, a well that shows as recovered has been announced" {
   with_server(() => {
@@ -827,6 +844,35 @@ test "it still does if it's restarted between steps" (runs: List<(List<Step>, St
   )
 }
 
+// Where a logger's counter and clock begin, each time that it's started.
+data LoggerStart { sequence: u16, time: u32 }
+
+test "however a logger restarts, after RESYNC its well follows it and is announced once" (
+  first: LoggerStart,
+  later: List<LoggerStart>,
+) {
+  with_server(() => {
+    since = checkpoint()
+    expect command("REGISTER OW1 12000 0") == "OK\n"
+    starts = [first] + later
+    var count = 0
+    for at, begun in starts {
+      for step in 0..3 {
+        // No two levels are the same, and the water is only back once the last start is reached.
+        count += 1
+        level = if at == later.size { 12_000 + count } else { -count }
+        (sequence, time) = ((Int(begun.sequence) + step) % 65_536, Int(begun.time) + step)
+        expect radio("OW1 {sequence} {time} {level}") == "OK OW1 {sequence}\n"
+        if step == 0 { expect command("RESYNC OW1") == "OK\n" }
+        expect command("STATUS OW1")
+          .contains(" readings={count} level={level} sequence={sequence} time={time} ")
+      }
+    }
+
+    expect announcements(since).count("RECOVERED OW1 ") == 1
+  })
+}
+
 test "some order of concurrent readings and queries explains every reply" {
   callers: List<List<Step>> = [
     [:send(:east, :before_wrap, :nearly), :send(:east, :at_wrap, :just_enough), :status(:east)],
@@ -834,6 +880,7 @@ test "some order of concurrent readings and queries explains every reply" {
     [:send(:east, :at_wrap, :just_enough), :status(:east), :send(:east, :last, :just_enough)],
     [:register(:east, :right), :status(:east), :register(:east, :mistyped), :status(:east)],
     [:send(:west, :at_wrap, :just_enough), :readings(:east, false), :all_statuses],
+    [:resync(:east), :status(:east)],
   ]
 
   with_server(() => {

@@ -30,6 +30,7 @@ pub table Survey | static_level: Int | shutoff_level: Int | shutoff_time: Int? {
 pub type Step =
   | register(Name, Survey)
   | send(Name, Turn, Water)
+  | resync(Name)
   | status(Name)
   | all_statuses
   | readings(Name, skips_first: Bool)
@@ -41,6 +42,7 @@ pub fn Step.message(self) -> Text {
       if survey.shutoff_time is some(time) { "{line} {time}" } else { line }
     }
     :send(name, turn, water) => "{name.name} {turn.count % 65_536} {turn.count} {water.level}"
+    :resync(name) => "RESYNC {name.name}"
     :status(name) => "STATUS {name.name}"
     :all_statuses => "STATUS"
     :readings(name, skips_first) => "READINGS {name.name}{if skips_first { " 1" } else { "" }}"
@@ -50,6 +52,7 @@ pub fn Step.message(self) -> Text {
 data ModelWell {
   survey: Survey? = none,
   heard: List<(Turn, Water)> = [],
+  resynced_at: Size = 0,  // Only the readings from this place in `heard` on can be the latest.
   recovered_at: Int? = none,
 }
 
@@ -73,6 +76,12 @@ pub fn Model.reply_to(edit self, step: Step) -> Text {
       }
 
       "OK {name.name} {turn.count % 65_536}\n"
+    }
+    :resync(name) => {
+      edit well = @wells.get(name) else return unknown_well
+      if well.heard.is_empty() { return "ERR no_readings that well has no readings yet\n" }
+      well.resynced_at = well.heard.size - 1
+      "OK\n"
     }
     :status(name) => {
       well = @wells.get(name) else return unknown_well
@@ -99,8 +108,9 @@ fn listing(lines: [Text]) -> Text {
 
 // Returns whether the well is announced.
 fn ModelWell.hear(edit self, turn: Turn, water: Water) -> Bool {
-  is_newest = @heard.all(((earlier, _)) => earlier.count < turn.count)
-  @heard.push_unique((turn, water))
+  if @heard.has((turn, water)) { return false }
+  is_newest = @heard[@resynced_at..].all(((earlier, _)) => earlier.count < turn.count)
+  @heard.push((turn, water))
   survey = @survey else return false
   if survey.shutoff_time is some(time) and turn.count <= time { return false }
   share_left =
@@ -120,7 +130,7 @@ fn ModelWell.describe(self) -> Text {
   }
 
   var text = "{stage} readings={@heard.size}"
-  latest = @heard.sorted_by(((turn, _)) => -turn.count).first()
+  latest = @heard[@resynced_at..].sorted_by(((turn, _)) => -turn.count).first()
   if latest is some((turn, water)) {
     text.add(" level={water.level} sequence={turn.count % 65_536} time={turn.count}")
   }
