@@ -29,6 +29,7 @@ Everything is text, and a datagram or a command is at most 256 bytes. A well goe
 | Command | What it does |
 |-|-|
 | `REGISTER id static shut-off [time]` | Gives a well its two levels, and the time that the pump stopped. Send it again to correct them, until the well is announced. Each replaces the last one whole, so one with no time removes the time. |
+| `RESYNC id` | Makes the well's last filed reading, the last in `READINGS`, its latest, whatever its number and time. The reply is `OK` once that's on disk, or `ERR unknown_well` or `ERR no_readings`. |
 | `STATUS [id]` | Shows one well, or all of them. |
 | `READINGS id [skip]` | Lists up to 1,000 of a well's readings, after the first `skip`, as `sequence time level` in order of arrival. |
 
@@ -41,26 +42,35 @@ Give it by the logger's clock. A reading that's timed at or before it is filed a
 
 **With no time, a well that's still drawn down can be announced,** and that can't be taken back. Any reading that becomes the latest after the registration can then declare recovery, even one from before the water fell. That happens if a logger's backlog comes late, or if the laptop is started a lap of the counter into the test and a lost reading is resent.
 
+### When a logger restarts
+If a logger's counter restarts, as it may with a new battery, or its clock is set back a long way, the server takes its new readings for late ones. They're filed, but the well's level stands still. The log warns that a `reading counts as older`, or only notes a `late reading` if both its number and its time went back. Check that the last in `READINGS` is one that the logger has just taken, send `RESYNC id`, and check `STATUS`. Later readings are judged against that one. `RESYNC` never declares recovery itself, so the well waits for the next reading, and a recovered well stays recovered.
+
+If the clock was changed, also register the well again, with the shut-off time by the new clock.
+
+**A lost reading from before the logger restarted may still be taken for a new one,** and hold the well up again. Wait for the logger's next reading, and send `RESYNC` again. Like any new latest reading, the lost one can declare recovery if it's within five percent and timed after the shut-off time. Once a clock has been set back, one from before the water fell may be both.
+
 ## What's proved
 **One well's record** (src/well.stet, src/reading.stet, src/drawdown.stet)
-- A reading less than half the range behind the latest never replaces it, however often the counter has wrapped. A new one that's ahead always does, unless it's timed earlier, and either by over an hour or while it's over 1,024 ahead.
+- A reading less than half the range behind the latest never replaces it, however often the counter has wrapped, except by `RESYNC`. A new one that's ahead always does, unless it's timed earlier, and either by over an hour or while it's over 1,024 ahead.
 - A reading that was lost and comes laps late never replaces the latest or declares recovery, if one of the 32,000 taken after it is on file. That's proved for a steady pace of up to one reading a second, and only tested for a faster one.
 - Filing a reading adds it at the end, and loses or moves no other. A copy of a filed reading changes nothing.
-- Recovery is declared by the first reading that becomes the latest of a registered well with a residual drawdown of at most five percent, and by no other. If the well has a shut-off time, only readings timed after it count.
+- `RESYNC` makes the last filed reading the latest, and changes nothing else.
+- Recovery is declared by the first reading that becomes the latest of a registered well as it arrives, with a residual drawdown of at most five percent, and by no other. If the well has a shut-off time, only readings timed after it count.
 - A declared recovery is never taken back or declared again.
 - At every level, the residual is exact and the percentage is rounded down by less than a tenth. The percentage never falls as the water rises, and is 95.0 or more exactly when the level is within that five percent.
 
 These stop at the numbers. Reading them from a message, and writing them in a reply, are only tested.
 
 **All the wells** (src/site.stet, src/desk.stet)
-- A reading or a registration changes only its own well, and a query or a refused request changes none. The exception is `unavailable`, which may be said of a change that was made.
+- A reading, a registration or a `RESYNC` changes only its own well, and a query or a refused request changes none. The exception is `unavailable`, which may be said of a change that was made.
+- No request but a well's own `RESYNC` makes an older reading its latest. That's refused only if the well has no readings, or the journal can't take it or sync it.
 - The answer to a query is the status or the readings of the well that was asked for. The list of all wells has each once, in order of id.
 - A new reading or a registration is refused only if there's no room, the journal can't take it or sync it, or it would change an announced well's registration. It's never taken without room. A copy needs no room, and isn't written to the journal.
 
 These stop at the task that owns the wells. That each answer reaches the right caller is only tested, and so is the measuring of memory.
 
 **The journal** (src/desk.stet, src/journal.stet, src/loggers.stet)
-- Every change to a well is written to the journal, including a late reading and a corrected registration. Replaying that record makes the same change.
+- Every change to a well is written to the journal, including a late reading, a corrected registration and a `RESYNC`. Replaying that record makes the same change.
 - Replaying rejects a record that can't be read or applied.
 - That task accepts and shows nothing until the journal has said that it's synced. A logger is only acknowledged for the reading that it sent, and only if that task accepted it.
 
@@ -76,7 +86,7 @@ The printed line is only tested. So is trying again after the disk or standard o
 ## What's only tested
 Besides what's named above, the log and concurrent callers are only tested.
 - src/main.tests runs the whole server on a simulated network and disk. It compares replies and announcements with a plain model (src/model.tests), across restarts and with concurrent callers. It also injects faults, and starts the server on data that's damaged or in use.
-- test/run.stet takes the built server through three wraps, a kill and the most wells. test/memory.stet fills its memory, and test/slow_output.stet leaves its output unread.
+- test/run.stet takes the built server through three wraps, a kill, a `RESYNC` and the most wells. test/memory.stet fills its memory, and test/slow_output.stet leaves its output unread.
 
 Ids, numbers and a registration's two levels are checked at run time, as they're read from a message or from the journal.
 

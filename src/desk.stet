@@ -20,6 +20,7 @@ const shutdown_retry_interval = 100ms
 pub type Request =
   | register(WellId, Drawdown)
   | file(WellId, Reading)
+  | resync(WellId)
   | status(WellId)
   | all_statuses
   | readings(WellId, skip: Size)
@@ -204,7 +205,21 @@ fn Clerk.answer(edit self, request: Request) -> Reply fails Refusal {
       and every journal.append(entry) returned _ { entry == :registered(id, drawdown) }
   }
 
-  claim if succeeds and request is :file(_, _) | :register(_, _) { result is :done }
+  // **Resyncs.** It goes for those too, and a well that has a reading is always allowed one.
+  claim if request is :resync(id) {
+    (journal.append called) == ((old @site).record(id).filed.size > 0)
+      and succeeds == (journal.append returned _)
+      and every journal.append(entry) returned _ { entry == :resynced(id) }
+  }
+
+  claim if succeeds and request is :file(_, _) | :register(_, _) | :resync(_) { result is :done }
+
+  // **Order.** Nothing but a well's own resync makes an older reading its latest.
+  claim every id: WellId {
+    if request != :resync(id) and (old @site).record(id).latest is some(was) {
+      @site.record(id).latest is some(now) and (now == was or now.is_newer_than(was))
+    }
+  }
 
   // **Announcements.** One falls due just when a well's recovery is declared, and none is dropped.
   claim every id: WellId {
@@ -222,7 +237,7 @@ fn Clerk.answer(edit self, request: Request) -> Reply fails Refusal {
   claim if succeeds and request is :file(id, reading) { @site.record(id).filed.has(reading) }
 
   // **Queries.** They append nothing, and show the well that was asked for.
-  claim if request is not :file(_, _) | :register(_, _) { journal.append never called }
+  claim if request is not :file(_, _) | :register(_, _) | :resync(_) { journal.append never called }
   claim if request is :status(id) {
     if @site.has_well(id) {
       succeeds and result == :statuses([(id, @site.status(id))])
@@ -257,6 +272,12 @@ fn Clerk.answer(edit self, request: Request) -> Reply fails Refusal {
       filing = @site.file(id, reading)
       report.log_filing(id, reading, filing)
       if filing is :newest(_, :recovered) { @announcements_due.push((id, reading)) }
+      :done
+    }
+    :resync(id) => {
+      @site.check_resync(id)
+      journal.append(:resynced(id))
+      @site.resync(id)
       :done
     }
     :status(id) => :statuses([(id, @site.status(id))])

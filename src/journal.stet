@@ -1,4 +1,4 @@
-// The file of every registration and reading, from which a restart rebuilds the wells.
+// The file of every registration, reading and resync, from which a restart rebuilds the wells.
 import bytes { Bytes }
 import logging
 import tasks
@@ -9,7 +9,7 @@ import ./site { Refusal, Site, WellId }
 
 const sync_timeout = 5s
 
-pub type Entry = registered(WellId, Drawdown) | filed(WellId, Reading)
+pub type Entry = registered(WellId, Drawdown) | filed(WellId, Reading) | resynced(WellId)
 pub Entry is Bytes
 
 // Replays the journal into `site`, and announces nothing.
@@ -28,6 +28,10 @@ pub fn after_entry(site: Site, entry: Entry) -> Site? {
       after.register(id, drawdown)
     }
     :filed(id, reading) => _ = after.file(id, reading)
+    :resynced(id) => {
+      if not after.can_resync(id) { return none }
+      after.resync(id)
+    }
   }
 
   after
@@ -49,6 +53,10 @@ fn replay(edit site: Site, record: [u8]) -> Bool {
       site.register(id, drawdown)
     }
     :filed(id, reading) => _ = site.file(id, reading)
+    :resynced(id) => {
+      if not site.can_resync(id) { return false }
+      site.resync(id)
+    }
   }
 
   true

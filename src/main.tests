@@ -531,6 +531,15 @@ test "it also refuses a record that changes an announced well's levels" {
   })
 }
 
+test "and one that resyncs a well with no readings" {
+  with_server(() => {
+    expect command("REGISTER OW1 12000 10000") == "OK\n"
+    send_sigterm()
+    plant_records([bytes.encode(Entry.resynced(each("OW1", "OW2")))])
+    expect refused_start() == 4
+  })
+}
+
 test "a journal in the first layout still opens, and shows the same statuses" {
   records: List<Text> = [
     "c28889414182a051c78219e02e191027",            // REGISTER A 12000 10000

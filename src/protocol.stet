@@ -25,7 +25,7 @@ pub fn acknowledgment(id: WellId, reading: Reading) -> Text { "OK {id} {reading.
 // ## The operator
 
 pub table BadCommand | message: Str {
-  unknown_command    | "the commands are REGISTER id static shut-off [time], STATUS [id], READINGS id [skip]"
+  unknown_command    | "the commands are REGISTER id static shut-off [time], RESYNC id, STATUS [id], READINGS id [skip]"
   bad_id             | "an id is 1 to 32 letters, digits, dots, dashes or underscores"
   bad_level          | "a level is a whole number of millimetres"
   bad_time           | "a time is a whole number of seconds since 1970"
@@ -40,6 +40,7 @@ pub fn parse_command(line: [u8]) -> Request fails BadCommand {
       :register(parse_id(id), parse_drawdown(static_level, shutoff_level, none))
     ["REGISTER", id, static_level, shutoff_level, time] =>
       :register(parse_id(id), parse_drawdown(static_level, shutoff_level, time))
+    ["RESYNC", id] => :resync(parse_id(id))
     ["STATUS", id] => :status(parse_id(id))
     ["STATUS"] => :all_statuses
     ["READINGS", id] => :readings(parse_id(id), 0)

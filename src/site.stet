@@ -21,6 +21,7 @@ pub fn is_well_id(text: Str) -> Bool {
 
 pub table Refusal   | message: Str {
   unknown_well      | "no such well"
+  no_readings       | "that well has no readings yet"
   too_many_wells    | "there's no room for another well"
   out_of_memory     | "there's no room for another reading"
   already_recovered | "its levels can't change once it has been announced"
@@ -111,6 +112,34 @@ pub fn Site.file(edit self, id: WellId, reading: Reading) -> Filing {
   claim if (old self).has_filed(id, reading) { identical(self, old self) }
 
   @wells.get_or_insert(id, Well.new()).file(reading)
+}
+
+pub fn Site.can_resync(self, id: WellId) -> Bool {
+  claim result == (@record(id).filed.size > 0)
+
+  @wells.get(id) is some(well) and well.filed.size > 0
+}
+
+pub fn Site.check_resync(self, id: WellId) fails Refusal {
+  claim succeeds == @can_resync(id)
+
+  if not @wells.has(id) { fail :unknown_well }
+  if not @can_resync(id) { fail :no_readings }
+}
+
+pub fn Site.resync(edit self, id: WellId) {
+  proved require @can_resync(id)
+
+  spec was = (old self).record(id)
+
+  claim @wells.get(id) is some(now)
+    and now.latest == was.filed.keys().last()
+    and identical(now.filed, was.filed)
+    and now.drawdown == was.drawdown
+    and now.recovered_by == was.recovered_by
+  claim @differs_only_at(id, old self)
+
+  @wells[id].resync()
 }
 
 pub fn Site.status(self, id: WellId) -> Status fails Refusal {

@@ -57,6 +57,16 @@ pub fn Well.register(edit self, drawdown: Drawdown) {
   @drawdown = drawdown
 }
 
+// A logger that has restarted looks just like late readings, so only the operator can ask for this.
+pub fn Well.resync(edit self) {
+  proved require @filed.size > 0
+
+  // The last reading in the file becomes the latest, and nothing else changes.
+  claim identical(self, Well { ..old self, latest: (old @filed).keys().last() })
+
+  @latest = @filed.key_at(@filed.size - 1)
+}
+
 // A reading that's a little ahead of the latest, but timed before it, may be from a clock that was
 // set back or from an earlier lap of the counter. The readings on file from that time tell which.
 fn Well.is_from_earlier_lap(self, reading: Reading, latest: Reading) -> Bool {

@@ -1,5 +1,5 @@
 // Runs the built server on real sockets and a real disk: a logger that wraps three times, a kill,
-// and then as many wells as the server allows.
+// a resync, and then as many wells as the server allows.
 import exec
 import net
 import settings
@@ -22,7 +22,7 @@ fn main() {
   port = settings.port("PORT") else panic("PORT isn't set")
   var server = Server.start(port)
   :ok(logger) = Udp.connect("127.0.0.1", port) else panic("no socket for the logger")
-  server.command("REGISTER OW1 200000 0", ["OK"])
+  server.command("REGISTER OW1 200000 0 0", ["OK"])
   for first in 0..reading_count by burst_size { send_burst(logger, first) }
 
   output = (Exec.stream(server.child, :output)?.next() else []).utf8_lossy()
@@ -32,8 +32,18 @@ fn main() {
   server = Server.start(port)
   for first in 0..reading_count by 10_000 { send_burst(logger, first) }
 
-  status = "OW1 recovered readings=200000 level=199999 sequence=3391 time=199999"
-    + " static=200000 shutoff=0 residual=1 percent=99.9 recovered_at=190000"
+  registration = "static=200000 shutoff=0 shutoff_at=0"
+  server.command("STATUS", [
+    "OK 1",
+    "OW1 recovered readings=200000 level=199999 sequence=3391 time=199999"
+      + " {registration} residual=1 percent=99.9 recovered_at=190000",
+  ])
+
+  send_datagram(logger, "OW1 0 200000 200000")
+  if next_datagram(logger) != "OK OW1 0\n" { panic("the restarted logger wasn't acknowledged") }
+  server.command("RESYNC OW1", ["OK"])
+  status = "OW1 recovered readings=200001 level=200000 sequence=0 time=200000"
+    + " {registration} residual=0 percent=100.0 recovered_at=190000"
   server.command("STATUS", ["OK 1", status])
 
   for number in 1..2_000 { server.command("REGISTER {number.zero_pad(32)} 1 0", ["OK"]) }
