@@ -76,17 +76,17 @@ These stop at the task that owns the wells. That each answer reaches the right c
 
 These are about one record or one batch of requests. That a restart replays every record in order, and refuses to serve if one is rejected, is only tested. So is surviving a kill, a power failure or a failing disk.
 
-**Announcements** (src/desk.stet)
+**Announcements** (src/desk.stet, src/report.stet)
 - A well is announced only after its recovery has been declared and synced, and with the reading that declared it. Whenever the task sees a sync succeed, it announces the recoveries that are waiting, for as long as standard output takes them.
-- An announcement keeps waiting until standard output has taken the end of its line.
+- An announcement keeps waiting until standard output has taken the end of its line. Each try starts from the task's count of the bytes that were taken, and leaves that count right.
 - No well is announced twice in one run, and none that was already recovered when the run began.
 
-The printed line is only tested. So is trying again after the disk or standard output has stalled, and at shutdown. A crash can lose an announcement, as NOTES.md says.
+The printed line is only tested, and so is keeping that count from one try to the next. So is trying again after the disk or standard output has stalled, and at shutdown. A crash can lose an announcement, as NOTES.md says.
 
 ## What's only tested
 Besides what's named above, the log and concurrent callers are only tested.
 - src/main.tests runs the whole server on a simulated network and disk. It compares replies and announcements with a plain model (src/model.tests), across restarts and with concurrent callers. It also injects faults, and starts the server on data that's damaged or in use.
-- test/run.stet takes the built server through three wraps, a kill, a `RESYNC` and the most wells. test/memory.stet fills its memory, and test/slow_output.stet leaves its output unread.
+- test/run.stet takes the built server through three wraps, a kill, a `RESYNC` and the most wells. test/memory.stet fills its memory, test/slow_output.stet leaves its output unread, and test/stalled_terminal.stet stalls it partway through a line.
 
 Ids, numbers and a registration's two levels are checked at run time, as they're read from a message or from the journal.
 

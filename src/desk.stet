@@ -163,10 +163,22 @@ fn Clerk.announce_once_saved(edit self) -> Bool {
     @announcements_due == was_due
   }
 
+  // A line that was cut off is taken up where it stopped, so its start is never printed twice.
+  claim before report.announce(_, _, printed) {
+    printed == if report.announce.calls.size == 0 { old @bytes_printed } else { 0 }
+  }
+
+  claim if report.announce never called { @bytes_printed == old @bytes_printed }
+  claim if last report.announce returned true { @bytes_printed == 0 }
+  claim every report.announce(_, _, printed) returned is_out { is_out or @bytes_printed == printed }
+
   if not journal.wait_until_saved() { return false }
 
   var count = 0
   for (id, reading) in @announcements_due {
+    // Without this, the proof of what stays due needs a long search.
+    invariant count == Stdout.write_unbuffered.calls.count(call => call.result is :done)
+
     if not report.announce(id, reading, edit @bytes_printed) { break }
     count += 1
   }
@@ -228,6 +240,8 @@ fn Clerk.answer(edit self, request: Request) -> Reply fails Refusal {
         or ((old @site).record(id).recovered_by is none
           and @site.record(id).recovered_by is not none))
   }
+
+  claim @bytes_printed == old @bytes_printed
 
   // **The file.** No reading is lost, and one that's accepted is there.
   claim every id: WellId {

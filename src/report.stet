@@ -7,13 +7,30 @@ import ./well { Filing }
 
 const print_timeout = 100ms  // Requests wait this long for output that isn't being read.
 
+fn announcement(id: WellId, reading: Reading) -> Text {
+  "RECOVERED {id} level={reading.level} time={reading.time}\n"
+}
+
 // Prints what's left of a well's line after `bytes_printed`, and returns whether it's all out.
 // `Console.print` won't do, since a server drops a line that its reader isn't ready for.
 pub fn announce(id: WellId, reading: Reading, edit bytes_printed: Size) -> Bool {
   claim Stdout.write_unbuffered.calls.size == 1
   claim result == (Stdout.write_unbuffered returned :done)
 
-  line = "RECOVERED {id} level={reading.level} time={reading.time}\n"
+  // It prints just what's left, and counts all that's taken of a line that isn't finished.
+  claim before Stdout.write_unbuffered(data, _) {
+    data == announcement(id, reading).bytes[old bytes_printed..]
+  }
+
+  claim every Stdout.write_unbuffered(_, _) returned outcome {
+    bytes_printed == match outcome {
+      :done => 0
+      :torn(size) => old bytes_printed + size
+      else => old bytes_printed
+    }
+  }
+
+  line = announcement(id, reading)
   rest = line.bytes[bytes_printed..]
   outcome = tasks.uncanceled(print_timeout, () => Stdout.write_unbuffered(rest, more_ms: 0))
   if outcome is :torn(size) { bytes_printed += size }

@@ -8,12 +8,16 @@ pub const burst_size = 100  // This many datagrams fit in a socket's buffer.
 
 pub type Server { pub child: exec.Child, operator: net.Conn, replies: streams.LineReader }
 
-pub fn Server.start(port: net.Port, settings: [exec.EnvVar] = []) -> Server {
+pub fn Server.start(
+  port: net.Port,
+  settings: [exec.EnvVar] = [],
+  output: exec.Stdio = :pipe,
+) -> Server {
   program = Env.get("PROGRAM") else panic("PROGRAM isn't set")
   address = "127.0.0.1:{port}"
   command =
     exec.any_program(program, ["--data", "data", "--loggers", address, "--operator", address])
-  options = exec.Start { output: :pipe, error: :file("log", :append), settings: copy settings }
+  options = exec.Start { output, error: :file("log", :append), settings: copy settings }
   :started(child) = exec.start(command, options) else panic("the server didn't start")
   if Exec.stream(child, :output)?.next() is none { panic("the server didn't start") }
   Server { child, operator: net.connect("127.0.0.1", port), replies: streams.LineReader.new(256) }
@@ -41,4 +45,29 @@ pub fn next_datagram(logger: net.Socket) -> Text {
   var reply = List<u8>()
   _ = tasks.limit_waits(30s, () => Udp.receive(logger, edit reply, 256))
   reply.utf8_lossy()
+}
+
+// Has every well recover, and only then reads standard output, which has to announce each in order.
+pub fn Server.recover_before_reading(edit self, port: net.Port, ids: [Text]) {
+  :ok(logger) = Udp.connect("127.0.0.1", port) else panic("no socket for the logger")
+  for id in ids { @command("REGISTER {id} 12000 10000", ["OK"]) }
+
+  for burst in ids.chunks(burst_size) {
+    for id in burst { send_datagram(logger, "{id} 1 1800000000 11900") }
+
+    for _ in burst {
+      if not next_datagram(logger).starts_with("OK ") { panic("a reading wasn't acknowledged") }
+    }
+  }
+
+  output = Exec.stream(@child, :output) else panic("there's no output")
+  var lines = streams.LineReader.new(256)
+  for number, id in ids {
+    has_line = tasks.limit_waits(30s, () => output.next_line(edit lines)) catch _ { false }
+    if not has_line { panic("only {number} of {ids.size} wells were announced") }
+    line = lines.line().utf8_lossy()
+    if line != "RECOVERED {id} level=11900 time=1800000000" {
+      panic("announcement {number} is wrong: {line}")
+    }
+  }
 }
