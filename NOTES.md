@@ -1,12 +1,7 @@
 # Notes
 
 ## Open questions
-- **Is a level a height or a depth?** It's taken as a height, so pumping lowers it. A registration whose shut-off level isn't below its static level is refused, since with the two swapped a well would be announced at once. A logger that measures depth to water has to send negative numbers.
-- **What about a reading that's half the range or more behind, and was never filed?** By its number it looks ahead of the newest, and a level from early in the test would then send the crew home. So a reading that's timed before the newest counts as older if it's more than 1,024 ahead, or if it's timed over an hour before and fits in front of a reading on file from an earlier lap. Otherwise time doesn't order readings, so a logger's clock may be set back. One that's exactly 32,768 away isn't "less than half" behind, so it counts as ahead.
-- **Can a logger's clock be set back a long way during a test?** It can't always be told from a late reading. If it's set back while over 1,024 readings go unheard, or by more than the time of half a lap (9 hours at one reading a second) on a logger that has run that long, its readings count as older. That lasts until RESYNC, or until its clock catches up or its counter comes round, and the log warns that they're numbered after the latest. The other way about, a lost reading is still taken for a new one if its number is up to 1,024 ahead and none of the 32,000 taken after it was heard, as when the laptop is started a lap into the test. Unless the well has a shut-off time, it may then announce it wrongly. If clocks are never set back, ordering by time would close that gap.
-- **What if a logger restarts its counter, or is unheard for over 32,768 readings?** By the spec its readings may then count as older, and they do until the counter passes the newest. They're filed, and the log warns that they're timed after the newest. Meanwhile the well's status stands still and it isn't announced, for up to 9 hours at one reading a second, or 22 days at one a minute. RESYNC ends that.
-- **Should a crash risk a second announcement, or none?** None, as the spec forbids a second. If the server dies between saving a recovery and printing it, the well shows as recovered in its status and in the log at the next start, but isn't announced. That's about a millisecond, unless the disk or standard output is stalled. The same happens if it's stopped while one of them is, and that doesn't mend in the 5 s that a shutdown allows it. The log then names the well, and the exit code is 1. So check STATUS after any restart.
-- **Should the server start on a journal that has lost its end after a crash?** It does, since after a kill or a power failure that looks like an unfinished write, and so may damage to the last records that were synced. They're dropped, and the log says so if part of one was left. If the reading that declared a recovery is among them, the well can be announced a second time. The alternative is to refuse to start after any crash that leaves part of a record.
+There are none.
 
 ## Rules that must always hold
 1. A reading less than half the range behind the newest never becomes my well's latest level, however often the counter has wrapped. Nothing but my RESYNC makes an older reading the latest, and it changes nothing else.
@@ -19,6 +14,8 @@
 8. A shut-off time or a RESYNC that got `OK` survives a restart.
 
 ## Other rules
+- A level is a height, so pumping lowers it, and a logger that measures depth to water has to send negative numbers. A registration whose shut-off level isn't below its static level is refused, since with the two swapped a well would be announced at once.
+- A reading that's half the range or more behind looks ahead of the newest by its number. So one that's timed before the newest counts as older if it's more than 1,024 ahead, or if it's timed over an hour before and fits in front of a reading on file from an earlier lap. Otherwise time doesn't order readings, so a logger's clock may be set back. One that's exactly 32,768 away isn't "less than half" behind, so it counts as ahead.
 - A copy has the same logger, sequence number, time and level. A reading that repeats only the latest one's number is filed as older.
 - Readings are filed for a well that isn't registered yet.
 - A registration, corrected or not, waits for the next reading. One that's already filed never declares recovery, so until then a well may show over 95 percent and still be `recovering`.
@@ -32,3 +29,10 @@
 - A registration or a RESYNC that's answered with `ERR unavailable` may have been saved. It's safe to send again.
 - The server won't start on data that's in use (exit code 3), or on a journal that's damaged or has a record that it can't replay (exit code 4).
 - A line that isn't a command closes the operator's connection, and so does a day of silence.
+
+### Limits
+- A logger's readings count as older if its clock is set back while over 1,024 readings go unheard, or by more than the time of half a lap (9 hours at one reading a second) on a logger that has run that long. That lasts until RESYNC, or until its clock catches up or its counter comes round, and the log warns that they're numbered after the latest.
+- A lost reading is taken for a new one if its number is up to 1,024 ahead and none of the 32,000 taken after it was heard, as when the laptop is started a lap into the test. Unless the well has a shut-off time, it may then announce it wrongly.
+- If a logger restarts its counter, or is unheard for over 32,768 readings, its readings may count as older until RESYNC, or until the counter passes the newest. They're filed, and the log warns if they're timed after the newest. Meanwhile the well's status stands still and it isn't announced, for up to 9 hours at one reading a second, or 22 days at one a minute.
+- A crash may lose an announcement, and never repeats one. If the server dies between saving a recovery and printing it, the well shows as recovered in its status and in the log at the next start, but isn't announced. That's about a millisecond, unless the disk or standard output is stalled. The same happens if it's stopped while one of them is, and that doesn't mend in the 5 s that a shutdown allows it. The log then names the well, and the exit code is 1. So check STATUS after any restart.
+- A journal that has lost its end after a crash still opens, since after a kill or a power failure that looks like an unfinished write, and so may damage to the last records that were synced. They're dropped, and the log says so if part of one was left. If the reading that declared a recovery is among them, the well can be announced a second time.
