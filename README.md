@@ -52,7 +52,7 @@ If the clock was changed, also register the well again, with the shut-off time b
 ## What's proved
 **One well's record** (src/well.stet, src/reading.stet, src/drawdown.stet)
 - A reading less than half the range behind the latest never replaces it, however often the counter has wrapped, except by `RESYNC`. A new one that's ahead always does, unless it's timed earlier, and either by over an hour or while it's over 1,024 ahead.
-- A reading that was lost and comes laps late never replaces the latest or declares recovery, if one of the 32,000 taken after it is on file. That's proved for a steady pace of up to one reading a second, and only tested for a faster one.
+- A reading that was lost and comes laps late never replaces the latest as it arrives, or declares recovery, if one of the 32,000 taken after it is on file. That's proved for a steady pace of up to one reading a second, and only tested for a faster one.
 - Filing a reading adds it at the end, and loses or moves no other. A copy of a filed reading changes nothing.
 - `RESYNC` makes the last filed reading the latest, and changes nothing else.
 - Recovery is declared by the first reading that becomes the latest of a registered well as it arrives, with a residual drawdown of at most five percent, and by no other. If the well has a shut-off time, only readings timed after it count.
