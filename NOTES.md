@@ -7,26 +7,29 @@ There are none.
 1. A reading less than half the range behind the newest never becomes my well's latest level, however often the counter has wrapped. Nothing but my RESYNC makes an older reading the latest, and it changes nothing else.
 2. A copy of a filed reading changes nothing, however late it comes.
 3. I'm never told that a well has recovered unless its latest level is within five percent of its drawdown at shut-off.
-4. I'm told as soon as a reading arrives that becomes the latest and is within that five percent, if it's timed after any shut-off time that I've given.
+4. If my well has no hold, I'm told as soon as a reading arrives that becomes the latest and is within that five percent, if it's timed after any shut-off time that I've given.
 5. No well is announced twice, even if the laptop restarts.
 6. A reading that the server has acknowledged is never lost.
 7. If I've given a shut-off time, no reading timed at or before it announces my well.
-8. A shut-off time or a RESYNC that got `OK` survives a restart.
+8. A shut-off time, a hold or a RESYNC that got `OK` survives a restart, and so does how long the well has held.
+9. A well with a hold is announced at the first new latest reading at which it has held that long, and never sooner.
+10. WAITING lists every well that hasn't recovered and no other, and changes nothing.
 
 ## Other rules
 - A level is a height, so pumping lowers it, and a logger that measures depth to water has to send negative numbers. A registration whose shut-off level isn't below its static level is refused, since with the two swapped a well would be announced at once.
 - A reading that's half the range or more behind looks ahead of the newest by its number. So one that's timed before the newest counts as older if it's more than 1,024 ahead, or if it's timed over an hour before and fits in front of a reading on file from an earlier lap. Otherwise time doesn't order readings, so a logger's clock may be set back. One that's exactly 32,768 away isn't "less than half" behind, so it counts as ahead.
 - A copy has the same logger, sequence number, time and level. A reading that repeats only the latest one's number is filed as older.
 - Readings are filed for a well that isn't registered yet.
-- A registration, corrected or not, waits for the next reading. One that's already filed never declares recovery, so until then a well may show over 95 percent and still be `recovering`.
-- An older reading never declares recovery, even if its level is within five percent.
+- A registration or a hold, corrected or not, waits for the next reading. One that's already filed never declares recovery, so until then a well may show over 95 percent, and have held long enough, and still be `recovering`.
+- An older reading never declares recovery, even if its level is within five percent, or it leaves the well held for long enough.
+- If two readings have the same time and one isn't good, no span that includes that time counts as held. A reading that's timed after the latest doesn't count until the latest has caught up with it.
 - Water above its static level counts as recovered. The percentage is rounded down to a tenth, and may be below 0 or above 100.
-- A recovered well stays recovered if its level falls again, and its readings are still filed.
+- A recovered well stays recovered if its level falls again, or a late reading shows that it hadn't held, and its readings are still filed.
 - There's room for 2,000 wells. Once there are 1,000, a new logger has to be registered before its readings are taken.
 - When memory or the disk is full, new readings get no reply, and the log says why. A month of readings from one logger, at one a second, takes about 100 MB of each.
 - A recovery isn't announced until it's on disk. If the disk is slow or failing, or standard output is full or unread, the announcement comes about a second after that has caught up, even if nobody sends anything more. While it waits for standard output, the log warns of it and the server goes on serving.
 - If an announcement is printed to a file whose disk fills partway through the line, the whole line follows the part once there's room. If a terminal stalls partway through one, the line is finished, but the exit code is later 101.
-- A registration or a RESYNC that's answered with `ERR unavailable` may have been saved. It's safe to send again.
+- A registration, a hold or a RESYNC that's answered with `ERR unavailable` may have been saved. It's safe to send again.
 - The server won't start on data that's in use (exit code 3), or on a journal that's damaged or has a record that it can't replay (exit code 4).
 - A line that isn't a command closes the operator's connection, and so does a day of silence.
 
