@@ -3,16 +3,22 @@ must not panic
 
 import ./drawdown { Drawdown }
 import ./reading { Reading }
+import ./timeline { Timeline }
 
 // No counter goes a whole lap in this many seconds, so a clock that's set back by no more needs no
 // search of the file.
 const shortest_lap = 3_600
+
+// How many seconds a well has to stay recovered before it's announced, up to a week. 0 is no hold.
+pub type Hold = Int where 0 <= it <= 604_800
 
 pub type Well {
   pub readonly drawdown: Drawdown? = none,
   pub readonly filed: Set<Reading> = Set(),  // in order of arrival
   pub readonly latest: Reading? = none,
   pub readonly recovered_by: Reading? = none,  // the reading that was announced
+  pub readonly hold: Hold = 0,
+  timeline: Timeline = Timeline.new(),  // of all that's filed, but only while there's a hold
 }
   claim if @latest is some(latest) { @filed.has(latest) }
 
@@ -35,9 +41,23 @@ spec fn Well.is_within_five_percent(self, reading: Reading) -> Bool {
   @drawdown is some(drawdown) and drawdown.is_within_five_percent(reading.level)
 }
 
+spec fn is_good(reading: Reading, drawdown: Drawdown) -> Bool {
+  drawdown.is_within_five_percent(reading.level)
+    and (if drawdown.shutoff_time is some(shutoff_time) { reading.time > shutoff_time })
+}
+
+// Whether every reading is good in a span of at least `seconds`, from one's time up to `until`.
+spec fn has_held(filed: Set<Reading>, drawdown: Drawdown, until: Int, seconds: Int) -> Bool {
+  seconds <= 0 or any start in filed {
+    until - start.time >= seconds and every reading in filed {
+      if start.time <= reading.time <= until { is_good(reading, drawdown) }
+    }
+  }
+}
+
 pub fn Well.new() -> Well {
   claim result.drawdown is none and result.filed.size == 0
-  claim result.latest is none and result.recovered_by is none
+  claim result.latest is none and result.recovered_by is none and result.hold == 0
 
   Well {}
 }
@@ -52,9 +72,42 @@ pub fn Well.can_register(self, drawdown: Drawdown) -> Bool {
 pub fn Well.register(edit self, drawdown: Drawdown) {
   require @can_register(drawdown)
 
-  claim identical(self, Well { ..old self, drawdown })
+  claim identical(self, Well { ..old self, drawdown, timeline: @timeline })
 
+  if @drawdown == drawdown { return }
   @drawdown = drawdown
+  @timeline = timeline_for(@hold, @filed, @drawdown)
+}
+
+// The same goes for its hold.
+pub fn Well.can_hold(self, hold: Hold) -> Bool { @recovered_by is none or @hold == hold }
+
+// This never declares recovery either.
+pub fn Well.set_hold(edit self, hold: Hold) {
+  require @can_hold(hold)
+
+  claim identical(self, Well { ..old self, hold, timeline: @timeline })
+
+  if @hold == 0 or hold == 0 { @timeline = timeline_for(hold, @filed, @drawdown) }
+  @hold = hold
+}
+
+fn is_high(reading: Reading, drawdown: Drawdown?) -> Bool {
+  drawdown is some(registered) and registered.is_recovered_at(reading.level)
+}
+
+fn timeline_for(hold: Hold, filed: Set<Reading>, drawdown: Drawdown?) -> Timeline {
+  var timeline = Timeline.new()
+  if hold == 0 { return timeline }
+  for reading in filed { timeline.add(reading.time, is_high(reading, drawdown)) }
+
+  timeline
+}
+
+// For how many seconds a well with a hold has held.
+fn Well.held(self) -> Int {
+  latest = @latest else return 0
+  @timeline.high_for(@drawdown?.shutoff_time, latest.time)
 }
 
 // A logger that has restarted looks just like late readings, so only the operator can ask for this.
@@ -108,7 +161,13 @@ fn Well.judge(self, reading: Reading) -> Verdict {
     return :nothing_new
   }
 
-  if drawdown.is_after_shutoff(reading.time) { :recovered } else { :too_early }
+  if drawdown.is_after_shutoff(reading.time) {
+    if @timeline.high_for(drawdown.shutoff_time, reading.time) >= @hold { return :recovered }
+  } else if @timeline.high_for(none, reading.time) >= @hold {
+    return :too_early
+  }
+
+  :nothing_new
 }
 
 // How a reading stood to the ones before it.
@@ -128,7 +187,7 @@ pub fn Well.file(edit self, reading: Reading) -> Filing {
   }
 
   claim @filed.keys() == if is_copy { (old @filed).keys() } else { (old @filed).keys() + [reading] }
-  claim @drawdown == old @drawdown
+  claim @drawdown == old @drawdown and @hold == old @hold
 
   // **Copies.** A copy changes nothing, however late it comes.
   claim (result is :duplicate) == is_copy
@@ -138,16 +197,25 @@ pub fn Well.file(edit self, reading: Reading) -> Filing {
   claim (result is :newest(_, _)) == is_newest
   claim @latest == if is_newest { some(reading) } else { old @latest }
 
-  // **Recovery.** It's declared by the first latest reading that's within five percent and after
-  // any shut-off time, and by no other.
-  claim (result is :newest(_, :recovered)) == (would_declare and not is_too_early)
-  claim (result is :newest(_, :too_early)) == (would_declare and is_too_early)
+  // **Recovery.** It's declared by the first latest reading that's within five percent, is after
+  // any shut-off time and leaves the well held for as long as its hold, and by no other.
+  claim (result is :newest(_, :recovered))
+    == (would_declare
+      and not is_too_early
+      and @drawdown is some(drawdown)
+      and has_held(@filed, drawdown, reading.time, @hold))
+  claim (result is :newest(_, :too_early))
+    == (would_declare
+      and is_too_early
+      and @drawdown is some(drawdown)
+      and has_held(@filed, Drawdown { ..drawdown, shutoff_time: none }, reading.time, @hold))
   claim @recovered_by
     == if result is :newest(_, :recovered) { some(reading) } else { old @recovered_by }
 
   if @filed.has(reading) { return :duplicate }
   is_newer = @is_superseded_by(reading)
   @filed.add(reading)
+  if @hold > 0 { @timeline.add(reading.time, is_high(reading, @drawdown)) }
   if not is_newer and @latest is some(latest) { return :older(latest) }
 
   verdict = @judge(reading)
@@ -192,6 +260,8 @@ pub data Status {
   latest: Reading?,
   recovered_by: Reading?,
   reading_count: Size,
+  hold: Hold = 0,
+  held: Int = 0,  // This is only worked out if there's a hold.
 }
 
 pub spec fn Status.shows(self, well: Well) -> Bool {
@@ -213,6 +283,8 @@ pub fn Well.status(self) -> Status {
     latest: @latest,
     recovered_by: @recovered_by,
     reading_count: @filed.size,
+    hold: @hold,
+    held: @held(),
   }
 }
 
