@@ -11,13 +11,15 @@ To try it, from another bash shell:
 
     exec 3<>/dev/tcp/127.0.0.1/7401
     echo "REGISTER OW1 12000 10000 1799312340" >&3; head -1 <&3
+    echo "HOLD OW1 600" >&3; head -1 <&3
     echo "OW1 65535 1799312400 11000" >/dev/udp/127.0.0.1/7400
     echo "OW1 0 1799312460 11900" >/dev/udp/127.0.0.1/7400
+    echo "OW1 1 1799313060 11920" >/dev/udp/127.0.0.1/7400
     sleep 1; echo "STATUS OW1" >&3; head -2 <&3
 
 The server announces the well on its standard output, and its log goes to standard error:
 
-    RECOVERED OW1 level=11900 time=1799312460
+    RECOVERED OW1 level=11920 time=1799313060
 
 ## The protocol
 Everything is text, and a datagram or a command is at most 256 bytes. A well goes by its logger's id, which is 1 to 32 letters, digits, dots, dashes or underscores. A level is the water's height in whole millimetres above any fixed datum, and fits in 32 bits with a sign. A time is in seconds since 1970.
@@ -29,18 +31,28 @@ Everything is text, and a datagram or a command is at most 256 bytes. A well goe
 | Command | What it does |
 |-|-|
 | `REGISTER id static shut-off [time]` | Gives a well its two levels, and the time that the pump stopped. Send it again to correct them, until the well is announced. Each replaces the last one whole, so one with no time removes the time. |
+| `HOLD id seconds` | Says how long the well has to stay recovered, from 0 to 604800. The reply is `OK` once that's on disk, or `ERR bad_hold` or `ERR unknown_well`. Once the well is announced, a different hold gets `ERR already_recovered`. |
 | `RESYNC id` | Makes the well's last filed reading, the last in `READINGS`, its latest, whatever its number and time. The reply is `OK` once that's on disk, or `ERR unknown_well` or `ERR no_readings`. |
 | `STATUS [id]` | Shows one well, or all of them. |
 | `READINGS id [skip]` | Lists up to 1,000 of a well's readings, after the first `skip`, as `sequence time level` in order of arrival. |
 
 A well is `unregistered`, `recovering` or `recovered`, and its status leaves out what isn't known yet:
 
-    OW1 recovered readings=2 level=11900 sequence=0 time=1799312460 static=12000 shutoff=10000 shutoff_at=1799312340 residual=100 percent=95.0 recovered_at=1799312460
+    OW1 recovered readings=3 level=11920 sequence=1 time=1799313060 static=12000 shutoff=10000 shutoff_at=1799312340 residual=80 percent=96.0 recovered_at=1799313060 hold=600
 
 ### The shut-off time
 Give it by the logger's clock. A reading that's timed at or before it is filed and may become the latest, but never declares recovery. The log warns of one that otherwise would have. A time that a reading couldn't have gets `ERR bad_time`.
 
 **With no time, a well that's still drawn down can be announced,** and that can't be taken back. Any reading that becomes the latest after the registration can then declare recovery, even one from before the water fell. That happens if a logger's backlog comes late, or if the laptop is started a lap of the counter into the test and a lost reading is resent.
+
+### The hold
+Every well starts with a hold of 0, which is none, so one stray reading can announce it. A well can be given a hold as soon as it has a reading or a registration, and `REGISTER` leaves its hold alone.
+
+A reading is *good* if it's within five percent and timed after any shut-off time, by the present registration. A well has *held* for the longest span, from some filed reading's time up to the latest's, in which every filed reading is good, both ends included. That goes by the readings' times, whatever order they came in, so a late one can shorten the span or lengthen it. A well with a hold is announced at the first reading that becomes its latest as it arrives and leaves it held for that long. No command, copy or older reading announces it. Its status ends with `hold=seconds`, and then `held=seconds` while it's `recovering`.
+
+**A silence between two good readings counts as held.** So two strays with nothing heard between them can still announce a well, and so can a good reading that's followed by a jump forward of the logger's clock.
+
+**After a clock is set back, old readings count where their times fall.** Old ones that aren't good hold the well up until the clock has passed them, and old good ones may count toward its hold.
 
 ### When a logger restarts
 If a logger's counter restarts, as it may with a new battery, or its clock is set back a long way, the server takes its new readings for late ones. They're filed, but the well's level stands still. The log warns that a `reading counts as older`, or only notes a `late reading` if both its number and its time went back. Check that the last in `READINGS` is one that the logger has just taken, send `RESYNC id`, and check `STATUS`. Later readings are judged against that one. `RESYNC` never declares recovery itself, so the well waits for the next reading, and a recovered well stays recovered.

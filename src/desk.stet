@@ -8,7 +8,7 @@ import ./journal
 import ./reading { Reading }
 import ./report
 import ./site { Refusal, Site, WellId }
-import ./well { Status }
+import ./well { Hold, Status }
 
 const max_batch_size = 256  // This many requests can share one sync.
 const reminder_interval = 1s
@@ -21,6 +21,7 @@ pub type Request =
   | register(WellId, Drawdown)
   | file(WellId, Reading)
   | resync(WellId)
+  | hold(WellId, Hold)
   | status(WellId)
   | all_statuses
   | readings(WellId, skip: Size)
@@ -188,6 +189,8 @@ fn Clerk.announce_once_saved(edit self) -> Bool {
 }
 
 fn Clerk.answer(edit self, request: Request) -> Reply fails Refusal {
+  spec is_change = request is :file(_, _) | :register(_, _) | :resync(_) | :hold(_, _)
+
   // **The journal.** The wells change just as the one entry that's appended says, or not at all.
   claim journal.append.calls.size <= 1
   claim every journal.append(entry) returned _ {
@@ -224,7 +227,14 @@ fn Clerk.answer(edit self, request: Request) -> Reply fails Refusal {
       and every journal.append(entry) returned _ { entry == :resynced(id) }
   }
 
-  claim if succeeds and request is :file(_, _) | :register(_, _) | :resync(_) { result is :done }
+  // **Holds.** And it goes for those.
+  claim if request is :hold(id, hold) {
+    (journal.append called) == (old @site).can_hold(id, hold)
+      and succeeds == (journal.append returned _)
+      and every journal.append(entry) returned _ { entry == :hold_set(id, hold) }
+  }
+
+  claim if succeeds and is_change { result is :done }
 
   // **Order.** Nothing but a well's own resync makes an older reading its latest.
   claim every id: WellId {
@@ -251,7 +261,7 @@ fn Clerk.answer(edit self, request: Request) -> Reply fails Refusal {
   claim if succeeds and request is :file(id, reading) { @site.record(id).filed.has(reading) }
 
   // **Queries.** They append nothing, and show the well that was asked for.
-  claim if request is not :file(_, _) | :register(_, _) | :resync(_) { journal.append never called }
+  claim if not is_change { journal.append never called }
   claim if request is :status(id) {
     if @site.has_well(id) {
       succeeds and result == :statuses([(id, @site.status(id))])
@@ -292,6 +302,12 @@ fn Clerk.answer(edit self, request: Request) -> Reply fails Refusal {
       @site.check_resync(id)
       journal.append(:resynced(id))
       @site.resync(id)
+      :done
+    }
+    :hold(id, hold) => {
+      @site.check_hold(id, hold)
+      journal.append(:hold_set(id, hold))
+      @site.set_hold(id, hold)
       :done
     }
     :status(id) => :statuses([(id, @site.status(id))])

@@ -1,4 +1,5 @@
-// The file of every registration, reading and resync, from which a restart rebuilds the wells.
+// The file of every registration, reading, resync and hold, from which a restart rebuilds the
+// wells.
 import bytes { Bytes }
 import logging
 import tasks
@@ -6,10 +7,16 @@ import server/wal
 import ./drawdown { Drawdown }
 import ./reading { Reading }
 import ./site { Refusal, Site, WellId }
+import ./well { Hold }
 
 const sync_timeout = 5s
 
-pub type Entry = registered(WellId, Drawdown) | filed(WellId, Reading) | resynced(WellId)
+pub type Entry =
+  | registered(WellId, Drawdown)
+  | filed(WellId, Reading)
+  | resynced(WellId)
+  | hold_set(WellId, Hold)
+
 pub Entry is Bytes
 
 // Replays the journal into `site`, and announces nothing.
@@ -31,6 +38,10 @@ pub fn after_entry(site: Site, entry: Entry) -> Site? {
     :resynced(id) => {
       if not after.can_resync(id) { return none }
       after.resync(id)
+    }
+    :hold_set(id, hold) => {
+      if not after.can_hold(id, hold) { return none }
+      after.set_hold(id, hold)
     }
   }
 
@@ -56,6 +67,10 @@ fn replay(edit site: Site, record: [u8]) -> Bool {
     :resynced(id) => {
       if not site.can_resync(id) { return false }
       site.resync(id)
+    }
+    :hold_set(id, hold) => {
+      if not site.can_hold(id, hold) { return false }
+      site.set_hold(id, hold)
     }
   }
 

@@ -3,7 +3,7 @@ import ./desk { Reply, Request }
 import ./drawdown { Drawdown, Level }
 import ./reading { Reading, Time }
 import ./site { WellId }
-import ./well { Status }
+import ./well { Hold, Status }
 
 pub const max_message_size = 256
 
@@ -25,10 +25,11 @@ pub fn acknowledgment(id: WellId, reading: Reading) -> Text { "OK {id} {reading.
 // ## The operator
 
 pub table BadCommand | message: Str {
-  unknown_command    | "the commands are REGISTER id static shut-off [time], RESYNC id, STATUS [id], READINGS id [skip]"
+  unknown_command    | "the commands are REGISTER id static shut-off [time], HOLD id seconds, RESYNC id, STATUS [id], READINGS id [skip]"
   bad_id             | "an id is 1 to 32 letters, digits, dots, dashes or underscores"
   bad_level          | "a level is a whole number of millimetres"
   bad_time           | "a time is a whole number of seconds since 1970"
+  bad_hold           | "a hold is a whole number of seconds from 0 to 604800"
   bad_skip           | "the number to skip is a whole number from 0"
   no_drawdown        | "the level at shut-off has to be below the static level"
 }
@@ -40,6 +41,7 @@ pub fn parse_command(line: [u8]) -> Request fails BadCommand {
       :register(parse_id(id), parse_drawdown(static_level, shutoff_level, none))
     ["REGISTER", id, static_level, shutoff_level, time] =>
       :register(parse_id(id), parse_drawdown(static_level, shutoff_level, time))
+    ["HOLD", id, seconds] => :hold(parse_id(id), parse_hold(seconds) else fail :bad_hold)
     ["RESYNC", id] => :resync(parse_id(id))
     ["STATUS", id] => :status(parse_id(id))
     ["STATUS"] => :all_statuses
@@ -52,6 +54,8 @@ pub fn parse_command(line: [u8]) -> Request fails BadCommand {
 fn parse_id(word: Str) -> WellId fails BadCommand { WellId.of(word) else fail :bad_id }
 
 fn parse_skip(word: Str) -> Size? { Size.of(try word.to_int()) }
+
+fn parse_hold(word: Str) -> Hold? { Hold.of(try word.to_int()) }
 
 fn parse_level(word: Str) -> Level? { Level.of(try word.to_int()) }
 
@@ -77,7 +81,7 @@ pub fn reply_lines(reply: Reply) -> Text {
     :done => "OK\n"
     :statuses(wells) => listing(wells.map(((id, status)) => status_line(id, status)))
     :readings(readings) => listing(readings.map(reading_line))
-    :refused(refusal) => error_line(refusal.name, refusal.message)
+    :refused(refusal) => error_line(refusal.code(), refusal.message)
   }
 }
 
@@ -100,5 +104,10 @@ fn status_line(id: WellId, status: Status) -> Text {
   }
 
   if status.recovered_by is some(reading) { line.add(" recovered_at={reading.time}") }
+  if status.hold > 0 {
+    line.add(" hold={status.hold}")
+    if status.stage() is :recovering { line.add(" held={status.held}") }
+  }
+
   line + "\n"
 }

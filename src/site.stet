@@ -1,7 +1,7 @@
 // All the wells of one pumping test.
 import ./drawdown { Drawdown }
 import ./reading { Reading }
-import ./well { Filing, Status, Well, after_filing }
+import ./well { Filing, Hold, Status, Well, after_filing }
 
 const max_wells = 2_000
 
@@ -25,7 +25,13 @@ pub table Refusal   | message: Str {
   too_many_wells    | "there's no room for another well"
   out_of_memory     | "there's no room for another reading"
   already_recovered | "its levels can't change once it has been announced"
+  hold_is_settled   | "its hold can't change once it has been announced"
   unavailable       | "the server is stopping, or can't save its data"
+}
+
+// To the operator, a settled hold is the same error as settled levels.
+pub fn Refusal.code(self) -> Str {
+  if self is :hold_is_settled { "already_recovered" } else { @name }
 }
 
 pub type Site { wells: Map<WellId, Well> = Map() }
@@ -84,9 +90,39 @@ pub fn Site.register(edit self, id: WellId, drawdown: Drawdown) {
     and identical(now.filed, was.filed)
     and now.latest == was.latest
     and now.recovered_by == was.recovered_by
+    and now.hold == was.hold
   claim @differs_only_at(id, old self)
 
   @wells.get_or_insert(id, Well.new()).register(drawdown)
+}
+
+pub fn Site.can_hold(self, id: WellId, hold: Hold) -> Bool {
+  claim result == (@has_well(id) and (@record(id).recovered_by is none or @record(id).hold == hold))
+
+  @wells.get(id) is some(well) and well.can_hold(hold)
+}
+
+pub fn Site.check_hold(self, id: WellId, hold: Hold) fails Refusal {
+  claim succeeds == @can_hold(id, hold)
+
+  if not @wells.has(id) { fail :unknown_well }
+  if not @can_hold(id, hold) { fail :hold_is_settled }
+}
+
+pub fn Site.set_hold(edit self, id: WellId, hold: Hold) {
+  proved require @can_hold(id, hold)
+
+  spec was = (old self).record(id)
+
+  claim @wells.get(id) is some(now)
+    and now.hold == hold
+    and identical(now.filed, was.filed)
+    and now.drawdown == was.drawdown
+    and now.latest == was.latest
+    and now.recovered_by == was.recovered_by
+  claim @differs_only_at(id, old self)
+
+  @wells[id].set_hold(hold)
 }
 
 pub fn Site.has_filed(self, id: WellId, reading: Reading) -> Bool {
@@ -137,6 +173,7 @@ pub fn Site.resync(edit self, id: WellId) {
     and identical(now.filed, was.filed)
     and now.drawdown == was.drawdown
     and now.recovered_by == was.recovered_by
+    and now.hold == was.hold
   claim @differs_only_at(id, old self)
 
   @wells[id].resync()
