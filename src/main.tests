@@ -11,7 +11,7 @@ import server/wal
 import ./drawdown { Drawdown }
 import ./journal { Entry }
 import ./reading { Reading }
-import ./model { Model, Name, Step }
+import ./model { Model, Name, Patience, Step, Survey }
 
 with scenarios
 
@@ -968,6 +968,12 @@ test "the server agrees with a plain model" (steps: List<Step>) {
   compare_with_model(steps.map(step => Event.step(step)) + read_everything)
 }
 
+// Few random steps get as far as a hold that's met, so here the wells begin with one.
+test "it does with wells that have holds" (survey: Survey, patience: Patience, steps: List<Step>) {
+  setup = Name.all.flat_map(name => [Step.register(name, survey), Step.hold(name, patience)])
+  compare_with_model((setup + steps).map(step => Event.step(step)) + read_everything)
+}
+
 test "it still does if it's restarted between steps" (runs: List<(List<Step>, Stop)>) {
   set_time_limit(120s)
   compare_with_model(
@@ -1014,6 +1020,7 @@ test "some order of concurrent readings and queries explains every reply" {
     [:register(:east, :right), :status(:east), :register(:east, :mistyped), :status(:east)],
     [:send(:west, :at_wrap, :just_enough), :readings(:east, false), :all_statuses],
     [:resync(:east), :status(:east)],
+    [:hold(:east, :one_second), :status(:east)],
   ]
 
   with_server(() => {

@@ -27,10 +27,19 @@ pub table Survey | static_level: Int | shutoff_level: Int | shutoff_time: Int? {
   timed_later    | 12_000            | 10_000             | 65_536
 }
 
+// A span between two turns may be shorter than a hold, longer or just as long.
+pub table Patience | seconds: Int {
+  no_hold          | 0
+  one_second       | 1
+  two_seconds      | 2
+  hours            | 17_231
+}
+
 pub type Step =
   | register(Name, Survey)
   | send(Name, Turn, Water)
   | resync(Name)
+  | hold(Name, Patience)
   | status(Name)
   | all_statuses
   | readings(Name, skips_first: Bool)
@@ -43,6 +52,7 @@ pub fn Step.message(self) -> Text {
     }
     :send(name, turn, water) => "{name.name} {turn.count % 65_536} {turn.count} {water.level}"
     :resync(name) => "RESYNC {name.name}"
+    :hold(name, patience) => "HOLD {name.name} {patience.seconds}"
     :status(name) => "STATUS {name.name}"
     :all_statuses => "STATUS"
     :readings(name, skips_first) => "READINGS {name.name}{if skips_first { " 1" } else { "" }}"
@@ -54,6 +64,7 @@ data ModelWell {
   heard: List<(Turn, Water)> = [],
   resynced_at: Size = 0,  // Only the readings from this place in `heard` on can be the latest.
   recovered_at: Int? = none,
+  hold: Int = 0,
 }
 
 pub data Model { wells: Map<Name, ModelWell> = Map(), announcements: Text = "" }
@@ -81,6 +92,15 @@ pub fn Model.reply_to(edit self, step: Step) -> Text {
       edit well = @wells.get(name) else return unknown_well
       if well.heard.is_empty() { return "ERR no_readings that well has no readings yet\n" }
       well.resynced_at = well.heard.size - 1
+      "OK\n"
+    }
+    :hold(name, patience) => {
+      edit well = @wells.get(name) else return unknown_well
+      if well.recovered_at is not none and well.hold != patience.seconds {
+        return "ERR already_recovered its hold can't change once it has been announced\n"
+      }
+
+      well.hold = patience.seconds
       "OK\n"
     }
     :status(name) => {
@@ -111,13 +131,37 @@ fn ModelWell.hear(edit self, turn: Turn, water: Water) -> Bool {
   if @heard.has((turn, water)) { return false }
   is_newest = @heard[@resynced_at..].all(((earlier, _)) => earlier.count < turn.count)
   @heard.push((turn, water))
-  survey = @survey else return false
-  if survey.shutoff_time is some(time) and turn.count <= time { return false }
-  share_left =
-    F64(survey.static_level - water.level) / F64(survey.static_level - survey.shutoff_level)
-  if not is_newest or share_left > 0.05 or @recovered_at is not none { return false }
+  if not is_newest or not @is_good(turn, water) or @recovered_at is not none { return false }
+  if @held() < @hold { return false }
   @recovered_at = turn.count
   true
+}
+
+fn Survey.is_close_enough(self, level: Int) -> Bool {
+  F64(@static_level - level) / F64(@static_level - @shutoff_level) <= 0.05
+}
+
+fn ModelWell.is_good(self, turn: Turn, water: Water) -> Bool {
+  survey = @survey else return false
+  if survey.shutoff_time is some(time) and turn.count <= time { return false }
+  survey.is_close_enough(water.level)
+}
+
+fn ModelWell.latest(self) -> (Turn, Water)? {
+  @heard[@resynced_at..].sorted_by(((turn, _)) => -turn.count).first()
+}
+
+fn ModelWell.held(self) -> Int {
+  (end, _) = @latest() else return 0
+  var longest = 0
+  for (start, _) in @heard {
+    span = @heard.filter(((turn, _)) => start.count <= turn.count <= end.count)
+    if span.all(((turn, water)) => @is_good(turn, water)) {
+      longest = max(longest, end.count - start.count)
+    }
+  }
+
+  longest
 }
 
 fn ModelWell.describe(self) -> Text {
@@ -130,7 +174,7 @@ fn ModelWell.describe(self) -> Text {
   }
 
   var text = "{stage} readings={@heard.size}"
-  latest = @heard[@resynced_at..].sorted_by(((turn, _)) => -turn.count).first()
+  latest = @latest()
   if latest is some((turn, water)) {
     text.add(" level={water.level} sequence={turn.count % 65_536} time={turn.count}")
   }
@@ -147,5 +191,7 @@ fn ModelWell.describe(self) -> Text {
   }
 
   if @recovered_at is some(time) { text.add(" recovered_at={time}") }
+  if @hold > 0 { text.add(" hold={@hold}") }
+  if @hold > 0 and stage == "recovering" { text.add(" held={@held()}") }
   text
 }
