@@ -34,6 +34,7 @@ Everything is text, and a datagram or a command is at most 256 bytes. A well goe
 | `HOLD id seconds` | Says how long the well has to stay recovered, from 0 to 604800. The reply is `OK` once that's on disk, or `ERR bad_hold` or `ERR unknown_well`. Once the well is announced, a different hold gets `ERR already_recovered`. |
 | `RESYNC id` | Makes the well's last filed reading, the last in `READINGS`, its latest, whatever its number and time. The reply is `OK` once that's on disk, or `ERR unknown_well` or `ERR no_readings`. |
 | `STATUS [id]` | Shows one well, or all of them. |
+| `WAITING` | Lists each well that hasn't recovered, in order of id, and what keeps it. So `OK 0` means that the crew can pack up. With no wells at all, it gets `ERR no_wells`. |
 | `READINGS id [skip]` | Lists up to 1,000 of a well's readings, after the first `skip`, as `sequence time level` in order of arrival. |
 
 A well is `unregistered`, `recovering` or `recovered`, and its status leaves out what isn't known yet:
@@ -53,6 +54,19 @@ A reading is *good* if it's within five percent and timed after any shut-off tim
 **A silence between two good readings counts as held.** So two strays with nothing heard between them can still announce a well, and so can a good reading that's followed by a jump forward of the logger's clock.
 
 **After a clock is set back, old readings count where their times fall.** Old ones that aren't good hold the well up until the clock has passed them, and old good ones may count toward its hold.
+
+### What the crew is waiting for
+Each line of `WAITING` is a well's id and the first of these that fits, as in `OW2 holding left=240`.
+
+| Reason | When |
+|-|-|
+| `unregistered` | It isn't registered. |
+| `no_readings` | It has none. |
+| `check_logger` | Its last filed reading is timed after its latest, so it may need a `RESYNC`. |
+| `before_shutoff` | Its latest is timed at or before its shut-off time. |
+| `rising short=N` | Its latest level needs N more millimetres to be within five percent. |
+| `holding left=N` | It has held for N seconds less than its hold. |
+| `next_reading` | Otherwise, since only a new latest reading declares recovery. |
 
 ### When a logger restarts
 If a logger's counter restarts, as it may with a new battery, or its clock is set back a long way, the server takes its new readings for late ones. They're filed, but the well's level stands still. The log warns that a `reading counts as older`, or only notes a `late reading` if both its number and its time went back. Check that the last in `READINGS` is one that the logger has just taken, send `RESYNC id`, and check `STATUS`. Later readings are judged against that one. `RESYNC` never declares recovery itself, so the well waits for the next reading, and a recovered well stays recovered.

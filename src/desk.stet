@@ -8,7 +8,7 @@ import ./journal
 import ./reading { Reading }
 import ./report
 import ./site { Refusal, Site, WellId }
-import ./well { Hold, Status }
+import ./well { Hold, Obstacle, Status }
 
 const max_batch_size = 256  // This many requests can share one sync.
 const reminder_interval = 1s
@@ -24,12 +24,14 @@ pub type Request =
   | hold(WellId, Hold)
   | status(WellId)
   | all_statuses
+  | waiting
   | readings(WellId, skip: Size)
   | reminder  // asks nothing, but like any request it's followed by the announcements that are due
 
 pub type Reply =
   | done
   | statuses(List<(WellId, Status)>)
+  | waiting(List<(WellId, Obstacle)>)
   | readings(List<Reading>)
   | refused(Refusal)
 
@@ -312,6 +314,7 @@ fn Clerk.answer(edit self, request: Request) -> Reply fails Refusal {
     }
     :status(id) => :statuses([(id, @site.status(id))])
     :all_statuses => :statuses(@site.statuses())
+    :waiting => :waiting(@site.waiting())
     :readings(id, skip) => :readings(@site.readings(id, skip))
     :reminder => :done
   }

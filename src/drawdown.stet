@@ -59,6 +59,13 @@ pub fn Drawdown.is_recovered_at(self, level: Level) -> Bool {
   @residual(level) <= @at_shutoff() / 20
 }
 
+// How many millimetres the water has yet to rise to be within five percent.
+pub fn Drawdown.shortfall(self, level: Level) -> Int {
+  claim every other: Level { @is_within_five_percent(other) == (other >= level + result) }
+
+  @residual(level) - @at_shutoff() / 20
+}
+
 pub type Percent = Decimal(1)
 
 // It's rounded down, so that 94.96 doesn't show as 95.0. It may be below 0 or above 100.

@@ -496,6 +496,55 @@ test "a lost reading can lengthen the span, and a hold can be changed or removed
   })
 }
 
+fn expect_waiting(line: Str) { expect command("WAITING") == "OK 1\n{line}\n" }
+
+test "WAITING says what keeps each well, until the crew can pack up" {
+  with_server(() => {
+    expect command("WAITING").starts_with("ERR no_wells ")
+    send_readings(["A 1 4000 12000"])
+    send_commands(["HOLD A 600"])
+    expect_waiting("A unregistered")
+    send_commands(["REGISTER A 12000 10000 5000"])
+    expect_waiting("A before_shutoff")
+    send_readings(["A 2 5100 12040", "A 3 5200 11000"])
+    expect_waiting("A rising short=900")
+    send_readings(["A 4 6000 11900", "A 7 6599 11910"])
+    expect_waiting("A holding left=1")
+    send_readings(["A 5 6200 11899", "A 6 6400 11905"])
+    restart(:kill)
+    send_readings(["A 8 6999 11920", "A 9 7000 11920"])
+    expect command("WAITING") == "OK 0\n"
+
+    send_commands(["REGISTER B 12119 10000 5000", "HOLD B 600"])
+    expect_waiting("B no_readings")
+    send_readings(["B 1 6000 11950", "B 2 6600 11950"])
+    expect_waiting("B rising short=64")
+    send_commands(["REGISTER B 12000 10000 5000"])
+    expect_waiting("B next_reading")
+    send_readings(["B 2 6600 11950", "B 3 6660 11950"])
+
+    send_commands(["REGISTER C 12000 10000 5000", "HOLD C 600"])
+    send_readings(["C 900 6000 11900", "C 0 6300 11910", "C 1 6600 11920"])
+    expect_waiting("C check_logger")
+    send_commands(["RESYNC C"])
+    expect_waiting("C next_reading")
+    send_readings(["C 2 6660 11920"])
+
+    send_commands(["REGISTER D 12000 10000", "HOLD D 600"])
+    send_readings(["D 2 6600 11950", "D 1 6000 11950"])
+    send_commands(["HOLD D 604800"])
+    expect_waiting("D holding left=604200")
+    send_commands(["HOLD D 0"])
+    send_readings(["D 3 6601 11950"])
+
+    send_commands(["REGISTER F 12000 10000 5000", "HOLD F 600"])
+    send_readings(["F 1 6000 11899", "F 2 6000 11900", "F 3 6600 11900", "E 1 6000 5"])
+    records = journal_size()
+    expect command("WAITING") == "OK 2\nE unregistered\nF holding left=600\n"
+    expect journal_size() == records
+  })
+}
+
 test "a shutdown doesn't wait for an idle operator" {
   with_server(() => {
     expect command("STATUS") == "OK 0\n"
@@ -957,6 +1006,7 @@ fn compare_with_model(events: [Event]) {
 }
 
 const read_everything: List<Event> = [
+  :step(:waiting),
   :step(:all_statuses),
   :step(:status(:east)),
   :step(:status(:west)),
@@ -1020,7 +1070,7 @@ test "some order of concurrent readings and queries explains every reply" {
     [:register(:east, :right), :status(:east), :register(:east, :mistyped), :status(:east)],
     [:send(:west, :at_wrap, :just_enough), :readings(:east, false), :all_statuses],
     [:resync(:east), :status(:east)],
-    [:hold(:east, :one_second), :status(:east)],
+    [:hold(:east, :one_second), :status(:east), :waiting],
   ]
 
   with_server(() => {

@@ -42,6 +42,7 @@ pub type Step =
   | hold(Name, Patience)
   | status(Name)
   | all_statuses
+  | waiting
   | readings(Name, skips_first: Bool)
 
 pub fn Step.message(self) -> Text {
@@ -55,6 +56,7 @@ pub fn Step.message(self) -> Text {
     :hold(name, patience) => "HOLD {name.name} {patience.seconds}"
     :status(name) => "STATUS {name.name}"
     :all_statuses => "STATUS"
+    :waiting => "WAITING"
     :readings(name, skips_first) => "READINGS {name.name}{if skips_first { " 1" } else { "" }}"
   }
 }
@@ -109,6 +111,13 @@ pub fn Model.reply_to(edit self, step: Step) -> Text {
     }
     :all_statuses =>
       listing(Name.all.filter_map(name => "{name.name} {(try @wells.get(name)).describe()}"))
+    :waiting => {
+      if @wells.is_empty() {
+        return "ERR no_wells no well has been registered or heard from\n"
+      }
+
+      listing(Name.all.filter_map(name => "{name.name} {try (try @wells.get(name)).reason()}"))
+    }
     :readings(name, skips_first) => {
       well = @wells.get(name) else return unknown_well
       shown = if skips_first and well.heard.size > 0 { well.heard[1..] } else { well.heard[..] }
@@ -162,6 +171,19 @@ fn ModelWell.held(self) -> Int {
   }
 
   longest
+}
+
+fn ModelWell.reason(self) -> Text? {
+  if @recovered_at is not none { return none }
+  survey = @survey else return "unregistered"
+  (turn, water) = @latest() else return "no_readings"
+  if @heard.last() is some((filed, _)) and filed.count > turn.count { return "check_logger" }
+  if survey.shutoff_time is some(time) and turn.count <= time { return "before_shutoff" }
+  var short = 0
+  while not survey.is_close_enough(water.level + short) { short += 1 }
+
+  if short > 0 { return "rising short={short}" }
+  if @held() < @hold { "holding left={@hold - @held()}" } else { "next_reading" }
 }
 
 fn ModelWell.describe(self) -> Text {

@@ -3,7 +3,7 @@ import ./desk { Reply, Request }
 import ./drawdown { Drawdown, Level }
 import ./reading { Reading, Time }
 import ./site { WellId }
-import ./well { Hold, Status }
+import ./well { Hold, Obstacle, Status }
 
 pub const max_message_size = 256
 
@@ -25,7 +25,7 @@ pub fn acknowledgment(id: WellId, reading: Reading) -> Text { "OK {id} {reading.
 // ## The operator
 
 pub table BadCommand | message: Str {
-  unknown_command    | "the commands are REGISTER id static shut-off [time], HOLD id seconds, RESYNC id, STATUS [id], READINGS id [skip]"
+  unknown_command    | "the commands are REGISTER id static shut-off [time], HOLD id seconds, RESYNC id, STATUS [id], WAITING, READINGS id [skip]"
   bad_id             | "an id is 1 to 32 letters, digits, dots, dashes or underscores"
   bad_level          | "a level is a whole number of millimetres"
   bad_time           | "a time is a whole number of seconds since 1970"
@@ -45,6 +45,7 @@ pub fn parse_command(line: [u8]) -> Request fails BadCommand {
     ["RESYNC", id] => :resync(parse_id(id))
     ["STATUS", id] => :status(parse_id(id))
     ["STATUS"] => :all_statuses
+    ["WAITING"] => :waiting
     ["READINGS", id] => :readings(parse_id(id), 0)
     ["READINGS", id, skip] => :readings(parse_id(id), parse_skip(skip) else fail :bad_skip)
     else => fail :unknown_command
@@ -80,6 +81,7 @@ pub fn reply_lines(reply: Reply) -> Text {
   match reply {
     :done => "OK\n"
     :statuses(wells) => listing(wells.map(((id, status)) => status_line(id, status)))
+    :waiting(wells) => listing(wells.map(((id, obstacle)) => "{id} {reason(obstacle)}\n"))
     :readings(readings) => listing(readings.map(reading_line))
     :refused(refusal) => error_line(refusal.code(), refusal.message)
   }
@@ -88,6 +90,18 @@ pub fn reply_lines(reply: Reply) -> Text {
 fn listing(lines: [Text]) -> Text { "OK {lines.size}\n{lines.join("")}" }
 
 fn reading_line(reading: Reading) -> Text { "{reading.sequence} {reading.time} {reading.level}\n" }
+
+fn reason(obstacle: Obstacle) -> Text {
+  match obstacle {
+    :unregistered => "unregistered"
+    :no_readings => "no_readings"
+    :check_logger => "check_logger"
+    :before_shutoff => "before_shutoff"
+    :rising(short) => "rising short={short}"
+    :holding(left) => "holding left={left}"
+    :next_reading => "next_reading"
+  }
+}
 
 fn status_line(id: WellId, status: Status) -> Text {
   var line = "{id} {status.stage().name} readings={status.reading_count}"

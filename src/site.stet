@@ -1,7 +1,7 @@
 // All the wells of one pumping test.
 import ./drawdown { Drawdown }
 import ./reading { Reading }
-import ./well { Filing, Hold, Status, Well, after_filing }
+import ./well { Filing, Hold, Obstacle, Status, Well, after_filing }
 
 const max_wells = 2_000
 
@@ -21,6 +21,7 @@ pub fn is_well_id(text: Str) -> Bool {
 
 pub table Refusal   | message: Str {
   unknown_well      | "no such well"
+  no_wells          | "no well has been registered or heard from"
   no_readings       | "that well has no readings yet"
   too_many_wells    | "there's no room for another well"
   out_of_memory     | "there's no room for another reading"
@@ -217,4 +218,12 @@ pub fn Site.statuses(self) -> List<(WellId, Status)> {
   claim every listed in result { @wells.get(listed.0) is some(well) and listed.1.shows(well) }
 
   @wells.keys().sorted().map(id => (id, @wells[id].status()))
+}
+
+// The wells that haven't recovered, in order of id. An empty list sends the crew home, so a site
+// with no wells doesn't get one.
+pub fn Site.waiting(self) -> List<(WellId, Obstacle)> fails Refusal {
+  if @wells.is_empty() { fail :no_wells }
+  ids = @wells.keys().filter(id => @wells[id].recovered_by is none)
+  ids.sorted().map(id => (id, @wells[id].obstacle()))
 }

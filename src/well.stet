@@ -294,3 +294,24 @@ pub fn Status.stage(self) -> Stage {
   if @drawdown is none { return :unregistered }
   if @recovered_by is none { :recovering } else { :recovered }
 }
+
+// What keeps a well from being declared recovered.
+pub type Obstacle =
+  | unregistered
+  | no_readings
+  | check_logger
+  | before_shutoff
+  | rising(short: Int)
+  | holding(left: Int)
+  | next_reading
+
+// The first that fits, for a well that hasn't recovered.
+pub fn Well.obstacle(self) -> Obstacle {
+  drawdown = @drawdown else return :unregistered
+  latest = @latest else return :no_readings
+  if @filed.key_at(@filed.size - 1).time > latest.time { return :check_logger }
+  if not drawdown.is_after_shutoff(latest.time) { return :before_shutoff }
+  if not drawdown.is_recovered_at(latest.level) { return :rising(drawdown.shortfall(latest.level)) }
+  left = @hold - @held()
+  if left > 0 { :holding(left) } else { :next_reading }
+}
