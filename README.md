@@ -113,6 +113,7 @@ The printed line is only tested, and so is keeping that count from one try to th
 Besides what's named above, the log and concurrent callers are only tested.
 - src/main.tests runs the whole server on a simulated network and disk. It compares replies and announcements with a plain model (src/model.tests), across restarts and with concurrent callers. It also injects faults, and starts the server on data that's damaged or in use.
 - test/run.stet takes the built server through three wraps, a kill, a `RESYNC` and the most wells. test/memory.stet fills its memory, test/slow_output.stet leaves its output unread, and test/stalled_terminal.stet stalls it partway through a line.
+- slow/month.stet checks that a week's hold at most doubles the time to file a month of readings, and to restart. It takes over a minute, so the gate leaves it out. Build it with `stet build slow/month.stet --dev -o tmp/month`, and run that in an empty folder, with the server's path in `PROGRAM` and a free port in `PORT`.
 
 Ids, numbers and a registration's two levels are checked at run time, as they're read from a message or from the journal.
 

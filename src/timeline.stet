@@ -26,3 +26,11 @@ pub fn Timeline.high_for(self, after: Time?, until: Time) -> Int {
   if lows.next() is some(last_low) { starts = starts.greater_than(last_low.key) }
   if starts.next() is some(start) { until - start.key } else { 0 }
 }
+
+// Whether `high_for` is at least `seconds`. This is asked at almost every reading, and at a restart
+// that would double the time, but the last low time usually settles it with no search.
+pub fn Timeline.is_high_for(self, seconds: Size, after: Time?, until: Time) -> Bool {
+  if seconds == 0 { return true }
+  if @low.last() is some(last_low) and until - seconds <= last_low.key <= until { return false }
+  @high_for(after, until) >= seconds
+}

@@ -18,6 +18,9 @@ test "it finds the span that trying every start finds" (
   }
 
   expect timeline.high_for(after, until) == longest
+  for seconds in 0..=13 {
+    expect timeline.is_high_for(seconds, after, until) == (longest >= seconds)
+  }
 }
 
 test "a span may run from the first time that there is to the last" {

@@ -162,8 +162,8 @@ fn Well.judge(self, reading: Reading) -> Verdict {
   }
 
   if drawdown.is_after_shutoff(reading.time) {
-    if @timeline.high_for(drawdown.shutoff_time, reading.time) >= @hold { return :recovered }
-  } else if @timeline.high_for(none, reading.time) >= @hold {
+    if @timeline.is_high_for(@hold, drawdown.shutoff_time, reading.time) { return :recovered }
+  } else if @timeline.is_high_for(@hold, none, reading.time) {
     return :too_early
   }
 
