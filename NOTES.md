@@ -26,7 +26,8 @@ There are none.
 - Water above its static level counts as recovered. The percentage is rounded down to a tenth, and may be below 0 or above 100.
 - A recovered well stays recovered if its level falls again, or a late reading shows that it hadn't held, and its readings are still filed.
 - There's room for 2,000 wells. Once there are 1,000, a new logger has to be registered before its readings are taken.
-- When memory or the disk is full, new readings get no reply, and the log says why. A month of readings from one logger, at one a second, takes about 100 MB of each.
+- When memory or the disk is full, new readings get no reply, and the log says why. A month of readings from one logger, at one a second, takes about 100 MB of each, and a hold adds about 40 MB of memory.
+- A well with no hold is refused one, with `ERR out_of_memory`, if there's no memory to index its readings. A hold can always be changed or removed until the well is announced.
 - A recovery isn't announced until it's on disk. If the disk is slow or failing, or standard output is full or unread, the announcement comes about a second after that has caught up, even if nobody sends anything more. While it waits for standard output, the log warns of it and the server goes on serving.
 - If an announcement is printed to a file whose disk fills partway through the line, the whole line follows the part once there's room. If a terminal stalls partway through one, the line is finished, but the exit code is later 101.
 - A registration, a hold or a RESYNC that's answered with `ERR unavailable` may have been saved. It's safe to send again.

@@ -31,7 +31,7 @@ Everything is text, and a datagram or a command is at most 256 bytes. A well goe
 | Command | What it does |
 |-|-|
 | `REGISTER id static shut-off [time]` | Gives a well its two levels, and the time that the pump stopped. Send it again to correct them, until the well is announced. Each replaces the last one whole, so one with no time removes the time. |
-| `HOLD id seconds` | Says how long the well has to stay recovered, from 0 to 604800. The reply is `OK` once that's on disk, or `ERR bad_hold` or `ERR unknown_well`. Once the well is announced, a different hold gets `ERR already_recovered`. |
+| `HOLD id seconds` | Says how long the well has to stay recovered, from 0 to 604800. The reply is `OK` once that's on disk, or `ERR bad_hold`, `ERR unknown_well` or `ERR out_of_memory`. Once the well is announced, a different hold gets `ERR already_recovered`. |
 | `RESYNC id` | Makes the well's last filed reading, the last in `READINGS`, its latest, whatever its number and time. The reply is `OK` once that's on disk, or `ERR unknown_well` or `ERR no_readings`. |
 | `STATUS [id]` | Shows one well, or all of them. |
 | `WAITING` | Lists each well that hasn't recovered, in order of id, and what keeps it. So `OK 0` means that the crew can pack up. With no wells at all, it gets `ERR no_wells`. |

@@ -229,9 +229,11 @@ fn Clerk.answer(edit self, request: Request) -> Reply fails Refusal {
       and every journal.append(entry) returned _ { entry == :resynced(id) }
   }
 
-  // **Holds.** And it goes for those.
+  // **Holds.** And it goes for those, though a well's first needs room for its readings' times.
   claim if request is :hold(id, hold) {
-    (journal.append called) == (old @site).can_hold(id, hold)
+    (journal.append called)
+        == ((old @site).can_hold(id, hold) and not (config.has_memory_for_growth returned false))
+      and (if config.has_memory_for_growth called { (old @site).bytes_for_hold(id, hold) > 0 })
       and succeeds == (journal.append returned _)
       and every journal.append(entry) returned _ { entry == :hold_set(id, hold) }
   }
@@ -308,6 +310,8 @@ fn Clerk.answer(edit self, request: Request) -> Reply fails Refusal {
     }
     :hold(id, hold) => {
       @site.check_hold(id, hold)
+      bytes = @site.bytes_for_hold(id, hold)
+      if bytes > 0 and not config.has_memory_for_growth(bytes) { fail :out_of_memory }
       journal.append(:hold_set(id, hold))
       @site.set_hold(id, hold)
       :done

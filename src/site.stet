@@ -24,7 +24,7 @@ pub table Refusal   | message: Str {
   no_wells          | "no well has been registered or heard from"
   no_readings       | "that well has no readings yet"
   too_many_wells    | "there's no room for another well"
-  out_of_memory     | "there's no room for another reading"
+  out_of_memory     | "the server's memory is full"
   already_recovered | "its levels can't change once it has been announced"
   hold_is_settled   | "its hold can't change once it has been announced"
   unavailable       | "the server is stopping, or can't save its data"
@@ -108,6 +108,12 @@ pub fn Site.check_hold(self, id: WellId, hold: Hold) fails Refusal {
 
   if not @wells.has(id) { fail :unknown_well }
   if not @can_hold(id, hold) { fail :hold_is_settled }
+}
+
+pub fn Site.bytes_for_hold(self, id: WellId, hold: Hold) -> Int {
+  claim result == @record(id).bytes_for_hold(hold)
+
+  if @wells.get(id) is some(well) { well.bytes_for_hold(hold) } else { 0 }
 }
 
 pub fn Site.set_hold(edit self, id: WellId, hold: Hold) {

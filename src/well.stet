@@ -9,6 +9,8 @@ import ./timeline { Timeline }
 // search of the file.
 const shortest_lap = 3_600
 
+const timeline_bytes_per_reading = 16
+
 // How many seconds a well has to stay recovered before it's announced, up to a week. 0 is no hold.
 pub type Hold = Int where 0 <= it <= 604_800
 
@@ -76,11 +78,18 @@ pub fn Well.register(edit self, drawdown: Drawdown) {
 
   if @drawdown == drawdown { return }
   @drawdown = drawdown
-  @timeline = timeline_for(@hold, @filed, @drawdown)
+  rebuild(edit @timeline, @hold, @filed, @drawdown)
 }
 
 // The same goes for its hold.
 pub fn Well.can_hold(self, hold: Hold) -> Bool { @recovered_by is none or @hold == hold }
+
+// About how much more memory `set_hold` would take.
+pub fn Well.bytes_for_hold(self, hold: Hold) -> Int {
+  claim (result > 0) == (@hold == 0 and hold > 0 and @filed.size > 0)
+
+  if @hold == 0 and hold > 0 { @filed.size * timeline_bytes_per_reading } else { 0 }
+}
 
 // This never declares recovery either.
 pub fn Well.set_hold(edit self, hold: Hold) {
@@ -88,7 +97,7 @@ pub fn Well.set_hold(edit self, hold: Hold) {
 
   claim identical(self, Well { ..old self, hold, timeline: @timeline })
 
-  if @hold == 0 or hold == 0 { @timeline = timeline_for(hold, @filed, @drawdown) }
+  if @hold == 0 or hold == 0 { rebuild(edit @timeline, hold, @filed, @drawdown) }
   @hold = hold
 }
 
@@ -96,12 +105,11 @@ fn is_high(reading: Reading, drawdown: Drawdown?) -> Bool {
   drawdown is some(registered) and registered.is_recovered_at(reading.level)
 }
 
-fn timeline_for(hold: Hold, filed: Set<Reading>, drawdown: Drawdown?) -> Timeline {
-  var timeline = Timeline.new()
-  if hold == 0 { return timeline }
+// The old timeline is dropped first, since there may not be memory for two.
+fn rebuild(edit timeline: Timeline, hold: Hold, filed: Set<Reading>, drawdown: Drawdown?) {
+  timeline = Timeline.new()
+  if hold == 0 { return }
   for reading in filed { timeline.add(reading.time, is_high(reading, drawdown)) }
-
-  timeline
 }
 
 // For how many seconds a well with a hold has held.

@@ -1,5 +1,6 @@
 // Fills the built server's memory with readings. It has to refuse new ones, go on acknowledging
-// copies and answering the operator, and start again with every reading that it acknowledged.
+// copies and answering the operator, and start again with every reading that it acknowledged. It
+// has to refuse a hold that there's no room for, too, and still let one that it has be changed.
 import exec
 import io
 import net
@@ -36,6 +37,7 @@ fn main() {
   :ok(logger) = Udp.connect("127.0.0.1", port) else panic("no socket for the logger")
   send_datagram(logger, "OW2 0 0 5")
   if next_datagram(logger) != "OK OW2 0\n" { panic("the first reading wasn't acknowledged") }
+  server.command("HOLD OW2 600", ["OK"])
 
   var filed = 0
   for first in 0..most_readings by burst_size {
@@ -48,6 +50,11 @@ fn main() {
   check_filed(edit server, filed)
   if not io.read("log").contains(`well="OW1" why="out_of_memory"`) {
     panic("the log doesn't say why")
+  }
+
+  server.command("HOLD OW1 600", ["ERR out_of_memory the server's memory is full"])
+  for line in ["HOLD OW1 0", "HOLD OW2 60", "REGISTER OW2 5 0", "HOLD OW2 0"] {
+    server.command(line, ["OK"])
   }
 
   _ = exec.stop(server.child, :kill, 10s)
