@@ -1,5 +1,5 @@
 // Runs the built server on real sockets and a real disk: a logger that wraps three times, a kill,
-// a resync, and then as many wells as the server allows.
+// a resync, and then as many wells as the server allows, with holds.
 import exec
 import net
 import settings
@@ -51,6 +51,14 @@ fn main() {
   server.command("STATUS", ["OK 2000"])
   for _ in 1..2_000 { _ = server.next_reply() }
   if server.next_reply() != status { panic("the list of wells is wrong") }
+
+  ids = List.filled_by(1_999, at => (at + 1).zero_pad(32))
+  for id in ids { server.command("HOLD {id} 604800", ["OK"]) }
+
+  server.command("WAITING", ["OK 1999"])
+  for id in ids {
+    if server.next_reply() != "{id} no_readings" { panic("{id} isn't waiting in its place") }
+  }
 
   if exec.stop(server.child, :term, 10s) is not :exited(0) {
     panic("the server didn't stop cleanly")
