@@ -76,27 +76,32 @@ If the clock was changed, also register the well again, with the shut-off time b
 **A lost reading from before the logger restarted may still be taken for a new one,** and hold the well up again. Wait for the logger's next reading, and send `RESYNC` again. Like any new latest reading, the lost one can declare recovery if it's within five percent and timed after the shut-off time. Once a clock has been set back, one from before the water fell may be both.
 
 ## What's proved
-**One well's record** (src/well.stet, src/reading.stet, src/drawdown.stet)
+**One well's record** (src/well.stet, src/reading.stet, src/drawdown.stet, src/timeline.stet)
 - A reading less than half the range behind the latest never replaces it, however often the counter has wrapped, except by `RESYNC`. A new one that's ahead always does, unless it's timed earlier, and either by over an hour or while it's over 1,024 ahead.
 - A reading that was lost and comes laps late never replaces the latest as it arrives, or declares recovery, if one of the 32,000 taken after it is on file. That's proved for a steady pace of up to one reading a second, and only tested for a faster one.
 - Filing a reading adds it at the end, and loses or moves no other. A copy of a filed reading changes nothing.
 - `RESYNC` makes the last filed reading the latest, and changes nothing else.
-- Recovery is declared by the first reading that becomes the latest of a registered well as it arrives, with a residual drawdown of at most five percent, and by no other. If the well has a shut-off time, only readings timed after it count.
+- Recovery is declared by the first reading that becomes the latest of a registered well as it arrives, with a residual drawdown of at most five percent, and by no other. If the well has a shut-off time, only readings timed after it count. If it has a hold, only those that leave it held for that long count.
+- With a hold, one stray reading never declares recovery. A reading from at least that long before is on file, every filed reading timed in the length of the hold up to the new one is within five percent, and more than that long has passed since any shut-off time.
+- A well with a hold shows exactly how long it has held, whatever order its readings, registrations, holds and `RESYNC`s came in. Setting a hold changes nothing else, and a registration leaves the hold alone.
+- A well's reason in `WAITING` is the first in the table that fits, and its N is exact.
 - A declared recovery is never taken back or declared again.
 - At every level, the residual is exact and the percentage is rounded down by less than a tenth. The percentage never falls as the water rises, and is 95.0 or more exactly when the level is within that five percent.
 
 These stop at the numbers. Reading them from a message, and writing them in a reply, are only tested.
 
 **All the wells** (src/site.stet, src/desk.stet)
-- A reading, a registration or a `RESYNC` changes only its own well, and a query or a refused request changes none. The exception is `unavailable`, which may be said of a change that was made.
+- A reading, a registration, a hold or a `RESYNC` changes only its own well, and a query or a refused request changes none. The exception is `unavailable`, which may be said of a change that was made.
 - No request but a well's own `RESYNC` makes an older reading its latest. That's refused only if the well has no readings, or the journal can't take it or sync it.
 - The answer to a query is the status or the readings of the well that was asked for. The list of all wells has each once, in order of id.
+- `WAITING` has each well that hasn't recovered once, in order of id, and no other. It's refused only if there are no wells, or the journal can't sync.
 - A new reading or a registration is refused only if there's no room, the journal can't take it or sync it, or it would change an announced well's registration. It's never taken without room. A copy needs no room, and isn't written to the journal.
+- A hold is refused only if the well is unknown, it would change an announced well's hold, the journal can't take it or sync it, or the well has readings and no hold yet and there's no room.
 
 These stop at the task that owns the wells. That each answer reaches the right caller is only tested, and so is the measuring of memory.
 
 **The journal** (src/desk.stet, src/journal.stet, src/loggers.stet)
-- Every change to a well is written to the journal, including a late reading, a corrected registration and a `RESYNC`. Replaying that record makes the same change.
+- Every change to a well is written to the journal, including a late reading, a corrected registration, a hold and a `RESYNC`. Replaying that record makes the same change.
 - Replaying rejects a record that can't be read or applied.
 - That task accepts and shows nothing until the journal has said that it's synced. A logger is only acknowledged for the reading that it sent, and only if that task accepted it.
 
@@ -112,10 +117,10 @@ The printed line is only tested, and so is keeping that count from one try to th
 ## What's only tested
 Besides what's named above, the log and concurrent callers are only tested.
 - src/main.tests runs the whole server on a simulated network and disk. It compares replies and announcements with a plain model (src/model.tests), across restarts and with concurrent callers. It also injects faults, and starts the server on data that's damaged or in use.
-- test/run.stet takes the built server through three wraps, a kill, a `RESYNC` and the most wells. test/memory.stet fills its memory, test/slow_output.stet leaves its output unread, and test/stalled_terminal.stet stalls it partway through a line.
+- test/run.stet takes the built server through three wraps, a kill, a `RESYNC` and the most wells, with holds. test/memory.stet fills its memory, test/slow_output.stet leaves its output unread, and test/stalled_terminal.stet stalls it partway through a line.
 - slow/month.stet checks that a week's hold at most doubles the time to file a month of readings, and to restart. It takes over a minute, so the gate leaves it out. Build it with `stet build slow/month.stet --dev -o tmp/month`, and run that in an empty folder, with the server's path in `PROGRAM` and a free port in `PORT`.
 
-Ids, numbers and a registration's two levels are checked at run time, as they're read from a message or from the journal.
+Ids, numbers, holds and a registration's two levels are checked at run time, as they're read from a message or from the journal.
 
 ## The source
 src/loggers.stet and src/operator.stet take requests, in the words of src/protocol.stet, to the one task in src/desk.stet. That owns the wells (src/site.stet), saves each change (src/journal.stet), and then tells the crew (src/report.stet).

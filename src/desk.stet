@@ -275,6 +275,14 @@ fn Clerk.answer(edit self, request: Request) -> Reply fails Refusal {
   }
 
   claim if request is :all_statuses { succeeds and result == :statuses(@site.statuses()) }
+  claim if request is :waiting {
+    if any id: WellId { @site.has_well(id) } {
+      succeeds and result == :waiting(@site.waiting())
+    } else {
+      fails
+    }
+  }
+
   claim if request is :readings(id, skip) {
     if @site.has_well(id) {
       succeeds and result == :readings(@site.readings(id, skip))

@@ -229,7 +229,29 @@ pub fn Site.statuses(self) -> List<(WellId, Status)> {
 // The wells that haven't recovered, in order of id. An empty list sends the crew home, so a site
 // with no wells doesn't get one.
 pub fn Site.waiting(self) -> List<(WellId, Obstacle)> fails Refusal {
+  claim fails == (@wells.size == 0)
+
+  // Each well that hasn't recovered is listed once, beside what keeps it, and no other is.
+  claim if succeeds {
+    every at in 1..result.size { result[at - 1].0 < result[at].0 }
+  }
+
+  claim if succeeds {
+    every id, well in @wells {
+      if well.recovered_by is none {
+        any listed in result { listed.0 == id }
+      }
+    }
+  }
+
+  claim if succeeds {
+    every listed in result {
+      @wells.get(listed.0) is some(well) and well.recovered_by is none and listed.1.explains(well)
+    }
+  }
+
   if @wells.is_empty() { fail :no_wells }
-  ids = @wells.keys().filter(id => @wells[id].recovered_by is none)
-  ids.sorted().map(id => (id, @wells[id].obstacle()))
+  ids = @wells.keys().filter(id => @wells[id].recovered_by is none).sorted()
+  prove every at in 1..ids.size { ids[at - 1] != ids[at] }
+  ids.map(id => (id, @wells[id].obstacle()))
 }

@@ -1,8 +1,8 @@
 // One well's record, and the rules for changing it. Other modules can't write its fields.
-must not panic
+must only panic explicitly
 
-import ./drawdown { Drawdown }
-import ./reading { Reading }
+import ./drawdown { Drawdown, Level }
+import ./reading { Reading, Time }
 import ./timeline { Timeline }
 
 // No counter goes a whole lap in this many seconds, so a clock that's set back by no more needs no
@@ -22,7 +22,7 @@ pub type Well {
   pub readonly hold: Hold = 0,
   timeline: Timeline = Timeline.new(),  // of all that's filed, but only while there's a hold
 }
-  claim if @latest is some(latest) { @filed.has(latest) }
+  claim if @latest is some(latest) { @filed.has(latest) } else { @filed.size == 0 }
 
   // A recovered well has a reading on file that bears that out.
   claim if @recovered_by is some(reading) {
@@ -33,6 +33,9 @@ pub type Well {
   claim if @recovered_by is some(reading) and @drawdown?.shutoff_time is some(shutoff_time) {
     reading.time > shutoff_time
   }
+
+  // The timeline is never out of date.
+  claim if @hold > 0 { is_timeline_of(@timeline, @filed, @drawdown) }
 
   // A recovery is never taken back, so it can't be declared again.
   claim every method {
@@ -48,12 +51,26 @@ spec fn is_good(reading: Reading, drawdown: Drawdown) -> Bool {
     and (if drawdown.shutoff_time is some(shutoff_time) { reading.time > shutoff_time })
 }
 
-// Whether every reading is good in a span of at least `seconds`, from one's time up to `until`.
+spec fn is_good_span(filed: Set<Reading>, drawdown: Drawdown, from: Int, until: Int) -> Bool {
+  every reading in filed {
+    if from <= reading.time <= until { is_good(reading, drawdown) }
+  }
+}
+
+// Whether there's a good span of at least `seconds`, from some reading's time up to `until`.
 spec fn has_held(filed: Set<Reading>, drawdown: Drawdown, until: Int, seconds: Int) -> Bool {
   seconds <= 0 or any start in filed {
-    until - start.time >= seconds and every reading in filed {
-      if start.time <= reading.time <= until { is_good(reading, drawdown) }
-    }
+    until - start.time >= seconds and is_good_span(filed, drawdown, start.time, until)
+  }
+}
+
+// A well with no registration or no readings has held for 0 seconds.
+spec fn Well.has_held_exactly(self, seconds: Int) -> Bool {
+  if @drawdown is some(drawdown) and @latest is some(latest) {
+    has_held(@filed, drawdown, latest.time, seconds)
+      and not has_held(@filed, drawdown, latest.time, seconds + 1)
+  } else {
+    seconds == 0
   }
 }
 
@@ -101,12 +118,53 @@ pub fn Well.set_hold(edit self, hold: Hold) {
   @hold = hold
 }
 
+spec fn is_timeline_of(timeline: Timeline, filed: Set<Reading>, drawdown: Drawdown?) -> Bool {
+  every time: Time {
+    timeline.is_high_at(time)
+        == (any reading in filed { reading.time == time and is_high(reading, drawdown) })
+      and timeline.is_low_at(time)
+        == (any reading in filed { reading.time == time and not is_high(reading, drawdown) })
+  }
+}
+
+// A span in the timeline is a span of good readings in the file, whatever the shut-off time.
+proof fn timeline_shows_held(well: Well, drawdown: Drawdown, until: Time, seconds: Int) {
+  require well.hold > 0
+    and well.drawdown is some(registered)
+    and drawdown == Drawdown { ..registered, shutoff_time: drawdown.shutoff_time }
+
+  claim has_held(well.filed, drawdown, until, seconds)
+    == (well.timeline.high_for(drawdown.shutoff_time, until) >= seconds)
+
+  longest = well.timeline.high_for(drawdown.shutoff_time, until)
+  prove every reading in well.filed {
+    if drawdown.is_within_five_percent(reading.level) {
+      well.timeline.is_high_at(reading.time)
+    } else {
+      well.timeline.is_low_at(reading.time)
+    }
+  }
+
+  prove every start in well.filed {
+    if start.time <= until {
+      well.timeline.has_span(start.time, drawdown.shutoff_time, until)
+        == is_good_span(well.filed, drawdown, start.time, until)
+    }
+  }
+
+  prove if longest > 0 {
+    any start in well.filed { start.time == until - longest }
+  }
+}
+
 fn is_high(reading: Reading, drawdown: Drawdown?) -> Bool {
   drawdown is some(registered) and registered.is_recovered_at(reading.level)
 }
 
 // The old timeline is dropped first, since there may not be memory for two.
 fn rebuild(edit timeline: Timeline, hold: Hold, filed: Set<Reading>, drawdown: Drawdown?) {
+  claim if hold > 0 { is_timeline_of(timeline, filed, drawdown) }
+
   timeline = Timeline.new()
   if hold == 0 { return }
   for reading in filed { timeline.add(reading.time, is_high(reading, drawdown)) }
@@ -114,8 +172,17 @@ fn rebuild(edit timeline: Timeline, hold: Hold, filed: Set<Reading>, drawdown: D
 
 // For how many seconds a well with a hold has held.
 fn Well.held(self) -> Int {
+  claim result >= 0
+  claim if @hold > 0 { @has_held_exactly(result) }
+
   latest = @latest else return 0
-  @timeline.high_for(@drawdown?.shutoff_time, latest.time)
+  seconds = @timeline.high_for(@drawdown?.shutoff_time, latest.time)
+  if @hold > 0 and @drawdown is some(drawdown) {
+    proof timeline_shows_held(self, drawdown, latest.time, seconds)
+    proof timeline_shows_held(self, drawdown, latest.time, seconds + 1)
+  }
+
+  seconds
 }
 
 // A logger that has restarted looks just like late readings, so only the operator can ask for this.
@@ -164,9 +231,31 @@ pub type Verdict =
   | recovered
 
 fn Well.judge(self, reading: Reading) -> Verdict {
+  claim if @drawdown is some(drawdown)
+      and @recovered_by is none
+      and @is_within_five_percent(reading) {
+    (result is :recovered)
+        == (is_good(reading, drawdown) and has_held(@filed, drawdown, reading.time, @hold))
+      and (result is :too_early)
+        == (not is_good(reading, drawdown)
+          and has_held(@filed, Drawdown { ..drawdown, shutoff_time: none }, reading.time, @hold))
+  } else {
+    result is :nothing_new
+  }
+
   drawdown = @drawdown else return :nothing_new
   if @recovered_by is not none or not drawdown.is_recovered_at(reading.level) {
     return :nothing_new
+  }
+
+  if @hold > 0 {
+    proof timeline_shows_held(self, drawdown, reading.time, @hold)
+    proof timeline_shows_held(
+      self,
+      Drawdown { ..drawdown, shutoff_time: none },
+      reading.time,
+      @hold,
+    )
   }
 
   if drawdown.is_after_shutoff(reading.time) {
@@ -226,9 +315,10 @@ pub fn Well.file(edit self, reading: Reading) -> Filing {
   if @hold > 0 { @timeline.add(reading.time, is_high(reading, @drawdown)) }
   if not is_newer and @latest is some(latest) { return :older(latest) }
 
+  previous = replace(edit @latest, reading)
   verdict = @judge(reading)
   if verdict is :recovered { @recovered_by = reading }
-  :newest(replace(edit @latest, reading), verdict)
+  :newest(previous, verdict)
 }
 
 // What `Well.file` makes of a record, for claims.
@@ -262,6 +352,24 @@ pub proof fn lost_reading_stays_in_the_past(
   claim after_filing(well, lost).0.recovered_by == well.recovered_by
 }
 
+// With a hold, no one reading sends the crew home. There's another from at least that long before,
+// and none on file since then was low, or taken before the pump stopped.
+pub proof fn stray_reading_announces_nothing(well: Well, reading: Reading) {
+  require well.hold > 0 and well.recovered_by is none
+
+  claim if after_filing(well, reading).0.recovered_by is not none {
+    (any earlier in well.filed {
+      earlier.time <= reading.time - well.hold and well.is_within_five_percent(earlier)
+    })
+      and (every other in well.filed {
+        if reading.time - well.hold <= other.time <= reading.time {
+          well.is_within_five_percent(other)
+        }
+      })
+      and (if well.drawdown?.shutoff_time is some(time) { reading.time - time > well.hold })
+  }
+}
+
 // What a status query shows of a well.
 pub data Status {
   drawdown: Drawdown?,
@@ -277,6 +385,8 @@ pub spec fn Status.shows(self, well: Well) -> Bool {
     and @latest == well.latest
     and @recovered_by == well.recovered_by
     and @reading_count == well.filed.size
+    and @hold == well.hold
+    and (if well.hold > 0 { well.has_held_exactly(@held) })
 }
 
 pub fn Well.status(self) -> Status {
@@ -313,8 +423,30 @@ pub type Obstacle =
   | holding(left: Int)
   | next_reading
 
-// The first that fits, for a well that hasn't recovered.
+// README.md's table, in which the first row that fits is the one that counts.
+pub spec fn Obstacle.explains(self, well: Well) -> Bool {
+  drawdown = well.drawdown else return self is :unregistered
+  if well.filed.size == 0 { return self is :no_readings }
+  latest = well.latest else return false
+  if well.filed.keys().last() is some(last) and last.time > latest.time {
+    return self is :check_logger
+  }
+
+  if drawdown.shutoff_time is some(time) and latest.time <= time { return self is :before_shutoff }
+  if not drawdown.is_within_five_percent(latest.level) {
+    return self is :rising(short) and every level: Level {
+      drawdown.is_within_five_percent(level) == (level >= latest.level + short)
+    }
+  }
+
+  if has_held(well.filed, drawdown, latest.time, well.hold) { return self is :next_reading }
+  self is :holding(left) and well.has_held_exactly(well.hold - left)
+}
+
+// This is only meaningful for a well that hasn't recovered.
 pub fn Well.obstacle(self) -> Obstacle {
+  claim result.explains(self)
+
   drawdown = @drawdown else return :unregistered
   latest = @latest else return :no_readings
   if @filed.key_at(@filed.size - 1).time > latest.time { return :check_logger }
