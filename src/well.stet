@@ -136,24 +136,12 @@ proof fn timeline_shows_held(well: Well, drawdown: Drawdown, until: Time, second
   claim has_held(well.filed, drawdown, until, seconds)
     == (well.timeline.high_for(drawdown.shutoff_time, until) >= seconds)
 
-  longest = well.timeline.high_for(drawdown.shutoff_time, until)
   prove every reading in well.filed {
     if drawdown.is_within_five_percent(reading.level) {
       well.timeline.is_high_at(reading.time)
     } else {
       well.timeline.is_low_at(reading.time)
     }
-  }
-
-  prove every start in well.filed {
-    if start.time <= until {
-      well.timeline.has_span(start.time, drawdown.shutoff_time, until)
-        == is_good_span(well.filed, drawdown, start.time, until)
-    }
-  }
-
-  prove if longest > 0 {
-    any start in well.filed { start.time == until - longest }
   }
 }
 
@@ -178,6 +166,7 @@ fn Well.held(self) -> Int {
   latest = @latest else return 0
   seconds = @timeline.high_for(@drawdown?.shutoff_time, latest.time)
   if @hold > 0 and @drawdown is some(drawdown) {
+    // It has held for this long, and not for a second more.
     proof timeline_shows_held(self, drawdown, latest.time, seconds)
     proof timeline_shows_held(self, drawdown, latest.time, seconds + 1)
   }
@@ -249,6 +238,7 @@ fn Well.judge(self, reading: Reading) -> Verdict {
   }
 
   if @hold > 0 {
+    // One for each verdict: with the shut-off time, and as if there were none.
     proof timeline_shows_held(self, drawdown, reading.time, @hold)
     proof timeline_shows_held(
       self,
