@@ -182,6 +182,9 @@ fn Clerk.announce_once_saved(edit self) -> Bool {
     // Without this, the proof of what stays due needs a long search.
     invariant count == Stdout.write_unbuffered.calls.count(call => call.result is :done)
 
+    // Without this, so does the proof of the count of bytes.
+    invariant not (report.announce returned false)
+
     if not report.announce(id, reading, edit @bytes_printed) { break }
     count += 1
   }
