@@ -7,13 +7,17 @@ There are none.
 1. A reading less than half the range behind the newest never becomes my well's latest level, however often the counter has wrapped. Nothing but my RESYNC makes an older reading the latest, and it changes nothing else.
 2. A copy of a filed reading changes nothing, however late it comes.
 3. I'm never told that a well has recovered unless its latest level is within five percent of its drawdown at shut-off.
-4. If my well has no hold, I'm told as soon as a reading arrives that becomes the latest and is within that five percent, if it's timed after any shut-off time that I've given.
-5. No well is announced twice, even if the laptop restarts.
-6. A reading that the server has acknowledged is never lost.
+4. If my well has no hold and isn't dropped, I'm told as soon as a reading arrives that becomes the latest and is within that five percent, if it's timed after any shut-off time that I've given.
+5. No well is announced twice, even if the laptop restarts, or I drop it and register it again.
+6. A reading that the server has acknowledged is never lost, even if its well is dropped.
 7. If I've given a shut-off time, no reading timed at or before it announces my well.
 8. A shut-off time, a hold or a RESYNC that got `OK` survives a restart, and so does how long the well has held.
-9. A well with a hold is announced at the first new latest reading at which it has held that long, and never sooner.
-10. WAITING lists every well that hasn't recovered and no other, and changes nothing.
+9. A well with a hold is announced at the first new latest reading at which it has held that long and isn't dropped, and never sooner.
+10. WAITING lists every well that hasn't recovered and isn't dropped, and no other, and changes nothing.
+11. A dropped well stays out of STATUS and WAITING until I register it, even across a restart.
+12. No reading that comes while a well is dropped announces it.
+13. Dropping a well changes no other well.
+14. Nothing in a well's own rules stops the server, so long as its readings fit in memory.
 
 ## Other rules
 - A level is a height, so pumping lowers it, and a logger that measures depth to water has to send negative numbers. A registration whose shut-off level isn't below its static level is refused, since with the two swapped a well would be announced at once.
@@ -25,12 +29,16 @@ There are none.
 - If two readings have the same time and one isn't good, no span that includes that time counts as held. A reading that's timed after the latest doesn't count until the latest has caught up with it.
 - Water above its static level counts as recovered. The percentage is rounded down to a tenth, and may be below 0 or above 100.
 - A recovered well stays recovered if its level falls again, or a late reading shows that it hadn't held, and its readings are still filed.
-- There's room for 2,000 wells. Once there are 1,000, a new logger has to be registered before its readings are taken.
+- A dropped well keeps its readings, its hold and any recovery, and has them again once it's registered. Readings that came meanwhile are filed and logged as usual, may have become its latest, and count toward its hold.
+- A well that was announced and then dropped only comes back with the registration that it had. Any other gets `ERR already_recovered`, and leaves it dropped.
+- A recovery that was declared before a DROP is still announced, even if a slow disk or standard output puts the line after the DROP.
+- The log's list of wells at each start leaves out the dropped ones.
+- There's room for 2,000 wells, counting dropped ones. Once there are 1,000, a new logger has to be registered before its readings are taken.
 - When memory or the disk is full, new readings get no reply, and the log says why. A month of readings from one logger, at one a second, takes about 100 MB of each, and a hold adds about 40 MB of memory.
 - A well with no hold is refused one, with `ERR out_of_memory`, if there's no memory to index its readings. A hold can always be changed or removed until the well is announced.
 - A recovery isn't announced until it's on disk. If the disk is slow or failing, or standard output is full or unread, the announcement comes about a second after that has caught up, even if nobody sends anything more. While it waits for standard output, the log warns of it and the server goes on serving.
 - If an announcement is printed to a file whose disk fills partway through the line, the whole line follows the part once there's room. If a terminal stalls partway through one, the line is finished, but the exit code is later 101.
-- A registration, a hold or a RESYNC that's answered with `ERR unavailable` may have been saved. It's safe to send again.
+- A registration, a hold or a RESYNC that's answered with `ERR unavailable` may have been saved. It's safe to send again. So is a DROP, which gets `ERR unknown_well` if the first was saved.
 - The server won't start on data that's in use (exit code 3), or on a journal that's damaged or has a record that it can't replay (exit code 4).
 - A line that isn't a command closes the operator's connection, and so does a day of silence.
 
