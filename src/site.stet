@@ -1,4 +1,6 @@
 // All the wells of one pumping test.
+must not panic
+
 import ./drawdown { Drawdown }
 import ./reading { Reading }
 import ./well { Filing, Hold, Obstacle, Status, Well, after_filing }

@@ -1,6 +1,6 @@
 // The times of a well's readings, in order. The file is in order of arrival, so without this each
 // late reading, and each step back of a logger's clock, would need a search of all of it.
-must only panic explicitly
+must not panic
 
 import sorted { SortedMap }
 import ./reading { Time }
@@ -16,13 +16,22 @@ pub spec fn Timeline.is_high_at(self, time: Time) -> Bool { @high.has(time) }
 
 pub spec fn Timeline.is_low_at(self, time: Time) -> Bool { @low.has(time) }
 
+pub spec fn Timeline.size(self) -> Int { @high.size + @low.size }
+
 pub fn Timeline.new() -> Timeline {
+  claim result.size() == 0
   claim every time: Time { not result.is_high_at(time) and not result.is_low_at(time) }
 
   Timeline {}
 }
 
 pub fn Timeline.add(edit self, time: Time, is_high: Bool) {
+  // A sorted map panics at this size, which is more than memory could hold. `must not panic` needs
+  // both this and `never panics` to rule that out, and a `proved require` won't do.
+  require @high.size < Size.max_items() and @low.size < Size.max_items()
+
+  claim never panics
+  claim @size() <= (old self).size() + 1
   claim every other: Time {
     @is_high_at(other) == ((old self).is_high_at(other) or (other == time and is_high))
       and @is_low_at(other) == ((old self).is_low_at(other) or (other == time and not is_high))

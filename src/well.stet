@@ -1,5 +1,5 @@
 // One well's record, and the rules for changing it. Other modules can't write its fields.
-must only panic explicitly
+must not panic
 
 import ./drawdown { Drawdown, Level }
 import ./reading { Reading, Time }
@@ -119,7 +119,7 @@ pub fn Well.set_hold(edit self, hold: Hold) {
 }
 
 spec fn is_timeline_of(timeline: Timeline, filed: Set<Reading>, drawdown: Drawdown?) -> Bool {
-  every time: Time {
+  timeline.size() <= filed.size and every time: Time {
     timeline.is_high_at(time)
         == (any reading in filed { reading.time == time and is_high(reading, drawdown) })
       and timeline.is_low_at(time)
