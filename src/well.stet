@@ -20,7 +20,8 @@ pub type Well {
   pub readonly latest: Reading? = none,
   pub readonly recovered_by: Reading? = none,  // the reading that was announced
   pub readonly hold: Hold = 0,
-  timeline: Timeline = Timeline.new(),  // of all that's filed, but only while there's a hold
+  pub readonly is_dropped: Bool = false,  // off the test, until it's registered
+  timeline: Timeline = Timeline.new(),    // of all that's filed, but only while there's a hold
 }
   claim if @latest is some(latest) { @filed.has(latest) } else { @filed.size == 0 }
 
@@ -40,6 +41,15 @@ pub type Well {
   // A recovery is never taken back, so it can't be declared again.
   claim every method {
     if old @recovered_by is not none { @recovered_by == old @recovered_by }
+  }
+
+  // Nothing declares a dropped well recovered, and only a registration brings it back.
+  claim every method {
+    if old @is_dropped { @recovered_by == old @recovered_by }
+  }
+
+  claim every method except [register] {
+    if old @is_dropped { @is_dropped }
   }
 
 spec fn Well.is_within_five_percent(self, reading: Reading) -> Bool {
@@ -77,6 +87,7 @@ spec fn Well.has_held_exactly(self, seconds: Int) -> Bool {
 pub fn Well.new() -> Well {
   claim result.drawdown is none and result.filed.size == 0
   claim result.latest is none and result.recovered_by is none and result.hold == 0
+  claim not result.is_dropped
 
   Well {}
 }
@@ -91,8 +102,9 @@ pub fn Well.can_register(self, drawdown: Drawdown) -> Bool {
 pub fn Well.register(edit self, drawdown: Drawdown) {
   require @can_register(drawdown)
 
-  claim identical(self, Well { ..old self, drawdown, timeline: @timeline })
+  claim identical(self, Well { ..old self, drawdown, is_dropped: false, timeline: @timeline })
 
+  @is_dropped = false
   if @drawdown == drawdown { return }
   @drawdown = drawdown
   rebuild(edit @timeline, @hold, @filed, @drawdown)
@@ -184,6 +196,13 @@ pub fn Well.resync(edit self) {
   @latest = @filed.key_at(@filed.size - 1)
 }
 
+// The record is kept, and its readings are still filed, since the operator may want the well back.
+pub fn Well.drop(edit self) {
+  claim identical(self, Well { ..old self, is_dropped: true })
+
+  @is_dropped = true
+}
+
 // A reading that's a little ahead of the latest, but timed before it, may be from a clock that was
 // set back or from an earlier lap of the counter. The readings on file from that time tell which.
 fn Well.is_from_earlier_lap(self, reading: Reading, latest: Reading) -> Bool {
@@ -222,6 +241,7 @@ pub type Verdict =
 fn Well.judge(self, reading: Reading) -> Verdict {
   claim if @drawdown is some(drawdown)
       and @recovered_by is none
+      and not @is_dropped
       and @is_within_five_percent(reading) {
     (result is :recovered)
         == (is_good(reading, drawdown) and has_held(@filed, drawdown, reading.time, @hold))
@@ -233,7 +253,7 @@ fn Well.judge(self, reading: Reading) -> Verdict {
   }
 
   drawdown = @drawdown else return :nothing_new
-  if @recovered_by is not none or not drawdown.is_recovered_at(reading.level) {
+  if @is_dropped or @recovered_by is not none or not drawdown.is_recovered_at(reading.level) {
     return :nothing_new
   }
 
@@ -263,8 +283,10 @@ pub type Filing = duplicate | older(latest: Reading) | newest(previous: Reading?
 pub fn Well.file(edit self, reading: Reading) -> Filing {
   spec is_copy = (old @filed).has(reading)
   spec is_newest = not is_copy and (old self).is_superseded_by(reading)
-  spec would_declare =
-    is_newest and old @recovered_by is none and (old self).is_within_five_percent(reading)
+  spec would_declare = is_newest
+    and old @recovered_by is none
+    and not old @is_dropped
+    and (old self).is_within_five_percent(reading)
   spec is_too_early =
     (old @drawdown)?.shutoff_time is some(shutoff_time) and reading.time <= shutoff_time
 
@@ -274,7 +296,7 @@ pub fn Well.file(edit self, reading: Reading) -> Filing {
   }
 
   claim @filed.keys() == if is_copy { (old @filed).keys() } else { (old @filed).keys() + [reading] }
-  claim @drawdown == old @drawdown and @hold == old @hold
+  claim @drawdown == old @drawdown and @hold == old @hold and @is_dropped == old @is_dropped
 
   // **Copies.** A copy changes nothing, however late it comes.
   claim (result is :duplicate) == is_copy
@@ -285,7 +307,8 @@ pub fn Well.file(edit self, reading: Reading) -> Filing {
   claim @latest == if is_newest { some(reading) } else { old @latest }
 
   // **Recovery.** It's declared by the first latest reading that's within five percent, is after
-  // any shut-off time and leaves the well held for as long as its hold, and by no other.
+  // any shut-off time and leaves the well held for as long as its hold, and by no other. One that
+  // comes while the well is dropped doesn't count.
   claim (result is :newest(_, :recovered))
     == (would_declare
       and not is_too_early

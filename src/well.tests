@@ -151,6 +151,21 @@ test "after a clock is set back, old readings count where their times fall" {
   }
 }
 
+test "a dropped well files its readings and declares nothing, until it's registered again" {
+  var well = with_hold(Hold(each(0, 600)), shutoff_time: 5_000)
+  drawdown = well.drawdown else panic("it's registered")
+  well.drop()
+  for count in [4_000, 5_000, 6_000, 7_000] {
+    expect well.file(taken(Size(count), level: 12_000)) is :newest(_, :nothing_new)
+  }
+
+  expect well.is_dropped and well.filed.size == 4
+  well.register(drawdown)
+  expect not well.is_dropped and well.recovered_by is none
+  expect well.file(taken(7_000, level: 12_000)) is :duplicate
+  expect well.file(taken(7_001, level: 12_000)) is :newest(_, :recovered)
+}
+
 // These are all small, so that times tie and go back, and levels are near five percent.
 type Small = Int where 0 <= it <= 9
 
