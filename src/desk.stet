@@ -22,6 +22,7 @@ pub type Request =
   | file(WellId, Reading)
   | resync(WellId)
   | hold(WellId, Hold)
+  | drop(WellId)
   | status(WellId)
   | all_statuses
   | waiting
@@ -194,7 +195,7 @@ fn Clerk.announce_once_saved(edit self) -> Bool {
 }
 
 fn Clerk.answer(edit self, request: Request) -> Reply fails Refusal {
-  spec is_change = request is :file(_, _) | :register(_, _) | :resync(_) | :hold(_, _)
+  spec is_change = request is :file(_, _) | :register(_, _) | :resync(_) | :hold(_, _) | :drop(_)
 
   // **The journal.** The wells change just as the one entry that's appended says, or not at all.
   claim journal.append.calls.size <= 1
@@ -225,9 +226,10 @@ fn Clerk.answer(edit self, request: Request) -> Reply fails Refusal {
       and every journal.append(entry) returned _ { entry == :registered(id, drawdown) }
   }
 
-  // **Resyncs.** It goes for those too, and a well that has a reading is always allowed one.
+  // **Resyncs.** It goes for those too, and a well on the test that has a reading is always allowed
+  // one.
   claim if request is :resync(id) {
-    (journal.append called) == ((old @site).record(id).filed.size > 0)
+    (journal.append called) == ((old @site).has_well(id) and (old @site).record(id).filed.size > 0)
       and succeeds == (journal.append returned _)
       and every journal.append(entry) returned _ { entry == :resynced(id) }
   }
@@ -239,6 +241,27 @@ fn Clerk.answer(edit self, request: Request) -> Reply fails Refusal {
       and (if config.has_memory_for_growth called { (old @site).bytes_for_hold(id, hold) > 0 })
       and succeeds == (journal.append returned _)
       and every journal.append(entry) returned _ { entry == :hold_set(id, hold) }
+  }
+
+  // **Drops.** And for those, whatever the well's stage.
+  claim if request is :drop(id) {
+    (journal.append called) == (old @site).has_well(id)
+      and succeeds == (journal.append returned _)
+      and every journal.append(entry) returned _ { entry == :dropped(id) }
+  }
+
+  // Only its own drop takes a well off the test, and only its own registration puts it back.
+  claim every id: WellId {
+    @site.record(id).is_dropped == match request {
+      :drop(named) if named == id and succeeds => true
+      :register(named, _) if named == id and succeeds => false
+      else => (old @site).record(id).is_dropped
+    }
+  }
+
+  // Meanwhile no announcement of it falls due.
+  claim every id: WellId {
+    if (old @site).record(id).is_dropped { @is_due(id) == (old self).is_due(id) }
   }
 
   claim if succeeds and is_change { result is :done }
@@ -325,6 +348,12 @@ fn Clerk.answer(edit self, request: Request) -> Reply fails Refusal {
       if bytes > 0 and not config.has_memory_for_growth(bytes) { fail :out_of_memory }
       journal.append(:hold_set(id, hold))
       @site.set_hold(id, hold)
+      :done
+    }
+    :drop(id) => {
+      if not @site.can_drop(id) { fail :unknown_well }
+      journal.append(:dropped(id))
+      @site.drop(id)
       :done
     }
     :status(id) => :statuses([(id, @site.status(id))])

@@ -1,4 +1,4 @@
-// The file of every registration, reading, resync and hold, from which a restart rebuilds the
+// The file of every registration, reading, resync, hold and drop, from which a restart rebuilds the
 // wells.
 import bytes { Bytes }
 import logging
@@ -16,6 +16,7 @@ pub type Entry =
   | filed(WellId, Reading)
   | resynced(WellId)
   | hold_set(WellId, Hold)
+  | dropped(WellId)
 
 pub Entry is Bytes
 
@@ -42,6 +43,10 @@ pub fn after_entry(site: Site, entry: Entry) -> Site? {
     :hold_set(id, hold) => {
       if not after.can_hold(id, hold) { return none }
       after.set_hold(id, hold)
+    }
+    :dropped(id) => {
+      if not after.can_drop(id) { return none }
+      after.drop(id)
     }
   }
 
@@ -71,6 +76,10 @@ fn replay(edit site: Site, record: [u8]) -> Bool {
     :hold_set(id, hold) => {
       if not site.can_hold(id, hold) { return false }
       site.set_hold(id, hold)
+    }
+    :dropped(id) => {
+      if not site.can_drop(id) { return false }
+      site.drop(id)
     }
   }
 

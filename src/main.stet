@@ -25,6 +25,7 @@ claim never uses Site.file except [Clerk.answer, journal.replay]
 claim never uses Site.register except [Clerk.answer, journal.replay]
 claim never uses Site.resync except [Clerk.answer, journal.replay]
 claim never uses Site.set_hold except [Clerk.answer, journal.replay]
+claim never uses Site.drop except [Clerk.answer, journal.replay]
 
 data Options is cli.Cli {
   loggers: net.Address,   // where loggers send their readings, over UDP

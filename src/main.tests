@@ -545,6 +545,97 @@ test "WAITING says what keeps each well, until the crew can pack up" {
   })
 }
 
+fn expect_unknown(id: Str) {
+  for line in ["STATUS {id}", "READINGS {id}", "HOLD {id} 600", "RESYNC {id}", "DROP {id}"] {
+    expect command(line) == "ERR unknown_well no such well\n"
+  }
+}
+
+test "DROP takes a well off the test until it's registered, even across a restart" {
+  with_server(() => {
+    since = checkpoint()
+    stop = each(Stop.all)
+    expect command("DROP OW1").starts_with("ERR unknown_well ")
+    expect command("DROP a/b").starts_with("ERR bad_id ")
+    expect command("STATUS") == "OK 0\n"
+
+    send_commands(["REGISTER OW11 12000 10000 5000", "REGISTER OW1 12000 10000 5000"])
+    send_readings(["BARO 1 5100 10130"])
+    expect command("WAITING") == "OK 3\nBARO unregistered\nOW1 no_readings\nOW11 no_readings\n"
+    send_commands(["DROP OW11", "DROP BARO"])
+    expect_waiting("OW1 no_readings")
+    expect command("STATUS")
+      == "OK 1\nOW1 recovering readings=0 static=12000 shutoff=10000 shutoff_at=5000\n"
+    expect_unknown("OW11")
+
+    expect radio("BARO 2 5160 10131") == "OK BARO 2\n"
+    restart(stop)
+    expect radio("BARO 3 5220 10131") == "OK BARO 3\n"
+    expect_waiting("OW1 no_readings")
+    expect announcements(since) == ""
+
+    first = "RECOVERED OW1 level=11950 time=6000\n"
+    send_readings(["OW1 1 6000 11950"])
+    expect announcements(since) == first and command("WAITING") == "OK 0\n"
+
+    send_commands(["REGISTER OW2 12000 10000 5000", "DROP OW2"])
+    expect radio("OW2 1 6000 11950") == "OK OW2 1\n"
+    expect announcements(since) == first and command("WAITING") == "OK 0\n"
+
+    send_commands(["DROP OW1"])
+    expect command("STATUS") == "OK 0\n"
+    expect command("WAITING") == "ERR no_wells every well has been dropped\n"
+
+    expect command("REGISTER OW11 8000 9000").starts_with("ERR no_drawdown ")
+    expect command("STATUS") == "OK 0\n"
+    send_commands(["REGISTER OW11 9000 8000 5000"])
+    restart(stop)
+    expect_waiting("OW11 no_readings")
+    send_readings(["OW11 1 6100 8950"])
+    expect announcements(since) == first + "RECOVERED OW11 level=8950 time=6100\n"
+  })
+}
+
+test "a well that was dropped by mistake comes back with its hold and all its readings" {
+  with_server(() => {
+    since = checkpoint()
+    send_commands(["REGISTER A 12000 10000 5000", "HOLD A 600"])
+    send_readings(["A 1 6000 11950"])
+    send_commands(["DROP A"])
+    send_readings(["A 3 6600 11970", "A 2 6300 11960", "A 3 6600 11970"])
+    expect_unknown("A")
+    expect journal_size() == 6
+
+    if each(false, true) { restart(:kill) }
+    send_commands(["REGISTER A 12000 10000 5000"])
+    expect command("READINGS A") == "OK 3\n1 6000 11950\n3 6600 11970\n2 6300 11960\n"
+    expect command("STATUS A").ends_with(" percent=98.5 hold=600 held=600\n")
+    send_readings(["A 3 6600 11970"])
+    expect_waiting("A next_reading")
+    expect announcements(since) == ""
+    send_readings(["A 4 6660 11970"])
+    expect announcements(since) == "RECOVERED A level=11970 time=6660\n"
+  })
+}
+
+test "one that had been announced comes back as it was, and isn't announced again" {
+  with_server(() => {
+    since = checkpoint()
+    send_commands(["REGISTER A 12000 10000"])
+    send_readings(["A 1 6000 11950"])
+    before = command("STATUS")
+    send_commands(["DROP A"])
+    expect command("REGISTER A 13000 10000").starts_with("ERR already_recovered ")
+    if each(false, true) { restart(:kill) }
+    expect_unknown("A")
+
+    send_commands(["REGISTER A 12000 10000"])
+    expect command("STATUS") == before and command("WAITING") == "OK 0\n"
+    send_readings(["A 1 6000 11950", "A 2 6060 11960"])
+    expect announcements(since) == "RECOVERED A level=11950 time=6000\n"
+  })
+}
+
 test "a shutdown doesn't wait for an idle operator" {
   with_server(() => {
     expect command("STATUS") == "OK 0\n"
@@ -699,6 +790,15 @@ test "and one that gives a hold to an unknown or an announced well" {
   })
 }
 
+test "and one that drops an unknown or a dropped well" {
+  with_server(() => {
+    send_commands(["REGISTER OW1 12000 10000", "DROP OW1"])
+    send_sigterm()
+    plant_records([bytes.encode(Entry.dropped(each("OW1", "OW2")))])
+    expect refused_start() == 4
+  })
+}
+
 test "a journal in the first layout still opens, and shows the same statuses" {
   records: List<Text> = [
     "c28889414182a051c78219e02e191027",            // REGISTER A 12000 10000
@@ -722,6 +822,25 @@ test "a journal in the first layout still opens, and shows the same statuses" {
 
       """
     expect command("REGISTER A 12000 10000") == "OK\n" and announcements(since) == ""
+  })
+}
+
+test "so does one from before DROP" {
+  records: List<Text> = [
+    "c28889414183a051bc7dc78219e02e198813191027",  // REGISTER A 12000 10000 5000
+    "c235144141195802",                            // HOLD A 600
+    "c28207414183447cd8c62bd3197c2e197017198403",  // A 900 6000 11900
+    "c28207414183447cd8c62bd319862e199c1800",      // A 0 6300 11910
+    "c190194141",                                  // RESYNC A
+  ]
+
+  with_server(() => {
+    send_sigterm()
+    plant_records(records.map(record => codec.from_hex(record) else panic("that isn't hex")))
+    start([])
+    expect command("STATUS")
+      == "OK 1\nA recovering readings=2 level=11910 sequence=0 time=6300 static=12000"
+        + " shutoff=10000 shutoff_at=5000 residual=90 percent=95.5 hold=600 held=300\n"
   })
 }
 

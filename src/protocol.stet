@@ -25,7 +25,7 @@ pub fn acknowledgment(id: WellId, reading: Reading) -> Text { "OK {id} {reading.
 // ## The operator
 
 pub table BadCommand | message: Str {
-  unknown_command    | "the commands are REGISTER id static shut-off [time], HOLD id seconds, RESYNC id, STATUS [id], WAITING, READINGS id [skip]"
+  unknown_command    | "the commands are REGISTER id static shut-off [time], HOLD id seconds, RESYNC id, DROP id, STATUS [id], WAITING, READINGS id [skip]"
   bad_id             | "an id is 1 to 32 letters, digits, dots, dashes or underscores"
   bad_level          | "a level is a whole number of millimetres"
   bad_time           | "a time is a whole number of seconds since 1970"
@@ -43,6 +43,7 @@ pub fn parse_command(line: [u8]) -> Request fails BadCommand {
       :register(parse_id(id), parse_drawdown(static_level, shutoff_level, time))
     ["HOLD", id, seconds] => :hold(parse_id(id), parse_hold(seconds) else fail :bad_hold)
     ["RESYNC", id] => :resync(parse_id(id))
+    ["DROP", id] => :drop(parse_id(id))
     ["STATUS", id] => :status(parse_id(id))
     ["STATUS"] => :all_statuses
     ["WAITING"] => :waiting

@@ -24,6 +24,7 @@ pub fn is_well_id(text: Str) -> Bool {
 pub table Refusal   | message: Str {
   unknown_well      | "no such well"
   no_wells          | "no well has been registered or heard from"
+  all_dropped       | "every well has been dropped"
   no_readings       | "that well has no readings yet"
   too_many_wells    | "there's no room for another well"
   out_of_memory     | "the server's memory is full"
@@ -32,13 +33,17 @@ pub table Refusal   | message: Str {
   unavailable       | "the server is stopping, or can't save its data"
 }
 
-// To the operator, a settled hold is the same error as settled levels.
+// Some refusals are the same error to the operator, and only differ in their explanation.
 pub fn Refusal.code(self) -> Str {
-  if self is :hold_is_settled { "already_recovered" } else { @name }
+  match self {
+    :hold_is_settled => "already_recovered"
+    :all_dropped => "no_wells"
+    else => @name
+  }
 }
 
 pub type Site { wells: Map<WellId, Well> = Map() }
-  // No well is dropped, and none loses a reading or its recovery.
+  // Every well keeps its record, even if it's dropped, and none loses a reading or its recovery.
   claim every method {
     every id, was in old @wells {
       @wells.get(id) is some(now)
@@ -53,7 +58,16 @@ pub fn Site.new() -> Site {
   Site {}
 }
 
-pub spec fn Site.has_well(self, id: WellId) -> Bool { @wells.has(id) }
+// Whether a well is on the test.
+pub spec fn Site.has_well(self, id: WellId) -> Bool {
+  @wells.get(id) is some(well) and not well.is_dropped
+}
+
+// Every command but REGISTER finds its well by this, so a dropped one is unknown to them.
+fn Site.find(self, id: WellId) -> read Well? {
+  well = try @wells.get(id)
+  if well.is_dropped { none } else { well }
+}
 
 // A well that hasn't been heard of has an empty record.
 pub spec fn Site.record(self, id: WellId) -> Well { @wells.get(id) else Well.new() }
@@ -94,6 +108,7 @@ pub fn Site.register(edit self, id: WellId, drawdown: Drawdown) {
     and now.latest == was.latest
     and now.recovered_by == was.recovered_by
     and now.hold == was.hold
+    and not now.is_dropped
   claim @differs_only_at(id, old self)
 
   @wells.get_or_insert(id, Well.new()).register(drawdown)
@@ -102,13 +117,13 @@ pub fn Site.register(edit self, id: WellId, drawdown: Drawdown) {
 pub fn Site.can_hold(self, id: WellId, hold: Hold) -> Bool {
   claim result == (@has_well(id) and (@record(id).recovered_by is none or @record(id).hold == hold))
 
-  @wells.get(id) is some(well) and well.can_hold(hold)
+  @find(id) is some(well) and well.can_hold(hold)
 }
 
 pub fn Site.check_hold(self, id: WellId, hold: Hold) fails Refusal {
   claim succeeds == @can_hold(id, hold)
 
-  if not @wells.has(id) { fail :unknown_well }
+  if @find(id) is none { fail :unknown_well }
   if not @can_hold(id, hold) { fail :hold_is_settled }
 }
 
@@ -129,6 +144,7 @@ pub fn Site.set_hold(edit self, id: WellId, hold: Hold) {
     and now.drawdown == was.drawdown
     and now.latest == was.latest
     and now.recovered_by == was.recovered_by
+    and not now.is_dropped
   claim @differs_only_at(id, old self)
 
   @wells[id].set_hold(hold)
@@ -160,15 +176,15 @@ pub fn Site.file(edit self, id: WellId, reading: Reading) -> Filing {
 }
 
 pub fn Site.can_resync(self, id: WellId) -> Bool {
-  claim result == (@record(id).filed.size > 0)
+  claim result == (@has_well(id) and @record(id).filed.size > 0)
 
-  @wells.get(id) is some(well) and well.filed.size > 0
+  @find(id) is some(well) and well.filed.size > 0
 }
 
 pub fn Site.check_resync(self, id: WellId) fails Refusal {
   claim succeeds == @can_resync(id)
 
-  if not @wells.has(id) { fail :unknown_well }
+  if @find(id) is none { fail :unknown_well }
   if not @can_resync(id) { fail :no_readings }
 }
 
@@ -183,15 +199,42 @@ pub fn Site.resync(edit self, id: WellId) {
     and now.drawdown == was.drawdown
     and now.recovered_by == was.recovered_by
     and now.hold == was.hold
+    and not now.is_dropped
   claim @differs_only_at(id, old self)
 
   @wells[id].resync()
 }
 
-pub fn Site.status(self, id: WellId) -> Status fails Refusal {
-  claim if @wells.get(id) is some(well) { succeeds and result.shows(well) } else { fails }
+pub fn Site.can_drop(self, id: WellId) -> Bool {
+  claim result == @has_well(id)
 
-  well = @wells.get(id) else fail :unknown_well
+  @find(id) is not none
+}
+
+pub fn Site.drop(edit self, id: WellId) {
+  proved require @can_drop(id)
+
+  spec was = (old self).record(id)
+
+  claim @wells.get(id) is some(now)
+    and now.is_dropped
+    and identical(now.filed, was.filed)
+    and now.drawdown == was.drawdown
+    and now.latest == was.latest
+    and now.recovered_by == was.recovered_by
+    and now.hold == was.hold
+  claim @differs_only_at(id, old self)
+
+  // It still counts toward the limits.
+  claim @wells.size == old @wells.size
+
+  @wells[id].drop()
+}
+
+pub fn Site.status(self, id: WellId) -> Status fails Refusal {
+  claim if @has_well(id) { succeeds and result.shows(@record(id)) } else { fails }
+
+  well = @find(id) else fail :unknown_well
   well.status()
 }
 
@@ -200,12 +243,12 @@ pub fn Site.status(self, id: WellId) -> Status fails Refusal {
 pub fn Site.readings(self, id: WellId, skip: Size) -> List<Reading> fails Refusal {
   spec filed = @record(id).filed.keys()
 
-  claim fails == not @wells.has(id)
+  claim fails == not @has_well(id)
   claim if succeeds {
     result == filed[min(skip, filed.size)..min(skip + 1_000, filed.size)]
   }
 
-  well = @wells.get(id) else fail :unknown_well
+  well = @find(id) else fail :unknown_well
   var page = List<Reading>()
   for at in skip..min(skip + readings_per_page, well.filed.size) {
     page.push(well.filed.key_at(at))
@@ -216,31 +259,37 @@ pub fn Site.readings(self, id: WellId, skip: Size) -> List<Reading> fails Refusa
 
 // In order of id.
 pub fn Site.statuses(self) -> List<(WellId, Status)> {
-  // Each well is listed once, beside its own status.
-  claim result.size == @wells.size
-  claim every at in 1..result.size { result[at - 1].0 <= result[at].0 }
-  claim every id, _ in @wells {
-    any listed in result { listed.0 == id }
+  // Each well that's on the test is listed once, beside its own status, and no other is.
+  claim every at in 1..result.size { result[at - 1].0 < result[at].0 }
+  claim every id, well in @wells {
+    if not well.is_dropped {
+      any listed in result { listed.0 == id }
+    }
   }
 
-  claim every listed in result { @wells.get(listed.0) is some(well) and listed.1.shows(well) }
+  claim every listed in result {
+    @wells.get(listed.0) is some(well) and not well.is_dropped and listed.1.shows(well)
+  }
 
-  @wells.keys().sorted().map(id => (id, @wells[id].status()))
+  ids = @wells.keys().filter(id => not @wells[id].is_dropped).sorted()
+  prove every at in 1..ids.size { ids[at - 1] != ids[at] }
+  ids.map(id => (id, @wells[id].status()))
 }
 
 // The wells that haven't recovered, in order of id. An empty list sends the crew home, so a site
-// with no wells doesn't get one.
+// with no wells on the test doesn't get one.
 pub fn Site.waiting(self) -> List<(WellId, Obstacle)> fails Refusal {
-  claim fails == (@wells.size == 0)
+  claim fails == every _, well in @wells { well.is_dropped }
 
-  // Each well that hasn't recovered is listed once, beside what keeps it, and no other is.
+  // Each well that's on the test and hasn't recovered is listed once, beside what keeps it, and no
+  // other is.
   claim if succeeds {
     every at in 1..result.size { result[at - 1].0 < result[at].0 }
   }
 
   claim if succeeds {
     every id, well in @wells {
-      if well.recovered_by is none {
+      if well.recovered_by is none and not well.is_dropped {
         any listed in result { listed.0 == id }
       }
     }
@@ -248,12 +297,18 @@ pub fn Site.waiting(self) -> List<(WellId, Obstacle)> fails Refusal {
 
   claim if succeeds {
     every listed in result {
-      @wells.get(listed.0) is some(well) and well.recovered_by is none and listed.1.explains(well)
+      @wells.get(listed.0) is some(well)
+        and well.recovered_by is none
+        and not well.is_dropped
+        and listed.1.explains(well)
     }
   }
 
   if @wells.is_empty() { fail :no_wells }
-  ids = @wells.keys().filter(id => @wells[id].recovered_by is none).sorted()
+  if @wells.all((_, well) => well.is_dropped) { fail :all_dropped }
+  ids = @wells.keys()
+    .filter(id => @wells[id].recovered_by is none and not @wells[id].is_dropped)
+    .sorted()
   prove every at in 1..ids.size { ids[at - 1] != ids[at] }
   ids.map(id => (id, @wells[id].obstacle()))
 }

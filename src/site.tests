@@ -18,6 +18,19 @@ test "stray loggers can't take the room that the operator needs" {
   expect site.check_registration("OW1000", two_metres) fails :too_many_wells
 }
 
+test "dropped wells count toward both limits, and can still be heard and registered" {
+  var site = Site.new()
+  for number in 0..2_000 {
+    if number == 1_000 { expect site.check_logger("stray") fails :too_many_wells }
+    site.register("OW{number}", two_metres)
+    site.drop("OW{number}")
+  }
+
+  expect site.check_registration("OW2000", two_metres) fails :too_many_wells
+  site.check_logger("OW0")
+  site.check_registration("OW0", two_metres)
+}
+
 test "the pages of a well's file hold each reading once" {
   var site = Site.new()
   sent = List.filled_by(2_001, count => Reading { sequence: u16(count), time: 0, level: 0 })
