@@ -935,6 +935,22 @@ test "a recovery whose sync outlasts its reply is announced as soon as it's on d
   })
 }
 
+test "so is one whose well has been dropped meanwhile" {
+  with_server(() => {
+    send_commands(["REGISTER OW1 12000 10000"])
+    since = checkpoint()
+    set_disk_fault(:slow(30s))
+    expect radio("OW1 1 100 11900") == ""
+    expect write_bytes("operator", "DROP OW1\n", 15s).bytes().starts_with("ERR unavailable ")
+    expect since.output() == ""
+
+    set_disk_fault(:ok)
+    wait(60s)
+    expect_unknown("OW1")
+    expect since.output() == "RECOVERED OW1 level=11900 time=100\n"
+  })
+}
+
 test "a shutdown just after the disk has mended still announces the well" {
   with_server(() => {
     expect command("REGISTER OW1 12000 10000") == "OK\n"
@@ -1075,6 +1091,28 @@ test "whatever fails, an acknowledged hold is kept, and announces nothing" {
   })
 }
 
+test "whatever fails, an acknowledged DROP is kept, and no later reading announces its well" {
+  with_server(() => {
+    send_commands(["REGISTER OW1 12000 10000", "REGISTER OW2 12000 10000"])
+    other = command("STATUS OW2")
+    since = checkpoint()
+    (dropped, acknowledged) = simulate(() => (command("DROP OW1"), radio("OW1 1 100 11900")))
+    power_loss()
+    start([])
+    expect command("STATUS OW2", connection: "later") == other
+    if dropped == "OK\n" {
+      expect radio("OW1 2 110 11950") == "OK OW1 2\n"
+      expect command("STATUS", connection: "later") == other
+      expect not since.output().contains("RECOVERED")
+    }
+
+    expect command("REGISTER OW1 12000 10000", connection: "later") == "OK\n"
+    if acknowledged != "" {
+      expect command("READINGS OW1", connection: "later").contains("\n1 100 11900\n")
+    }
+  })
+}
+
 // Only the end of the process can lose an announcement, as NOTES.md says.
 test "whatever else fails, a well that shows as recovered has been announced" {
   with_server(() => {
@@ -1143,6 +1181,19 @@ test "it does with wells that have holds" (survey: Survey, patience: Patience, s
   compare_with_model((setup + steps).map(step => Event.step(step)) + read_everything)
 }
 
+// Nor do many bring a dropped well back, so here the steps are on both sides of that.
+test "it does with wells that are dropped and registered again" (
+  survey: Survey,
+  before: List<Step>,
+  meanwhile: List<Step>,
+  after: List<Step>,
+) {
+  registrations = Name.all.map(name => Step.register(name, survey))
+  drops = Name.all.map(name => Step.drop(name))
+  steps = registrations + before + drops + meanwhile + registrations + after
+  compare_with_model(steps.map(step => Event.step(step)) + read_everything)
+}
+
 test "it still does if it's restarted between steps" (runs: List<(List<Step>, Stop)>) {
   set_time_limit(120s)
   compare_with_model(
@@ -1181,17 +1232,9 @@ test "however a logger restarts, after RESYNC its well follows it and is announc
   })
 }
 
-test "some order of concurrent readings and queries explains every reply" {
-  callers: List<List<Step>> = [
-    [:send(:east, :before_wrap, :nearly), :send(:east, :at_wrap, :just_enough), :status(:east)],
-    [:send(:east, :after_wrap, :above_static), :send(:east, :before_wrap, :nearly), :status(:east)],
-    [:send(:east, :at_wrap, :just_enough), :status(:east), :send(:east, :last, :just_enough)],
-    [:register(:east, :right), :status(:east), :register(:east, :mistyped), :status(:east)],
-    [:send(:west, :at_wrap, :just_enough), :readings(:east, false), :all_statuses],
-    [:resync(:east), :status(:east)],
-    [:hold(:east, :one_second), :status(:east), :waiting],
-  ]
-
+// Each caller takes its steps in turn, while the others take theirs. The east well has to end up on
+// the test, since its status says whether it should have been announced.
+fn check_concurrent(callers: List<List<Step>>) {
   with_server(() => {
     since = checkpoint()
     pace = Timing { gaps: [0s, 0s, 1ms, 150ms] }
@@ -1218,4 +1261,25 @@ test "some order of concurrent readings and queries explains every reply" {
     is_recovered = command("STATUS east").contains(" recovered ")
     expect since.output().count("RECOVERED east ") == if is_recovered { 1 } else { 0 }
   })
+}
+
+test "some order of concurrent readings and queries explains every reply" {
+  check_concurrent([
+    [:send(:east, :before_wrap, :nearly), :send(:east, :at_wrap, :just_enough), :status(:east)],
+    [:send(:east, :after_wrap, :above_static), :send(:east, :before_wrap, :nearly), :status(:east)],
+    [:send(:east, :at_wrap, :just_enough), :status(:east), :send(:east, :last, :just_enough)],
+    [:register(:east, :right), :status(:east), :register(:east, :mistyped), :status(:east)],
+    [:send(:west, :at_wrap, :just_enough), :readings(:east, false), :all_statuses],
+    [:resync(:east), :status(:east)],
+    [:hold(:east, :one_second), :status(:east), :waiting],
+  ])
+}
+
+test "so does one of drops and registrations that race with readings" {
+  check_concurrent([
+    [:register(:east, :right), :drop(:east), :status(:east), :register(:east, :right)],
+    [:drop(:east), :waiting, :register(:east, :right), :drop(:west)],
+    [:send(:east, :at_wrap, :just_enough), :send(:east, :after_wrap, :above_static), :all_statuses],
+    [:send(:west, :at_wrap, :nearly), :readings(:east, false), :waiting],
+  ])
 }

@@ -40,6 +40,7 @@ pub type Step =
   | send(Name, Turn, Water)
   | resync(Name)
   | hold(Name, Patience)
+  | drop(Name)
   | status(Name)
   | all_statuses
   | waiting
@@ -54,6 +55,7 @@ pub fn Step.message(self) -> Text {
     :send(name, turn, water) => "{name.name} {turn.count % 65_536} {turn.count} {water.level}"
     :resync(name) => "RESYNC {name.name}"
     :hold(name, patience) => "HOLD {name.name} {patience.seconds}"
+    :drop(name) => "DROP {name.name}"
     :status(name) => "STATUS {name.name}"
     :all_statuses => "STATUS"
     :waiting => "WAITING"
@@ -69,22 +71,30 @@ data ModelWell {
   hold: Int = 0,
 }
 
-pub data Model { wells: Map<Name, ModelWell> = Map(), announcements: Text = "" }
+pub data Model {
+  wells: Map<Name, ModelWell> = Map(),
+  dropped: Map<Name, ModelWell> = Map(),  // A well is in one of these two, and never both.
+  announcements: Text = "",
+}
 
 // Takes a step, and returns the reply that the server should give.
 pub fn Model.reply_to(edit self, step: Step) -> Text {
   match step {
     :register(name, survey) => {
-      edit well = @wells.get_or_insert(name, ModelWell {})
+      var well = @dropped.get(name) else @wells.get(name) else ModelWell {}
       if well.recovered_at is not none and well.survey != survey {
         return "ERR already_recovered its levels can't change once it has been announced\n"
       }
 
       well.survey = survey
+      @wells[name] = well
+      _ = @dropped.swap_remove(name)
       "OK\n"
     }
     :send(name, turn, water) => {
-      if @wells.get_or_insert(name, ModelWell {}).hear(turn, water) {
+      if edit @dropped.get(name) is some(well) {
+        _ = well.heard.push_unique((turn, water))
+      } else if @wells.get_or_insert(name, ModelWell {}).hear(turn, water) {
         @announcements.add("RECOVERED {name.name} level={water.level} time={turn.count}\n")
       }
 
@@ -105,6 +115,11 @@ pub fn Model.reply_to(edit self, step: Step) -> Text {
       well.hold = patience.seconds
       "OK\n"
     }
+    :drop(name) => {
+      well = @wells.swap_remove(name) else return unknown_well
+      @dropped[name] = well
+      "OK\n"
+    }
     :status(name) => {
       well = @wells.get(name) else return unknown_well
       listing(["{name.name} {well.describe()}"])
@@ -113,6 +128,7 @@ pub fn Model.reply_to(edit self, step: Step) -> Text {
       listing(Name.all.filter_map(name => "{name.name} {(try @wells.get(name)).describe()}"))
     :waiting => {
       if @wells.is_empty() {
+        if not @dropped.is_empty() { return "ERR no_wells every well has been dropped\n" }
         return "ERR no_wells no well has been registered or heard from\n"
       }
 
