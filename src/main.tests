@@ -1101,7 +1101,8 @@ test "whatever fails, an acknowledged DROP is kept, and no later reading announc
     start([])
     expect command("STATUS OW2", connection: "later") == other
     if dropped == "OK\n" {
-      expect radio("OW1 2 110 11950") == "OK OW1 2\n"
+      // The first reading's acknowledgment may still be on its way, so this has its own socket.
+      expect radio("OW1 2 110 11950", logger: "later-logger") == "OK OW1 2\n"
       expect command("STATUS", connection: "later") == other
       expect not since.output().contains("RECOVERED")
     }
