@@ -1,6 +1,7 @@
 // Fills the built server's memory with readings. It has to refuse new ones, go on acknowledging
 // copies and answering the operator, and start again with every reading that it acknowledged. It
-// has to refuse a hold that there's no room for, too, and still let one that it has be changed.
+// has to refuse a hold that there's no room for, too, and still let one that it has be changed,
+// and a well be dropped and brought back.
 import exec
 import io
 import net
@@ -56,6 +57,8 @@ fn main() {
   for line in ["HOLD OW1 0", "HOLD OW2 60", "REGISTER OW2 5 0", "HOLD OW2 0"] {
     server.command(line, ["OK"])
   }
+
+  for line in ["DROP OW1", "REGISTER OW1 5 0"] { server.command(line, ["OK"]) }
 
   _ = exec.stop(server.child, :kill, 10s)
   server = Server.start(port, limit)

@@ -1,11 +1,12 @@
 // Runs the built server on real sockets and a real disk: a logger that wraps three times, a kill,
-// a resync, and then as many wells as the server allows, with holds.
+// a resync, and then as many wells as the server allows, with holds, which are all dropped.
 import exec
 import net
 import settings
 import ./server { Server, burst_size, next_datagram, send_datagram }
 
 const reading_count = 200_000
+const no_room = "ERR too_many_wells there's no room for another well"
 
 // The water rises a millimetre with each reading.
 fn send_burst(logger: net.Socket, first: Int) {
@@ -47,7 +48,7 @@ fn main() {
   server.command("STATUS", ["OK 1", status])
 
   for number in 1..2_000 { server.command("REGISTER {number.zero_pad(32)} 1 0", ["OK"]) }
-  server.command("REGISTER OW2 1 0", ["ERR too_many_wells there's no room for another well"])
+  server.command("REGISTER OW2 1 0", [no_room])
   server.command("STATUS", ["OK 2000"])
   for _ in 1..2_000 { _ = server.next_reply() }
   if server.next_reply() != status { panic("the list of wells is wrong") }
@@ -59,6 +60,18 @@ fn main() {
   for id in ids {
     if server.next_reply() != "{id} no_readings" { panic("{id} isn't waiting in its place") }
   }
+
+  for id in ids { server.command("DROP {id}", ["OK"]) }
+
+  server.command("WAITING", ["OK 0"])
+  server.command("DROP OW1", ["OK"])
+  _ = exec.stop(server.child, :kill, 10s)
+  server = Server.start(port)
+  server.command("STATUS", ["OK 0"])
+  server.command("WAITING", ["ERR no_wells every well has been dropped"])
+  server.command("REGISTER OW2 1 0", [no_room])
+  server.command("REGISTER OW1 200000 0 0", ["OK"])
+  server.command("STATUS", ["OK 1", status])
 
   if exec.stop(server.child, :term, 10s) is not :exited(0) {
     panic("the server didn't stop cleanly")
