@@ -33,8 +33,9 @@ Everything is text, and a datagram or a command is at most 256 bytes. A well goe
 | `REGISTER id static shut-off [time]` | Gives a well its two levels, and the time that the pump stopped. Send it again to correct them, until the well is announced. Each replaces the last one whole, so one with no time removes the time. |
 | `HOLD id seconds` | Says how long the well has to stay recovered, from 0 to 604800. The reply is `OK` once that's on disk, or `ERR bad_hold`, `ERR unknown_well` or `ERR out_of_memory`. Once the well is announced, a different hold gets `ERR already_recovered`. |
 | `RESYNC id` | Makes the well's last filed reading, the last in `READINGS`, its latest, whatever its number and time. The reply is `OK` once that's on disk, or `ERR unknown_well` or `ERR no_readings`. |
-| `STATUS [id]` | Shows one well, or all of them. |
-| `WAITING` | Lists each well that hasn't recovered, in order of id, and what keeps it. So `OK 0` means that the crew can pack up. With no wells at all, it gets `ERR no_wells`. |
+| `DROP id` | Takes a well off the test, whatever its stage, until it's registered. The reply is `OK` once that's on disk, or `ERR unknown_well`. |
+| `STATUS [id]` | Shows one well, or all that are on the test. |
+| `WAITING` | Lists each well on the test that hasn't recovered, in order of id, and what keeps it. So `OK 0` means that the crew can pack up. With no wells at all, or only dropped ones, it gets `ERR no_wells`. |
 | `READINGS id [skip]` | Lists up to 1,000 of a well's readings, after the first `skip`, as `sequence time level` in order of arrival. |
 
 A well is `unregistered`, `recovering` or `recovered`, and its status leaves out what isn't known yet:
@@ -49,7 +50,7 @@ Give it by the logger's clock. A reading that's timed at or before it is filed a
 ### The hold
 Every well starts with a hold of 0, which is none, so one stray reading can announce it. A well can be given a hold as soon as it has a reading or a registration, and `REGISTER` leaves its hold alone.
 
-A reading is *good* if it's within five percent and timed after any shut-off time, by the present registration. A well has *held* for the longest span, from some filed reading's time up to the latest's, in which every filed reading is good, both ends included. That goes by the readings' times, whatever order they came in, so a late one can shorten the span or lengthen it. A well with a hold is announced at the first reading that becomes its latest as it arrives and leaves it held for that long. No command, copy or older reading announces it. Its status ends with `hold=seconds`, and then `held=seconds` while it's `recovering`.
+A reading is *good* if it's within five percent and timed after any shut-off time, by the present registration. A well has *held* for the longest span, from some filed reading's time up to the latest's, in which every filed reading is good, both ends included. That goes by the readings' times, whatever order they came in, so a late one can shorten the span or lengthen it. Unless it's dropped, a well with a hold is announced at the first reading that becomes its latest as it arrives and leaves it held for that long. No command, copy or older reading announces it. Its status ends with `hold=seconds`, and then `held=seconds` while it's `recovering`.
 
 **A silence between two good readings counts as held.** So two strays with nothing heard between them can still announce a well, and so can a good reading that's followed by a jump forward of the logger's clock.
 
@@ -68,6 +69,11 @@ Each line of `WAITING` is a well's id and the first of these that fits, as in `O
 | `holding left=N` | It has held for N seconds less than its hold. |
 | `next_reading` | Otherwise, since only a new latest reading declares recovery. |
 
+### Dropping a well
+`DROP` is for a stray logger, a mistyped id, or a well that's finished with. `STATUS` and `WAITING` leave the well out, and every command that names it gets `ERR unknown_well`, except `REGISTER`. Its logger's readings are still filed and acknowledged, but don't bring it back or announce it. It frees no memory, and the well still counts toward the limits on the number of wells.
+
+A `REGISTER` that gets `OK` puts it back, with its hold and all its readings. Like any registration, that waits for the next reading to declare recovery. A well that had been announced comes back as `recovered`, and isn't announced again. **That needs the same levels and shut-off time as before,** so note them from `STATUS` before you drop it.
+
 ### When a logger restarts
 If a logger's counter restarts, as it may with a new battery, or its clock is set back a long way, the server takes its new readings for late ones. They're filed, but the well's level stands still. The log warns that a `reading counts as older`, or only notes a `late reading` if both its number and its time went back. Check that the last in `READINGS` is one that the logger has just taken, send `RESYNC id`, and check `STATUS`. Later readings are judged against that one. `RESYNC` never declares recovery itself, so the well waits for the next reading, and a recovered well stays recovered.
 
@@ -81,27 +87,30 @@ If the clock was changed, also register the well again, with the shut-off time b
 - A reading that was lost and comes laps late never replaces the latest as it arrives, or declares recovery, if one of the 32,000 taken after it is on file. That's proved for a steady pace of up to one reading a second, and only tested for a faster one.
 - Filing a reading adds it at the end, and loses or moves no other. A copy of a filed reading changes nothing.
 - `RESYNC` makes the last filed reading the latest, and changes nothing else.
-- Recovery is declared by the first reading that becomes the latest of a registered well as it arrives, with a residual drawdown of at most five percent, and by no other. If the well has a shut-off time, only readings timed after it count. If it has a hold, only those that leave it held for that long count.
+- Recovery is declared by the first reading that becomes the latest of a registered well as it arrives, with a residual drawdown of at most five percent, and by no other. If the well has a shut-off time, only readings timed after it count. If it has a hold, only those that leave it held for that long count. None counts while the well is dropped.
+- Dropping a well changes nothing else in its record, and only a registration brings it back.
 - With a hold, one stray reading never declares recovery. A reading from at least that long before is on file, every filed reading timed in the length of the hold up to the new one is within five percent, and more than that long has passed since any shut-off time.
 - A well with a hold shows exactly how long it has held, whatever order its readings, registrations, holds and `RESYNC`s came in. Setting a hold changes nothing else, and a registration leaves the hold alone.
 - A well's reason in `WAITING` is the first in the table that fits, and its N is exact.
 - A declared recovery is never taken back or declared again.
 - At every level, the residual is exact and the percentage is rounded down by less than a tenth. The percentage never falls as the water rises, and is 95.0 or more exactly when the level is within that five percent.
+- No input makes these rules, or those in src/site.stet, stop the server with a panic. Running out of memory isn't covered.
 
 These stop at the numbers. Reading them from a message, and writing them in a reply, are only tested.
 
 **All the wells** (src/site.stet, src/desk.stet)
-- A reading, a registration, a hold or a `RESYNC` changes only its own well, and a query or a refused request changes none. The exception is `unavailable`, which may be said of a change that was made.
-- No request but a well's own `RESYNC` makes an older reading its latest. That's refused only if the well has no readings, or the journal can't take it or sync it.
-- The answer to a query is the status or the readings of the well that was asked for. The list of all wells has each once, in order of id.
-- `WAITING` has each well that hasn't recovered once, in order of id, and no other. It's refused only if there are no wells, or the journal can't sync.
+- A reading, a registration, a hold, a `RESYNC` or a `DROP` changes only its own well, and a query or a refused request changes none. The exception is `unavailable`, which may be said of a change that was made.
+- No request but a well's own `RESYNC` makes an older reading its latest. That's refused only if the well is dropped or has no readings, or the journal can't take it or sync it.
+- The answer to a query is the status or the readings of the well that was asked for. The list of all wells has each that isn't dropped once, in order of id, and no other.
+- `WAITING` has each well that hasn't recovered and isn't dropped once, in order of id, and no other. It's refused only if no well is on the test, or the journal can't sync.
 - A new reading or a registration is refused only if there's no room, the journal can't take it or sync it, or it would change an announced well's registration. It's never taken without room. A copy needs no room, and isn't written to the journal.
-- A hold is refused only if the well is unknown, it would change an announced well's hold, the journal can't take it or sync it, or the well has readings and no hold yet and there's no room.
+- A hold is refused only if the well is unknown or dropped, it would change an announced well's hold, the journal can't take it or sync it, or the well has readings and no hold yet and there's no room.
+- A `DROP` is refused only if the well is unknown or dropped, or the journal can't take it or sync it. The well stays dropped until its own registration is taken. Meanwhile no request declares it recovered, and a query, a hold or a `RESYNC` that names it is refused. That the refusal is `unknown_well` is only tested.
 
 These stop at the task that owns the wells. That each answer reaches the right caller is only tested, and so is the measuring of memory.
 
 **The journal** (src/desk.stet, src/journal.stet, src/loggers.stet)
-- Every change to a well is written to the journal, including a late reading, a corrected registration, a hold and a `RESYNC`. Replaying that record makes the same change.
+- Every change to a well is written to the journal, including a late reading, a corrected registration, a hold, a `RESYNC` and a `DROP`. Replaying that record makes the same change.
 - Replaying rejects a record that can't be read or applied.
 - That task accepts and shows nothing until the journal has said that it's synced. A logger is only acknowledged for the reading that it sent, and only if that task accepted it.
 
@@ -117,7 +126,7 @@ The printed line is only tested, and so is keeping that count from one try to th
 ## What's only tested
 Besides what's named above, the log and concurrent callers are only tested.
 - src/main.tests runs the whole server on a simulated network and disk. It compares replies and announcements with a plain model (src/model.tests), across restarts and with concurrent callers. It also injects faults, and starts the server on data that's damaged or in use.
-- test/run.stet takes the built server through three wraps, a kill, a `RESYNC` and the most wells, with holds. test/memory.stet fills its memory, test/slow_output.stet leaves its output unread, and test/stalled_terminal.stet stalls it partway through a line.
+- test/run.stet takes the built server through three wraps, a kill, a `RESYNC` and the most wells, with holds and drops. test/memory.stet fills its memory, test/slow_output.stet leaves its output unread, and test/stalled_terminal.stet stalls it partway through a line.
 - slow/month.stet checks that a week's hold at most doubles the time to file a month of readings, and to restart. It takes over a minute, so the gate leaves it out. Build it with `stet build slow/month.stet --dev -o tmp/month`, and run that in an empty folder, with the server's path in `PROGRAM` and a free port in `PORT`.
 
 Ids, numbers, holds and a registration's two levels are checked at run time, as they're read from a message or from the journal.
