@@ -82,46 +82,57 @@ If the clock was changed, also register the well again, with the shut-off time b
 **A lost reading from before the logger restarted may still be taken for a new one,** and hold the well up again. Wait for the logger's next reading, and send `RESYNC` again. Like any new latest reading, the lost one can declare recovery if it's within five percent and timed after the shut-off time. Once a clock has been set back, one from before the water fell may be both.
 
 ## What's proved
+The proofs start once a message has been read, and stop before its reply is put into words. Reading messages and wording replies are only tested.
+
 **One well's record** (src/well.stet, src/reading.stet, src/drawdown.stet, src/timeline.stet)
-- A reading less than half the range behind the latest never replaces it, however often the counter has wrapped, except by `RESYNC`. A new one that's ahead always does, unless it's timed earlier, and either by over an hour or while it's over 1,024 ahead.
-- A reading that was lost and comes laps late never replaces the latest as it arrives, or declares recovery, if one of the 32,000 taken after it is on file. That's proved for a steady pace of up to one reading a second, and only tested for a faster one.
+- A reading less than half the range behind the latest never replaces it, however often the counter has wrapped, except by `RESYNC`. A new one that's ahead replaces it if it isn't timed earlier, or if it's at most 1,024 ahead and at most an hour earlier.
+- A reading that was lost and comes laps late never replaces the latest as it arrives, or declares recovery, if one of the 32,000 taken after it is on file. That's proved only if the logger's readings are all timed the same whole number of seconds apart. Steady paces of up to 16 a second are tested. **It can fail if the logger has sped up, or takes 18 or more readings a second** (see REVIEWS.md), so give each well a shut-off time.
 - Filing a reading adds it at the end, and loses or moves no other. A copy of a filed reading changes nothing.
 - `RESYNC` makes the last filed reading the latest, and changes nothing else.
-- Recovery is declared by the first reading that becomes the latest of a registered well as it arrives, with a residual drawdown of at most five percent, and by no other. If the well has a shut-off time, only readings timed after it count. If it has a hold, only those that leave it held for that long count. None counts while the well is dropped.
+- Recovery is declared by the first reading that meets all of these as it arrives, and by no other. Its well is registered and isn't dropped. It becomes the latest, is within five percent, and is timed after any shut-off time. It leaves the well held for as long as any hold.
 - Dropping a well changes nothing else in its record, and only a registration brings it back.
-- With a hold, one stray reading never declares recovery. A reading from at least that long before is on file, every filed reading timed in the length of the hold up to the new one is within five percent, and more than that long has passed since any shut-off time.
+- With a hold, recovery takes two good readings that are timed at least the hold apart, and every filed reading that's timed between them is good too. There needn't be any between them, and with no shut-off time the first may be from before pumping, so a stray reading can still announce a well.
 - A well with a hold shows exactly how long it has held, whatever order its readings, registrations, holds and `RESYNC`s came in. Setting a hold changes nothing else, and a registration leaves the hold alone.
 - A well's reason in `WAITING` is the first in the table that fits, and its N is exact.
 - A declared recovery is never taken back or declared again.
 - At every level, the residual is exact and the percentage is rounded down by less than a tenth. The percentage never falls as the water rises, and is 95.0 or more exactly when the level is within that five percent.
-- No input makes these rules, or those in src/site.stet, stop the server with a panic. Running out of memory isn't covered.
-
-These stop at the numbers. Reading them from a message, and writing them in a reply, are only tested.
+- No input makes these rules, or those in src/site.stet, crash the server. Running out of memory isn't covered.
 
 **All the wells** (src/site.stet, src/desk.stet)
-- A reading, a registration, a hold, a `RESYNC` or a `DROP` changes only its own well, and a query or a refused request changes none. The exception is `unavailable`, which may be said of a change that was made.
-- No request but a well's own `RESYNC` makes an older reading its latest. That's refused only if the well is dropped or has no readings, or the journal can't take it or sync it.
-- The answer to a query is the status or the readings of the well that was asked for. The list of all wells has each that isn't dropped once, in order of id, and no other.
-- `WAITING` has each well that hasn't recovered and isn't dropped once, in order of id, and no other. It's refused only if no well is on the test, or the journal can't sync.
-- A new reading or a registration is refused only if there's no room, the journal can't take it or sync it, or it would change an announced well's registration. It's never taken without room. A copy needs no room, and isn't written to the journal.
-- A hold is refused only if the well is unknown or dropped, it would change an announced well's hold, the journal can't take it or sync it, or the well has readings and no hold yet and there's no room.
-- A `DROP` is refused only if the well is unknown or dropped, or the journal can't take it or sync it. The well stays dropped until its own registration is taken. Meanwhile no request declares it recovered, and a query, a hold or a `RESYNC` that names it is refused. That the refusal is `unknown_well` is only tested.
+- A reading, a registration, a hold, a `RESYNC` or a `DROP` changes only its own well. A query changes none, and nor does a refused request, unless it gets `ERR unavailable`.
+- Only a well's own `RESYNC` can replace its latest reading with one that's less than half the range behind.
+- A query shows the status or the readings of the well that was asked for. The list of all wells has each that isn't dropped once, in order of id, and no other.
+- `WAITING` has each well that hasn't recovered and isn't dropped once, in order of id, and no other.
+- A dropped well stays dropped until its own registration is taken. Meanwhile nothing declares it recovered, and every other command that names it is refused. That the refusal is `unknown_well` is only tested.
+- A copy needs no room, and isn't saved again.
+- Any request may be refused if the disk fails or the server is stopping. Otherwise, each is refused in just these cases:
 
-These stop at the task that owns the wells. That each answer reaches the right caller is only tested, and so is the measuring of memory.
+| Request | Refused when |
+|-|-|
+| A new reading | Memory is full, or its logger is new and there are already 1,000 wells. |
+| `REGISTER` | It would change an announced well's registration, or the well is new and there are already 2,000. |
+| `HOLD` | The well is unknown or dropped, or it would change an announced well's hold. It may also be refused for memory, but only if the well has readings and no hold yet. |
+| `RESYNC` | The well is unknown or dropped, or has no readings. |
+| `DROP`, `STATUS id`, `READINGS` | The well is unknown or dropped. |
+| `WAITING` | No well is on the test. |
 
-**The journal** (src/desk.stet, src/journal.stet, src/loggers.stet)
+That each answer reaches the caller who asked is only tested, and so is the measuring of memory.
+
+**The journal,** which is the file in `--data` (src/desk.stet, src/journal.stet, src/loggers.stet)
 - Every change to a well is written to the journal, including a late reading, a corrected registration, a hold, a `RESYNC` and a `DROP`. Replaying that record makes the same change.
 - Replaying rejects a record that can't be read or applied.
-- That task accepts and shows nothing until the journal has said that it's synced. A logger is only acknowledged for the reading that it sent, and only if that task accepted it.
+- Nothing is accepted or shown until the journal has said that it's on disk.
+- A logger is only acknowledged for the reading that it sent, and only once that's filed.
 
 These are about one record or one batch of requests. That a restart replays every record in order, and refuses to serve if one is rejected, is only tested. So is surviving a kill, a power failure or a failing disk.
 
 **Announcements** (src/desk.stet, src/report.stet)
-- A well is announced only after its recovery has been declared and synced, and with the reading that declared it. Whenever the task sees a sync succeed, it announces the recoveries that are waiting, for as long as standard output takes them.
-- An announcement keeps waiting until standard output has taken the end of its line. Each try starts from the task's count of the bytes that were taken, and leaves that count right.
+- A well is announced only after its recovery has been declared and is on disk, and with the reading that declared it.
+- Each time that the server finds its changes saved, it announces the recoveries that are waiting, for as long as standard output takes them.
+- An announcement keeps waiting until its whole line has been printed. If a try is cut short, the server notes how much got out.
 - No well is announced twice in one run, and none that was already recovered when the run began.
 
-The printed line is only tested, and so is keeping that count from one try to the next. So is trying again after the disk or standard output has stalled, and at shutdown. A crash can lose an announcement, as NOTES.md says.
+The line's wording is only tested. So are finishing a line that was cut short, and trying again after a stall or at shutdown. A crash can lose an announcement, and a journal that has lost its end can repeat one, as NOTES.md says.
 
 ## What's only tested
 Besides what's named above, the log and concurrent callers are only tested.
