@@ -35,3 +35,40 @@ README.md or NOTES.md names each of these, and each did as it says. They're here
 - A journal that's emptied or missing, or is removed, moved or replaced while in use. A second server through a link, a file that can't grow, and a log that nobody reads.
 - Full memory at seven limits from 16 to 100 MB, with and without holds, and then a new registration, a kill and a restart.
 - A month of readings at one a second, with 8 hours of each day resent at the end. The answers were right. The restart after it took 27 s, which is slow but wasn't counted as a bug.
+
+## 2027-01-07, a second review, of a850b01
+Three more bugs, all seen in the built server. The code hasn't changed since the review above, so its two are still open. `T` is 1800000000.
+
+### Bugs
+**1. A lost reading also announces a drawn-down well if its logger was paused, or its clock was set forward.** This is like bug 1 above, but the logger never changes its pace of one a second, so a mend has to be tried on both. Here it runs for 15 minutes, is off for a day, and its last reading before the pause is lost.
+- *Input.* For n from 0 to 65,800, except 899, send `OW1 n time level`, with n modulo 65,536. The time is T + n, plus 86,400 from n = 900. The level is 12000, and 10000 from n = 1,500. Then `REGISTER OW1 12000 10000`, `HOLD OW1 600`, and the lost `OW1 899 1800000899 12000`.
+- *Right answer.* It's filed as older, and `WAITING` still says `OW1 rising short=1900`. All 32,000 readings after it are on file, so NOTES.md's limit doesn't cover it, and it's neither of the two failures that README.md names.
+- *What it did.* It printed `RECOVERED OW1 level=12000 time=1800000899` for a well at 0 percent. `WAITING` got `OK 0`, and the log had no warning.
+- With no hold, it did the same for a logger whose clock was set from the year 2000 after its first 60 readings, which were lost. Reading 0 was resent after reading 65,000.
+- A shut-off time stopped the announcement, but `STATUS` showed `percent=100.0`.
+
+**2. A restart takes five minutes, and not five seconds, once a long backlog has been filed.** Four loggers run for a month at one reading a second. Half the readings are lost, and are resent at the end.
+- *Input.* Register OW1 to OW4 with `12000 10000 1800000000`. For each even n from 0 to 2,592,000, send each well `id n time 10000`, with n modulo 65,536 and the time T + n. Do the same for each odd n. Send SIGTERM, and start the server again.
+- *Right answer.* It's serving in seconds. With the same readings sent in order, the restart took 5 s.
+- *What it did.* It took 309 s to start listening, and meanwhile no logger is heard and no status can be had. The statuses were then right. Filing the late half took 390 s, against 98 s for the first half.
+- One well alone took 36 s, or 77 s if nine readings in ten came late. The review above saw 27 s and didn't count it, but it adds up over the wells.
+
+**3. After a logger's counter has restarted, setting its clock back two hours holds up its announcement for an hour.** The logger takes a reading a minute, and gets a new battery after 500 of them.
+- *Input.* `REGISTER OW1 12000 10000 1800000000`. For n from 0 to 499, send `OW1 n time 10500` at T + 60n. Then `OW1 0 1800030000 11000` and `RESYNC OW1`. For n from 1, send `OW1 n time 11950` at T + 22,800 + 60n.
+- *Right answer.* Reading 1 announces the well, as it does if the counter goes on from 500 instead. NOTES.md says that a clock may be set back unless over 1,024 readings go unheard, or it goes back half a lap, which is 22 days here. This counter has never gone round, so no reading is from an earlier lap.
+- *What it did.* Readings 1 to 59 counted as older, and reading 60 announced it. Meanwhile `WAITING` said `rising short=900`, not `check_logger`. The log did warn, and a second `RESYNC` frees the well.
+
+### For the owner to decide
+1. **After a clock is set back 12 hours, one lost reading announces a well despite both a shut-off time and a hold.** README.md warns of this under "When a logger restarts", but here the well never stalls or needs a `RESYNC`, so the operator has no sign of it. For n from 0 to 40,000, except 650, send `OW1 n time level`. The time is T + n, less 43,200 from n = 700, and the level is 12000, and 10000 from n = 1,000. Then `REGISTER OW1 12000 10000 1799995800`, `HOLD OW1 600` and `OW1 650 1800000650 12000`. It announced the well at 0 percent, with no warning. Should one reading that jumps 26,000 numbers ahead be able to declare recovery?
+2. **A new version can take back an announcement, and then make a second.** The build of c9080f6 announced a well from a lap-late reading. On that data today's build showed it as `recovering`, and announced it again when it did recover. That first announcement was false, but NOTES.md says that a well is never announced twice. Mending the bugs on lost readings may do the same to today's data. Should an announcement stand across an upgrade?
+3. **After a kill, the server needs as much free disk again as its journal takes.** Without that it starts, but `STATUS` and `WAITING` get `ERR unavailable`, and no reading is taken. The log says how much to free, and it carried on once there was room. This was tried with a limit on file size. It's the journal library's way, but README.md and NOTES.md only count the one copy. Should they say so?
+4. **One late reading hides `check_logger`.** After `OW1 5 1800000300 10500`, a misnumbered `OW1 20000 1800000360 10500` and `OW1 7 1800000420 11950`, `WAITING` says `check_logger`. After the late `OW1 4 1800000240 10400` it says `rising short=1400`, though the well is still stalled, and `RESYNC` then picks the late reading. Both are as README.md says. Should the warning last until the well is freed?
+
+### Tried, with nothing wrong
+- Ordinary random data from the builds of four earlier tickets, after a kill or a stop. Every status and reading was the same, and nothing was announced again.
+- A flipped bit at every 11th byte of each journal file, and each file removed, after five mixes of kills and stops. The server refused to start, showed the same status, or dropped only the last record and logged that.
+- Full memory in 54 mixes of limit, number of wells and holds, set early or late, with times out of order. Each then took 2,000 registered wells, a kill and a restart.
+- Output and log sharing one file, pipe or terminal, read fast or slowly, among about 6,000 copies. Each announcement came once, on a line of its own.
+- Freezing the server for 45 s in the middle of traffic, as a sleeping laptop would. SIGINT, SIGHUP, and a second server on either port with other data.
+- Pipelined commands with a half-closed connection or a slow reader, CRLF, tabs, an HTTP request, and 3,000 idle connections.
+- Datagrams from port 0 and from senders that have gone, and ones with a NUL, leading zeros or a decimal level.
