@@ -217,6 +217,18 @@ test "nor does one that was lost until the counter had nearly come round to it a
   })
 }
 
+test "nor does the very next number, if it's timed a second before the latest" {
+  with_server(() => {
+    since = checkpoint()
+    send_commands(["REGISTER E 12000 10000 5000"])
+    send_readings(["E 65535 6000 10500", "E 0 5999 11950"])
+    if each(false, true) { restart(:kill) }
+    expect command("STATUS E").contains(" readings=2 level=10500 ") and announcements(since) == ""
+    send_readings(["E 1 6000 11950"])
+    expect announcements(since) == "RECOVERED E level=11950 time=6000\n"
+  })
+}
+
 test "the log warns of a reading that's ahead, but is held back by its time" {
   with_server(() => {
     _ = radio("OW1 10 1800000000 10000")

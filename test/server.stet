@@ -47,18 +47,23 @@ pub fn next_datagram(logger: net.Socket) -> Text {
   reply.utf8_lossy()
 }
 
-// Has every well recover, and only then reads standard output, which has to announce each in order.
-pub fn Server.recover_before_reading(edit self, port: net.Port, ids: [Text]) {
-  :ok(logger) = Udp.connect("127.0.0.1", port) else panic("no socket for the logger")
-  for id in ids { @command("REGISTER {id} 12000 10000", ["OK"]) }
-
-  for burst in ids.chunks(burst_size) {
-    for id in burst { send_datagram(logger, "{id} 1 1800000000 11900") }
+// Each of these has to be acknowledged.
+pub fn send_readings(logger: net.Socket, datagrams: [Text]) {
+  for burst in datagrams.chunks(burst_size) {
+    for datagram in burst { send_datagram(logger, datagram) }
 
     for _ in burst {
       if not next_datagram(logger).starts_with("OK ") { panic("a reading wasn't acknowledged") }
     }
   }
+}
+
+// Has every well recover, and only then reads standard output, which has to announce each in order.
+pub fn Server.recover_before_reading(edit self, port: net.Port, ids: [Text]) {
+  :ok(logger) = Udp.connect("127.0.0.1", port) else panic("no socket for the logger")
+  for id in ids { @command("REGISTER {id} 12000 10000", ["OK"]) }
+
+  send_readings(logger, ids.map(id => "{id} 1 1800000000 11900"))
 
   output = Exec.stream(@child, :output) else panic("there's no output")
   var lines = streams.LineReader.new(256)
