@@ -273,6 +273,21 @@ fn Clerk.answer(edit self, request: Request) -> Reply fails Refusal {
     }
   }
 
+  // Nor does anything else take a well back in time, and no reading from its past announces it.
+  claim every id: WellId {
+    if request != :resync(id) and (old @site).record(id).latest is some(was) {
+      @site.record(id).latest is some(now) and now.time >= was.time
+    }
+  }
+
+  claim every id: WellId {
+    if (old @site).record(id).latest is some(was)
+        and (old @site).record(id).recovered_by is none
+        and @site.record(id).recovered_by is some(reading) {
+      reading.time >= was.time
+    }
+  }
+
   // **Announcements.** One falls due just when a well's recovery is declared, and none is dropped.
   claim every id: WellId {
     @is_due(id)

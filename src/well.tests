@@ -80,6 +80,28 @@ test "whatever its pace and losses, a logger's latest reading is the last that i
   }
 }
 
+// A logger may change its pace, be off for a while, or have its clock set forward.
+data Stretch { readings: Silence, seconds: u32 }
+
+test "however unevenly its clock runs on, a logger's lost reading is only filed" (
+  stretches: List<Stretch>,
+  lost_sequence: u16,
+) {
+  var well = registered(), count = 0, time = 1
+  _ = well.file(Reading { ..taken(count), time })
+  for stretch in stretches {
+    lost_time = time - 1
+    count += stretch.readings
+    time += stretch.seconds
+    latest = Reading { ..taken(count), time }
+    expect well.file(latest) is :newest(_, _)
+    for sequence in [lost_sequence, latest.sequence +% 1, latest.sequence +% 32_768] {
+      _ = well.file(Reading { sequence, time: lost_time, level: 12_000 })
+      expect well.latest == latest and well.recovered_by is none
+    }
+  }
+}
+
 test "a logger carries on if its clock is set back by hours, or reset, after several laps" {
   var well = registered()
   start = 1_800_000_000
