@@ -1,11 +1,10 @@
-// Files a month of readings at one a second, kills the built server and starts it again, first with
-// no hold and then with a week's. The hold may at most double either time. README.md says how to
-// run this.
+// Files a month of readings at one a second, kills the built server and starts it again. A week's
+// hold may at most double either time, and so may a backlog. README.md says how to run this.
 import exec
 import io
 import net
 import settings
-import /test/server { Server, burst_size, next_datagram, send_datagram }
+import /test/server { Server, send_readings }
 
 const month = 30 * 86_400
 const week = 7 * 86_400
@@ -17,52 +16,72 @@ fn datagram(count: Int) -> Text {
   "OW1 {count % 65_536} {count} {if is_good { 11_900 } else { 11_899 }}"
 }
 
-// One reading in a hundred is late, and the last to come is the last of the month.
-fn arrivals() -> List<Int> {
-  var counts = List.filled_by(month + 1, count => count)
-  counts.sort_by_int(count => if count % 100 == 50 {
-    min(count + lateness, month - 1)
-  } else {
-    count
-  })
+type Arrival = in_order | some_late | backlog
 
-  counts
+// In a backlog, every second reading is resent at the end. The month's last is always the latest.
+fn Arrival.place_of(self, count: Int) -> Int {
+  match self {
+    :some_late if count % 100 == 50 => min(count + lateness, month - 1)
+    :backlog if count % 2 == 1 => month + count
+    else => count
+  }
 }
 
-// Returns how long the filing and the restart took.
-fn time_month(port: net.Port, hold: Int, status_end: Str) -> (Duration, Duration) {
+data Times { filing: Duration, restart: Duration }
+
+fn time_month(port: net.Port, arrival: Arrival, hold: Int, recovered_at: Int) -> Times {
   var server = Server.start(port)
   :ok(logger) = Udp.connect("127.0.0.1", port) else panic("no socket for the logger")
   server.command("REGISTER OW1 12000 10000", ["OK"])
   server.command("HOLD OW1 {hold}", ["OK"])
-  counts = arrivals()
+  var counts = List.filled_by(month + 1, count => count)
+  counts.sort_by_int(count => arrival.place_of(count))
+  datagrams = counts.map(datagram)
   began = Clock.monotonic()
-  for burst in counts.chunks(burst_size) {
-    for count in burst { send_datagram(logger, datagram(count)) }
-
-    for _ in burst {
-      if not next_datagram(logger).starts_with("OK OW1 ") { panic("a reading wasn't acknowledged") }
-    }
-  }
-
+  send_readings(logger, datagrams)
   filing = Clock.monotonic() - began
+
   _ = exec.stop(server.child, :kill, 10s)
   killed = Clock.monotonic()
   server = Server.start(port)
-  server.command("STATUS", ["OK 1"])
-  restart = Clock.monotonic() - killed
-  status = server.next_reply()
-  if not status.ends_with(status_end) { panic("wrong status: {status}") }
+  server.command("STATUS", [
+    "OK 1",
+    "OW1 recovered readings={month + 1} level=11900 sequence={month % 65_536} time={month}"
+      + " static=12000 shutoff=10000 residual=100 percent=95.0 recovered_at={recovered_at}"
+      + if hold > 0 { " hold={hold}" } else { "" },
+  ])
 
+  restart = Clock.monotonic() - killed
   _ = exec.stop(server.child, :term, 10s)
-  io.rename("data", "data-{hold}")
-  Console.print("hold={hold}: filing took {filing}, and the restart {restart}")
-  (filing, restart)
+  io.rename("data", "data-{arrival.name}-{hold}")
+  Console.print("{arrival.name}, hold={hold}: filing took {filing}, and the restart {restart}")
+  Times { filing, restart }
+}
+
+fn check_at_most_doubled(cause: Str, without: Times, times: Times) {
+  if times.filing > without.filing * 2 or times.restart > without.restart * 2 {
+    panic("{cause} is too slow")
+  }
 }
 
 fn main() {
   port = settings.port("PORT") else panic("PORT isn't set")
-  (filing, restart) = time_month(port, 0, " recovered_at=0")
-  (held_filing, held_restart) = time_month(port, week, " recovered_at={month} hold={week}")
-  if held_filing > filing * 2 or held_restart > restart * 2 { panic("a hold is too slow") }
+  check_at_most_doubled(
+    "a backlog",
+    time_month(port, :in_order, 0, recovered_at: 0),
+    time_month(port, :backlog, 0, recovered_at: 0),
+  )
+
+  // The low reading that begins the last week is still to be resent, so the span starts sooner.
+  check_at_most_doubled(
+    "a backlog with a hold",
+    time_month(port, :in_order, week, recovered_at: month),
+    time_month(port, :backlog, week, recovered_at: month - 2),
+  )
+
+  check_at_most_doubled(
+    "a hold",
+    time_month(port, :some_late, 0, recovered_at: 0),
+    time_month(port, :some_late, week, recovered_at: month),
+  )
 }
