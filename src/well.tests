@@ -188,6 +188,21 @@ test "a dropped well files its readings and declares nothing, until it's registe
   expect well.file(taken(7_001, level: 12_000)) is :newest(_, :recovered)
 }
 
+// Work that grew with the file at each reading would take this far past a test's limit.
+test "a long backlog is quickly filed, whatever its numbers, its order and the hold" {
+  var well = with_hold(Hold(each(0, 604_800)))
+  size = 200_000
+  for count in 0..size { _ = well.file(taken(Size(size + 2 * count))) }
+
+  latest = well.latest else panic("it has readings")
+  sequence = latest.sequence +% each(0, 1, 1_024, 32_768, 65_535)
+  stride = each(1, size - 1, 7_919)  // forward, backward and scattered
+  for count in 0..size {
+    time = Time(2 * (count * stride % size) + 1)
+    expect well.file(Reading { sequence, time, level: 10_000 }) is :older(_)
+  }
+}
+
 // These are all small, so that times tie and go back, and levels are near five percent.
 type Small = Int where 0 <= it <= 9
 
