@@ -811,6 +811,13 @@ test "and one that drops an unknown or a dropped well" {
   })
 }
 
+// Starts the server again on records that an earlier build wrote, which are given in hex.
+fn upgrade_from(records: [Text]) {
+  send_sigterm()
+  plant_records(records.map(record => codec.from_hex(record) else panic("that isn't hex")))
+  start([])
+}
+
 test "a journal in the first layout still opens, and shows the same statuses" {
   records: List<Text> = [
     "c28889414182a051c78219e02e191027",            // REGISTER A 12000 10000
@@ -822,10 +829,8 @@ test "a journal in the first layout still opens, and shows the same statuses" {
   ]
 
   with_server(() => {
-    send_sigterm()
-    plant_records(records.map(record => codec.from_hex(record) else panic("that isn't hex")))
     since = checkpoint()
-    start([])
+    upgrade_from(records)
     common = "time=5000 static=12000 shutoff=10000 residual=2000 percent=0.0"
     expect command("STATUS") == """
       OK 2
@@ -847,12 +852,59 @@ test "so does one from before DROP" {
   ]
 
   with_server(() => {
-    send_sigterm()
-    plant_records(records.map(record => codec.from_hex(record) else panic("that isn't hex")))
-    start([])
+    upgrade_from(records)
     expect command("STATUS")
       == "OK 1\nA recovering readings=2 level=11910 sequence=0 time=6300 static=12000"
         + " shutoff=10000 shutoff_at=5000 residual=90 percent=95.5 hold=600 held=300\n"
+  })
+}
+
+test "a reading that became the latest with its clock set back still did, after an upgrade" {
+  records: List<Text> = [
+    "c28889414a83a051bc7dc78219e02e198813191027",  // REGISTER J 12000 10000 5000
+    "c28207414a83447cd8c62bd319042919701701",      // J 1 6000 10500
+    "c28207414a83447cd8c62bd319ae2e19661702",      // J 2 5990 11950
+    "c28889414b83a051bc7dc78219e02e198813191027",  // REGISTER K 12000 10000 5000
+    "c28207414b83447cd8c62bd319042919701701",      // K 1 6000 10500
+    "c28207414b83447cd8c62bd319a02819661719f401",  // K 500 5990 10400
+    "c28207414b83447cd8c62bd319ae2e19ac1702",      // K 2 6060 11950
+    "c28889414b83a051bc7dc78219c832198813191027",  // REGISTER K 13000 10000 5000
+  ]
+
+  with_server(() => {
+    since = checkpoint()
+    upgrade_from(records)
+    expect command("STATUS")
+      == "OK 2\n"
+        + "J recovered readings=2 level=11950 sequence=2 time=5990 static=12000 shutoff=10000"
+        + " shutoff_at=5000 residual=50 percent=97.5 recovered_at=5990\n"
+        + "K recovering readings=3 level=10400 sequence=500 time=5990 static=13000 shutoff=10000"
+        + " shutoff_at=5000 residual=2600 percent=13.3\n"
+
+    send_readings(["J 3 6100 11960"])
+    restart(each(Stop.all))
+    expect command("STATUS J").ends_with(" recovered_at=5990\n")
+    expect announcements(since) == ""
+  })
+}
+
+test "and one that was too far ahead, or from an earlier lap, still didn't" {
+  records: List<Text> = [
+    "c28207414c83447cd8c62bd319102718641864",      // L 100 100 10000
+    "c28207414c83447cd8c62bd3191027193075193075",  // L 30000 30000 10000
+    "c28207414c83447cd8c62bd31910271960ea1960ea",  // L 60000 60000 10000
+    "c28207414c83447cd8c62bd319102719e8fd19e8fd",  // L 65000 65000 10000
+    "c28889414c83a051bc7dc78219e02ee0191027",      // REGISTER L 12000 10000
+    "c28207414c83447cd8c62bd319e02e0000",          // L 0 0 12000
+    "c28207414d83447cd8c62bd319102719282301",      // M 1 9000 10000
+    "c28207414d83447cd8c62bd3197427192723190204",  // M 1026 8999 10100
+    "c28207414d83447cd8c62bd319d82705190104",      // M 1025 5 10200
+  ]
+
+  with_server(() => {
+    upgrade_from(records)
+    expect command("STATUS L").contains(" recovering readings=5 level=10000 sequence=65000 ")
+    expect command("STATUS M").contains(" readings=3 level=10200 sequence=1025 ")
   })
 }
 
