@@ -8,7 +8,7 @@ There are none.
 2. A copy of a filed reading changes nothing, however late it comes.
 3. I'm never told that a well has recovered unless its latest level is within five percent of its drawdown at shut-off.
 4. If my well has no hold and isn't dropped, I'm told as soon as a reading arrives that becomes the latest and is within that five percent, if it's timed after any shut-off time that I've given.
-5. No well is announced twice, even if the laptop restarts, or I drop it and register it again.
+5. No well is announced twice, even if the laptop restarts, the server is upgraded, or I drop it and register it again.
 6. A reading that the server has acknowledged is never lost, even if its well is dropped.
 7. If I've given a shut-off time, no reading timed at or before it announces my well.
 8. A shut-off time, a hold or a RESYNC that got `OK` survives a restart, and so does how long the well has held.
@@ -18,10 +18,11 @@ There are none.
 12. No reading that comes while a well is dropped announces it.
 13. Dropping a well changes no other well.
 14. Nothing in a well's own rules stops the server, so long as its readings fit in memory.
+15. No reading that's timed before my well's latest replaces it, except by RESYNC, or announces it.
 
 ## Other rules
 - A level is a height, so pumping lowers it, and a logger that measures depth to water has to send negative numbers. A registration whose shut-off level isn't below its static level is refused, since with the two swapped a well would be announced at once.
-- A reading that's half the range or more behind looks ahead of the newest by its number. So one that's timed before the newest counts as older if it's more than 1,024 ahead, or if it's timed over an hour before and fits in front of a reading on file from an earlier lap. Otherwise time doesn't order readings, so a logger's clock may be set back. One that's exactly 32,768 away isn't "less than half" behind, so it counts as ahead.
+- Readings that an earlier build filed keep the order that it gave them, though it let one that was timed before the latest replace it. A backlog of them may still make each start slow. An earlier build won't start on data that this one has filed a reading in (exit code 4).
 - A copy has the same logger, sequence number, time and level. A reading that repeats only the latest one's number is filed as older.
 - Readings are filed for a well that isn't registered yet.
 - A registration or a hold, corrected or not, waits for the next reading. One that's already filed never declares recovery, so until then a well may show over 95 percent, and have held long enough, and still be `recovering`.
@@ -43,8 +44,6 @@ There are none.
 - A line that isn't a command closes the operator's connection, and so does a day of silence.
 
 ### Limits
-- A logger's readings count as older if its clock is set back while over 1,024 readings go unheard, or by more than the time of half a lap (9 hours at one reading a second) on a logger that has run that long. That lasts until RESYNC, or until its clock catches up or its counter comes round, and the log warns that they're numbered after the latest.
-- A lost reading is taken for a new one if its number is up to 1,024 ahead and none of the 32,000 taken after it was heard, as when the laptop is started a lap into the test. Unless the well has a shut-off time, it may then announce it wrongly.
 - If a logger restarts its counter, or is unheard for over 32,768 readings, its readings may count as older until RESYNC, or until the counter passes the newest. They're filed, and the log warns if they're timed after the newest. Meanwhile the well's status stands still and it isn't announced, for up to 9 hours at one reading a second, or 22 days at one a minute.
 - A crash may lose an announcement, and never repeats one. If the server dies between saving a recovery and printing it, the well shows as recovered in its status and in the log at the next start, but isn't announced. That's about a millisecond, unless the disk or standard output is stalled. The same happens if it's stopped while one of them is, and that doesn't mend in the 5 s that a shutdown allows it. The log then names the well, and the exit code is 1. So check STATUS after any restart.
 - A journal that has lost its end after a crash still opens, since after a kill or a power failure that looks like an unfinished write, and so may damage to the last records that were synced. They're dropped, and the log says so if part of one was left. If the reading that declared a recovery is among them, the well can be announced a second time.

@@ -26,6 +26,8 @@ Everything is text, and a datagram or a command is at most 256 bytes. A well goe
 
 **A logger** sends one reading in each datagram, as `id sequence time level`. The reply is `OK id sequence` once the reading is on disk, and a copy gets the same. Anything else gets no reply.
 
+A new reading becomes its well's *latest* just when it's the first, or is numbered 1 to 32,768 ahead of the latest, modulo 65,536, and isn't timed before it. Any other is filed as older.
+
 **The operator** sends a command on each line, over TCP. The reply is `OK`, or `OK n` and n lines, or `ERR code explanation`.
 
 | Command | What it does |
@@ -45,7 +47,7 @@ A well is `unregistered`, `recovering` or `recovered`, and its status leaves out
 ### The shut-off time
 Give it by the logger's clock. A reading that's timed at or before it is filed and may become the latest, but never declares recovery. The log warns of one that otherwise would have. A time that a reading couldn't have gets `ERR bad_time`.
 
-**With no time, a well that's still drawn down can be announced,** and that can't be taken back. Any reading that becomes the latest after the registration can then declare recovery, even one from before the water fell. That happens if a logger's backlog comes late, or if the laptop is started a lap of the counter into the test and a lost reading is resent.
+**With no time, a well that's still drawn down can be announced,** and that can't be taken back. Any reading that becomes the latest after the registration can then declare recovery, even one from before the water fell. That happens if a logger's backlog comes before any of its later readings.
 
 ### The hold
 Every well starts with a hold of 0, which is none, so one stray reading can announce it. A well can be given a hold as soon as it has a reading or a registration, and `REGISTER` leaves its hold alone.
@@ -75,18 +77,20 @@ Each line of `WAITING` is a well's id and the first of these that fits, as in `O
 A `REGISTER` that gets `OK` puts it back, with its hold and all its readings. Like any registration, that waits for the next reading to declare recovery. A well that had been announced comes back as `recovered`, and isn't announced again. **That needs the same levels and shut-off time as before,** so note them from `STATUS` before you drop it.
 
 ### When a logger restarts
-If a logger's counter restarts, as it may with a new battery, or its clock is set back a long way, the server takes its new readings for late ones. They're filed, but the well's level stands still. The log warns that a `reading counts as older`, or only notes a `late reading` if both its number and its time went back. Check that the last in `READINGS` is one that the logger has just taken, send `RESYNC id`, and check `STATUS`. Later readings are judged against that one. `RESYNC` never declares recovery itself, so the well waits for the next reading, and a recovered well stays recovered.
+If a logger's counter restarts, as it may with a new battery, or its clock is set back, the server takes its new readings for late ones. They're filed, but **the well stands still until a reading is both numbered ahead of the latest and not timed before it, or you send `RESYNC`.** One reading that's timed far in the future does the same.
+
+The log warns that a `reading counts as older`, or only notes a `late reading` if both its number and its time went back. Check that the last in `READINGS` is one that the logger has just taken, send `RESYNC id`, and check `STATUS`. Later readings are judged against that one. `RESYNC` never declares recovery itself, so the well waits for the next reading, and a recovered well stays recovered.
 
 If the clock was changed, also register the well again, with the shut-off time by the new clock.
 
-**A lost reading from before the logger restarted may still be taken for a new one,** and hold the well up again. Wait for the logger's next reading, and send `RESYNC` again. Like any new latest reading, the lost one can declare recovery if it's within five percent and timed after the shut-off time. Once a clock has been set back, one from before the water fell may be both.
+**Once a clock has been set back and the well resynced, a lost reading from the old clock may still be taken for a new one,** and hold the well up again. Wait for the logger's next reading, and send `RESYNC` again. Like any new latest reading, the lost one can declare recovery if it's within five percent and timed after the shut-off time. By the old clock, one from before the water fell may be both.
 
 ## What's proved
 The proofs start once a message has been read, and stop before its reply is put into words. Reading messages and wording replies are only tested.
 
 **One well's record** (src/well.stet, src/reading.stet, src/drawdown.stet, src/timeline.stet)
-- A reading less than half the range behind the latest never replaces it, however often the counter has wrapped, except by `RESYNC`. A new one that's ahead replaces it if it isn't timed earlier, or if it's at most 1,024 ahead and at most an hour earlier.
-- A reading that was lost and comes laps late never replaces the latest as it arrives, or declares recovery, if one of the 32,000 taken after it is on file. That's proved only if the logger's readings are all timed the same whole number of seconds apart. Steady paces of up to 16 a second are tested. **It can fail if the logger has sped up, or takes 18 or more readings a second** (see REVIEWS.md), so give each well a shut-off time.
+- A reading less than half the range behind the latest never replaces it, however often the counter has wrapped, except by `RESYNC`. A new one that's ahead replaces it just when it isn't timed earlier.
+- A reading that's timed before the latest never replaces it as it arrives, or declares recovery, whatever its number and its logger's pace. This doesn't cover the readings in an earlier build's journal, which keep that build's order (src/legacy.stet).
 - Filing a reading adds it at the end, and loses or moves no other. A copy of a filed reading changes nothing.
 - `RESYNC` makes the last filed reading the latest, and changes nothing else.
 - Recovery is declared by the first reading that meets all of these as it arrives, and by no other. Its well is registered and isn't dropped. It becomes the latest, is within five percent, and is timed after any shut-off time. It leaves the well held for as long as any hold.
@@ -100,7 +104,7 @@ The proofs start once a message has been read, and stop before its reply is put 
 
 **All the wells** (src/site.stet, src/desk.stet)
 - A reading, a registration, a hold, a `RESYNC` or a `DROP` changes only its own well. A query changes none, and nor does a refused request, unless it gets `ERR unavailable`.
-- Only a well's own `RESYNC` can replace its latest reading with one that's less than half the range behind.
+- Only a well's own `RESYNC` can replace its latest reading with one that's less than half the range behind, or is timed before it.
 - A query shows the status or the readings of the well that was asked for. The list of all wells has each that isn't dropped once, in order of id, and no other.
 - `WAITING` has each well that hasn't recovered and isn't dropped once, in order of id, and no other.
 - A dropped well stays dropped until its own registration is taken. Meanwhile nothing declares it recovered, and every other command that names it is refused. That the refusal is `unknown_well` is only tested.
@@ -136,11 +140,11 @@ The line's wording is only tested. So are finishing a line that was cut short, a
 
 ## What's only tested
 Besides what's named above, the log and concurrent callers are only tested.
-- src/main.tests runs the whole server on a simulated network and disk. It compares replies and announcements with a plain model (src/model.tests), across restarts and with concurrent callers. It also injects faults, and starts the server on data that's damaged or in use.
-- test/run.stet takes the built server through three wraps, a kill, a `RESYNC` and the most wells, with holds and drops. test/memory.stet fills its memory, test/slow_output.stet leaves its output unread, and test/stalled_terminal.stet stalls it partway through a line.
-- slow/month.stet checks that a week's hold at most doubles the time to file a month of readings, and to restart. It takes over a minute, so the gate leaves it out. Build it with `stet build slow/month.stet --dev -o tmp/month`, and run that in an empty folder, with the server's path in `PROGRAM` and a free port in `PORT`.
+- src/main.tests runs the whole server on a simulated network and disk. It compares replies and announcements with a plain model (src/model.tests), across restarts and with concurrent callers. It also injects faults, and starts the server on data that's damaged, in use or from earlier builds.
+- test/run.stet takes the built server through three wraps, a kill, a `RESYNC` and the most wells, with holds and drops. test/lost_readings.stet resends readings a lap late, test/memory.stet fills its memory, test/slow_output.stet leaves its output unread, and test/stalled_terminal.stet stalls it partway through a line.
+- slow/month.stet checks that a week's hold at most doubles the time to file a month of readings, and to restart, and that so does resending half of them at the end. It takes about five minutes, so the gate leaves it out. Build it with `stet build slow/month.stet --dev -o tmp/month`, and run that in an empty folder, with the server's path in `PROGRAM` and a free port in `PORT`.
 
 Ids, numbers, holds and a registration's two levels are checked at run time, as they're read from a message or from the journal.
 
 ## The source
-src/loggers.stet and src/operator.stet take requests, in the words of src/protocol.stet, to the one task in src/desk.stet. That owns the wells (src/site.stet), saves each change (src/journal.stet), and then tells the crew (src/report.stet).
+src/loggers.stet and src/operator.stet take requests, in the words of src/protocol.stet, to the one task in src/desk.stet. That owns the wells (src/site.stet), saves each change (src/journal.stet), and then tells the crew (src/report.stet). src/legacy.stet is only for replaying what earlier builds filed.

@@ -215,7 +215,7 @@ fn Clerk.answer(edit self, request: Request) -> Reply fails Refusal {
           == ((old @site).takes_logger(id) and config.has_memory_for_growth returned true)
         and (if (old @site).takes_logger(id) { config.has_memory_for_growth called })
         and succeeds == (journal.append returned _)
-        and every journal.append(entry) returned _ { entry == :filed(id, reading) }
+        and every journal.append(entry) returned _ { entry == :heard(id, reading) }
     }
   }
 
@@ -343,7 +343,7 @@ fn Clerk.answer(edit self, request: Request) -> Reply fails Refusal {
       if not @site.has_filed(id, reading) {
         @site.check_logger(id)
         if not config.has_memory_for_growth() { fail :out_of_memory }
-        journal.append(:filed(id, reading))
+        journal.append(:heard(id, reading))
       }
 
       filing = @site.file(id, reading)

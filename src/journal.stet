@@ -11,14 +11,16 @@ import ./well { Hold }
 
 const sync_timeout = 5s
 
+// A restart judges each reading again, so a change to the rules needs a new kind of record.
 pub type Entry =
   | registered(WellId, Drawdown)
-  | filed(WellId, Reading)
+  | heard(WellId, Reading)
   | resynced(WellId)
   | hold_set(WellId, Hold)
   | dropped(WellId)
+  | legacy_filed(WellId, Reading)  // only written by earlier builds
 
-pub Entry is Bytes
+pub Entry is Bytes { legacy_filed as "filed" }
 
 // Replays the journal into `site`, and announces nothing.
 pub fn open(folder: Path, edit site: Site) -> wal.Writer {
@@ -35,7 +37,8 @@ pub fn after_entry(site: Site, entry: Entry) -> Site? {
       if not after.can_register(id, drawdown) { return none }
       after.register(id, drawdown)
     }
-    :filed(id, reading) => _ = after.file(id, reading)
+    :heard(id, reading) => _ = after.file(id, reading)
+    :legacy_filed(id, reading) => _ = after.file(id, reading, :legacy)
     :resynced(id) => {
       if not after.can_resync(id) { return none }
       after.resync(id)
@@ -68,7 +71,8 @@ fn replay(edit site: Site, record: [u8]) -> Bool {
       if not site.can_register(id, drawdown) { return false }
       site.register(id, drawdown)
     }
-    :filed(id, reading) => _ = site.file(id, reading)
+    :heard(id, reading) => _ = site.file(id, reading)
+    :legacy_filed(id, reading) => _ = site.file(id, reading, :legacy)
     :resynced(id) => {
       if not site.can_resync(id) { return false }
       site.resync(id)

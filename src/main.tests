@@ -279,11 +279,10 @@ test "nor does a lost reading announce a well, if the laptop started a lap late"
     expect radio("C 65000 65000 10000") == "OK C 65000\n"
     expect command("REGISTER C 12000 10000 65000") == "OK\n"
     expect radio("C 0 0 12000") == "OK C 0\n"
-    expect command("STATUS C").contains(" recovering readings=2 level=12000 sequence=0 ")
+    expect command("STATUS C").contains(" recovering readings=2 level=10000 sequence=65000 ")
     expect since.output() == ""
     expect since.log_lines() == [
-      `info: sequence wrapped well="C" sequence=0 taken=0 mm=12000`,
-      `warn: reading would declare recovery, but isn't timed after the shut-off well="C" sequence=0 taken=0 mm=12000`,
+      `warn: reading counts as older, but is numbered after the latest well="C" sequence=0 taken=0 mm=12000`,
     ]
   })
 }
@@ -326,11 +325,14 @@ test "the log only warns of the shut-off time if nothing else stops a reading fr
       "A 3 3000 11900",
       "A 3 3000 11900",  // a copy
       "A 4 5001 11900",
-      "A 5 4000 11900",  // after the announcement
+      "A 2 3500 11900",  // older
     ] {
       expect radio(datagram).starts_with("OK ")
     }
 
+    send_commands(["RESYNC A"])
+    send_readings(["A 5 4000 11900"])  // after the announcement
+    expect command("STATUS A").contains(" sequence=5 ")
     expect since.log_lines().filter(line => line.starts_with("warn: ")) == [
       `warn: reading would declare recovery, but isn't timed after the shut-off well="A" sequence=3 taken=3000 mm=11900`,
     ]
@@ -384,12 +386,21 @@ test "it frees one whose clock was set back a long way, which may then need a ne
   })
 }
 
-test "a lost reading from before a logger restarted may pass for new, and a second RESYNC mends it" {
+test "after a RESYNC, a lost reading from before the counter restarted is only filed" {
   with_server(() => {
-    for datagram in ["B 500 5000 10000", "B 0 5060 11000"] { _ = radio(datagram) }
+    send_readings(["B 500 5000 10000", "B 0 5060 11000"])
+    send_commands(["RESYNC B"])
+    send_readings(["B 499 4940 10010", "B 1 5120 11500"])
+    expect command("STATUS B").contains(" readings=4 level=11500 ")
+  })
+}
+
+test "one from before the clock went back too may pass for new, and a second RESYNC mends it" {
+  with_server(() => {
+    for datagram in ["B 500 5000 10000", "B 0 60 11000"] { _ = radio(datagram) }
 
     expect command("RESYNC B") == "OK\n"
-    for datagram in ["B 499 4940 10010", "B 1 5120 11500"] { _ = radio(datagram) }
+    for datagram in ["B 499 4940 10010", "B 1 120 11500"] { _ = radio(datagram) }
 
     expect command("STATUS B").contains(" level=10010 ")
     expect command("RESYNC B") == "OK\n"
@@ -759,7 +770,7 @@ test "the server refuses a record that it can't read, rather than skip it" {
   with_server(() => {
     expect radio("OW1 1 100 10") == "OK OW1 1\n"
     send_sigterm()
-    whole = bytes.encode(Entry.filed("OW1", Reading { sequence: 2, time: 110, level: 20 }))
+    whole = bytes.encode(Entry.heard("OW1", Reading { sequence: 2, time: 110, level: 20 }))
     record = match each(0..4) {
       0 => copy "not an entry".bytes
       1 => copy whole[..whole.size - 1]
@@ -881,9 +892,10 @@ test "a reading that became the latest with its clock set back still did, after 
         + "K recovering readings=3 level=10400 sequence=500 time=5990 static=13000 shutoff=10000"
         + " shutoff_at=5000 residual=2600 percent=13.3\n"
 
-    send_readings(["J 3 6100 11960"])
+    send_readings(["J 3 6100 11960", "K 501 5980 12900"])
     restart(each(Stop.all))
     expect command("STATUS J").ends_with(" recovered_at=5990\n")
+    expect command("STATUS K").contains(" readings=4 level=10400 ")
     expect announcements(since) == ""
   })
 }
@@ -942,7 +954,7 @@ test "once there are a thousand wells, a new logger is only heard if it's regist
     send_sigterm()
     reading = Reading { sequence: 1, time: 100, level: 10 }
     plant_records(
-      List.filled_by(999, number => bytes.encode(Entry.filed("stray{number}", reading)))
+      List.filled_by(999, number => bytes.encode(Entry.heard("stray{number}", reading)))
     )
     start([])
     since = checkpoint()

@@ -12,9 +12,8 @@ test "less than half the range behind is older, whatever its time, and exactly h
   expect at(newest.sequence -% 32_768).is_newer_than(newest)
 }
 
-test "a logger's clock may be set back, but a long jump into the past is a late reading" {
-  expect at(1, time: 0).is_newer_than(at(0))
-  expect at(1_024, time: 0).is_newer_than(at(0))
-  expect not at(1_025, time: 99).is_newer_than(at(0))
-  expect at(1_025, time: 100).is_newer_than(at(0))
+test "a reading that's ahead is newer only if it isn't timed earlier" {
+  sequence: u16 = each(1, 1_024, 1_025, 32_768)
+  expect at(sequence, time: each(100, 101)).is_newer_than(at(0))
+  expect not at(sequence, time: each(0, 99)).is_newer_than(at(0))
 }

@@ -64,7 +64,7 @@ pub fn log_filing(id: WellId, reading: Reading, filing: Filing) {
     :older(latest) if reading.time > latest.time =>
       log_reading(:warn, "reading counts as older, but is timed after the latest", id, reading)
 
-    // So does a clock that was set back, if it's taken for an earlier lap.
+    // So does a clock that was set back, which looks like a lost reading from an earlier lap.
     :older(latest) if reading.is_numbered_after(latest) =>
       log_reading(:warn, "reading counts as older, but is numbered after the latest", id, reading)
     :older(_) => log_reading(:info, "late reading", id, reading)

@@ -3,7 +3,7 @@ must not panic
 
 import ./drawdown { Drawdown }
 import ./reading { Reading }
-import ./well { Filing, Hold, Obstacle, Status, Well, after_filing }
+import ./well { Filing, Hold, Obstacle, Rule, Status, Well, after_filing }
 
 const max_wells = 2_000
 
@@ -165,14 +165,14 @@ pub fn Site.check_logger(self, id: WellId) fails Refusal {
 }
 
 // Loggers report while the pump runs, so a well needn't be registered yet.
-pub fn Site.file(edit self, id: WellId, reading: Reading) -> Filing {
+pub fn Site.file(edit self, id: WellId, reading: Reading, rule: Rule = :current) -> Filing {
   // The reading is judged by its own well's record, and changes no other.
   claim @wells.get(id) is some(now)
-    and identical((now, result), after_filing((old self).record(id), reading))
+    and identical((now, result), after_filing((old self).record(id), reading, rule))
   claim @differs_only_at(id, old self)
   claim if (old self).has_filed(id, reading) { identical(self, old self) }
 
-  @wells.get_or_insert(id, Well.new()).file(reading)
+  @wells.get_or_insert(id, Well.new()).file(reading, rule)
 }
 
 pub fn Site.can_resync(self, id: WellId) -> Bool {

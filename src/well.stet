@@ -2,12 +2,9 @@
 must not panic
 
 import ./drawdown { Drawdown, Level }
+import ./legacy
 import ./reading { Reading, Time }
 import ./timeline { Timeline }
-
-// No counter goes a whole lap in this many seconds, so a clock that's set back by no more needs no
-// search of the file.
-const shortest_lap = 3_600
 
 const timeline_bytes_per_reading = 16
 
@@ -203,33 +200,15 @@ pub fn Well.drop(edit self) {
   @is_dropped = true
 }
 
-// A reading that's a little ahead of the latest, but timed before it, may be from a clock that was
-// set back or from an earlier lap of the counter. The readings on file from that time tell which.
-fn Well.is_from_earlier_lap(self, reading: Reading, latest: Reading) -> Bool {
-  if latest.time - reading.time <= shortest_lap { return false }
+// Which rule on order a reading is filed by. Only an earlier build's journal needs the legacy one.
+pub type Rule = current | legacy
 
-  // From the end, since the last lap is the likeliest and the file may hold dozens.
-  for at in reverse 0..@filed.size {
-    if reading.belongs_before(@filed.key_at(at), latest) { return true }
-  }
-
-  false
-}
-
-fn Well.is_superseded_by(self, reading: Reading) -> Bool {
-  spec is_ahead = if @latest is some(last) { reading.is_newer_than(last) } else { true }
-  spec is_long_before = @latest is some(last) and last.time - reading.time > 3_600
-  spec is_ahead_of_all = every heard in @filed {
-    0 < (Int(reading.sequence) - heard.sequence).floor_mod(65_536) < 32_768
-  }
-
-  // The file only holds back a reading that's timed over an hour before the latest, and not even
-  // that until the counter has gone half way round.
-  claim if result { is_ahead }
-  claim if is_ahead and (not is_long_before or is_ahead_of_all) { result }
-
+fn Well.is_superseded_by(self, reading: Reading, rule: Rule) -> Bool {
   latest = @latest else return true
-  reading.is_newer_than(latest) and not @is_from_earlier_lap(reading, latest)
+  match rule {
+    :current => reading.is_newer_than(latest)
+    :legacy => legacy.is_newer(reading, latest, @filed)
+  }
 }
 
 // What a new latest reading means for the crew.
@@ -280,9 +259,9 @@ fn Well.judge(self, reading: Reading) -> Verdict {
 // How a reading stood to the ones before it.
 pub type Filing = duplicate | older(latest: Reading) | newest(previous: Reading?, verdict: Verdict)
 
-pub fn Well.file(edit self, reading: Reading) -> Filing {
+pub fn Well.file(edit self, reading: Reading, rule: Rule = :current) -> Filing {
   spec is_copy = (old @filed).has(reading)
-  spec is_newest = not is_copy and (old self).is_superseded_by(reading)
+  spec is_newest = not is_copy and (old self).is_superseded_by(reading, rule)
   spec would_declare = is_newest
     and old @recovered_by is none
     and not old @is_dropped
@@ -305,6 +284,10 @@ pub fn Well.file(edit self, reading: Reading) -> Filing {
   // **Order.** Only a newer reading becomes the latest, and it always does.
   claim (result is :newest(_, _)) == is_newest
   claim @latest == if is_newest { some(reading) } else { old @latest }
+  claim if rule is :current and not is_copy {
+    (result is :newest(_, _))
+      == (if old @latest is some(latest) { reading.is_newer_than(latest) } else { true })
+  }
 
   // **Recovery.** It's declared by the first latest reading that's within five percent, is after
   // any shut-off time and leaves the well held for as long as its hold, and by no other. One that
@@ -323,7 +306,7 @@ pub fn Well.file(edit self, reading: Reading) -> Filing {
     == if result is :newest(_, :recovered) { some(reading) } else { old @recovered_by }
 
   if @filed.has(reading) { return :duplicate }
-  is_newer = @is_superseded_by(reading)
+  is_newer = @is_superseded_by(reading, rule)
   @filed.add(reading)
   if @hold > 0 { @timeline.add(reading.time, is_high(reading, @drawdown)) }
   if not is_newer and @latest is some(latest) { return :older(latest) }
@@ -335,31 +318,16 @@ pub fn Well.file(edit self, reading: Reading) -> Filing {
 }
 
 // What `Well.file` makes of a record, for claims.
-pub fn after_filing(well: Well, reading: Reading) -> (Well, Filing) {
+pub fn after_filing(well: Well, reading: Reading, rule: Rule = :current) -> (Well, Filing) {
   var after = copy well
-  filing = after.file(reading)
+  filing = after.file(reading, rule)
   (after, filing)
 }
 
-// A logger's true count never wraps. This is how its readings relate, if it keeps a steady pace.
-spec fn is_taken_after(later: Reading, earlier: Reading, count: Int, interval: Int) -> Bool {
-  later.sequence == (earlier.sequence + count) % 65_536
-    and later.time == earlier.time + count * interval
-}
-
-// However many laps late a lost reading comes, it doesn't become the latest or declare recovery,
-// provided that one of the 32,000 that were taken after it is on file.
-pub proof fn lost_reading_stays_in_the_past(
-  well: Well,
-  lost: Reading,
-  heard: Reading,
-  interval: Size,
-  until_heard: Size,
-  until_latest: Size,
-) {
-  require interval >= 1 and until_heard <= 32_000
-  require well.filed.has(heard) and is_taken_after(heard, lost, until_heard, interval)
-  require well.latest is some(latest) and is_taken_after(latest, lost, until_latest, interval)
+// However many laps late a lost reading comes, and whatever its number, it doesn't become the
+// latest or declare recovery if it's timed before the latest.
+pub proof fn lost_reading_stays_in_the_past(well: Well, lost: Reading) {
+  require well.latest is some(latest) and lost.time < latest.time
 
   claim after_filing(well, lost).0.latest == well.latest
   claim after_filing(well, lost).0.recovered_by == well.recovered_by

@@ -102,7 +102,7 @@ test "however unevenly its clock runs on, a logger's lost reading is only filed"
   }
 }
 
-test "a logger carries on if its clock is set back by hours, or reset, after several laps" {
+test "a well whose clock is set back stands still, until the clock catches up or it's resynced" {
   var well = registered()
   start = 1_800_000_000
   for count in 0..=200_000 by 100 {
@@ -110,17 +110,22 @@ test "a logger carries on if its clock is set back by hours, or reset, after sev
   }
 
   time = each(start + 200_000 - each(1, 3_600, 9 * 3_600), 0, 946_684_800)
-  expect well.file(Reading { ..taken(200_001), time }) is :newest(_, :nothing_new)
-  expect well.file(Reading { ..taken(200_002, level: 11_900), time: time + 1 })
+  expect well.file(Reading { ..taken(200_001, level: 11_900), time }) is :older(_)
+  is_resynced = each(false, true)
+  if is_resynced { well.resync() }
+  next_time = if is_resynced { time + 1 } else { start + 200_000 }
+  expect well.file(Reading { ..taken(200_002, level: 11_900), time: next_time })
     is :newest(_, :recovered)
 }
 
-test "one reading that's timed far in the future doesn't hold up the next" {
+test "so does one with a reading that's timed far in the future" {
   var well = Well.new()
   for count in 0..=200_000 by 100 { _ = well.file(taken(count)) }
 
   expect well.file(Reading { ..taken(200_001), time: Int.max_value() }) is :newest(_, _)
-  expect well.file(taken(200_002)) is :newest(_, _)
+  expect well.file(taken(200_002)) is :older(_)
+  well.resync()
+  expect well.file(taken(200_003)) is :newest(_, _)
 }
 
 test "a well that falls back and recovers again is declared once" {
@@ -168,8 +173,9 @@ test "after a clock is set back, old readings count where their times fall" {
     (5, 1_700, 11_900, 100),  // and then passes it again.
   ] {
     reading = Reading { sequence: u16(sequence), time, level: Level(level) }
-    expect well.file(reading) is :newest(_, :nothing_new)
-    expect well.status().held == held
+    filing = well.file(reading)
+    if sequence == 4 { well.resync() } else { expect filing is :newest(_, :nothing_new) }
+    expect well.status().held == held and well.recovered_by is none
   }
 }
 
