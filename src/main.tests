@@ -224,6 +224,7 @@ test "nor does the very next number, if it's timed a second before the latest" {
     send_readings(["E 65535 6000 10500", "E 0 5999 11950"])
     if each(false, true) { restart(:kill) }
     expect command("STATUS E").contains(" readings=2 level=10500 ") and announcements(since) == ""
+    expect_waiting("E check_logger")
     send_readings(["E 1 6000 11950"])
     expect announcements(since) == "RECOVERED E level=11950 time=6000\n"
   })
@@ -565,6 +566,47 @@ test "WAITING says what keeps each well, until the crew can pack up" {
     records = journal_size()
     expect command("WAITING") == "OK 2\nE unregistered\nF holding left=600\n"
     expect journal_size() == records
+  })
+}
+
+test "WAITING shows a well that has stalled because its logger's clock was set back" {
+  with_server(() => {
+    since = checkpoint()
+    send_commands(["REGISTER F 12000 10000 1800000000"])
+    for count in 0..500 {
+      send_readings(["F {count} {1_800_000_000 + 60 * count} 10500"])
+    }
+
+    send_readings(["F 0 1800030000 11000"])
+    send_commands(["RESYNC F"])
+    send_readings(["F 1 1800022860 11950"])
+    expect_waiting("F check_logger")
+    send_commands(["RESYNC F"])
+    expect_waiting("F next_reading")
+    expect announcements(since) == ""
+    send_readings(["F 2 1800022920 11950"])
+    expect announcements(since) == "RECOVERED F level=11950 time=1800022920\n"
+  })
+}
+
+test "it goes on showing a stall, through a late reading, a copy and a restart" {
+  with_server(() => {
+    since = checkpoint()
+    send_commands(["REGISTER G 12000 10000 5000"])
+    send_readings(["G 5 5300 10500", "G 3 5180 10300"])
+    expect_waiting("G rising short=1400")
+    send_readings(["G 20000 5360 10500"])
+    for datagram in ["G 7 5420 11950", "G 4 5240 10400", "G 5 5300 10500"] {
+      send_readings([datagram])
+      expect_waiting("G check_logger")
+    }
+
+    restart(each(Stop.all))
+    expect_waiting("G check_logger")
+    send_readings(["G 8 5480 11000"])
+    send_commands(["RESYNC G"])
+    expect_waiting("G rising short=900")
+    expect announcements(since) == ""
   })
 }
 

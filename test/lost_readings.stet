@@ -24,6 +24,10 @@ fn check_paused_logger(edit server: Server, logger: net.Socket) {
     "OW1 recovering readings=65801 level=10000 sequence=264 time=1800152200 {drawn_down}"
       + " hold=600 held=0",
   ])
+
+  server.command("WAITING", ["OK 1", "OW1 check_logger"])
+  send_readings(logger, ["OW1 265 1800152201 10000"])
+  server.command("WAITING", ["OK 1", "OW1 rising short=1900"])
 }
 
 // The readings from `first` to `last` are heard, and then the lost reading 0.
