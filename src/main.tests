@@ -11,7 +11,7 @@ import server/wal
 import ./drawdown { Drawdown }
 import ./journal { Entry }
 import ./reading { Reading }
-import ./model { Model, Name, Patience, Step, Survey }
+import ./model { Model, Name, Patience, Step, Survey, Turn }
 
 with scenarios
 
@@ -1298,6 +1298,15 @@ test "the server agrees with a plain model" (steps: List<Step>) {
 test "it does with wells that have holds" (survey: Survey, patience: Patience, steps: List<Step>) {
   setup = Name.all.flat_map(name => [Step.register(name, survey), Step.hold(name, patience)])
   compare_with_model((setup + steps).map(step => Event.step(step)) + read_everything)
+}
+
+// Few stall a well and then look at it, so here any two readings are followed by all the rest, and
+// WAITING follows each.
+test "it does about what keeps a well" {
+  var turns: List<Turn> = [each(Turn.all), each(Turn.all)]
+  turns.extend(Turn.all)
+  sends = turns.flat_map(turn => [Step.send(:east, turn, :nearly), Step.waiting])
+  compare_with_model(([Step.register(:east, :timed)] + sends).map(step => Event.step(step)))
 }
 
 // Nor do many bring a dropped well back, so here the steps are on both sides of that.

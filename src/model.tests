@@ -3,13 +3,16 @@
 
 pub type Name = east | west
 
-// These lie on both sides of a wrap, and the ends are one short of half the range apart.
-pub table Turn | count: Int {
-  first        | 50_000
-  before_wrap  | 65_535
-  at_wrap      | 65_536
-  after_wrap   | 65_537
-  last         | 82_767
+// These lie on both sides of a wrap, and the ends are one short of half the range apart. Two are by
+// a clock that was changed, so their order by time isn't their order by count.
+pub table Turn | count: Int | time: Int {
+  first        | 50_000     | 50_000
+  clock_ahead  | 60_000     | 65_537
+  before_wrap  | 65_535     | 65_535
+  at_wrap      | 65_536     | 65_536
+  after_wrap   | 65_537     | 65_537
+  clock_back   | 70_000     | 65_535
+  last         | 82_767     | 82_767
 }
 
 pub table Water | level: Int {
@@ -19,7 +22,7 @@ pub table Water | level: Int {
   above_static  | 12_100
 }
 
-// A reading's time is its count, so there are readings before, at and after each shut-off time.
+// There are readings before, at and after each shut-off time.
 pub table Survey | static_level: Int | shutoff_level: Int | shutoff_time: Int? {
   right          | 12_000            | 10_000             | none
   mistyped       | 12_001            | 10_000             | none
@@ -52,7 +55,7 @@ pub fn Step.message(self) -> Text {
       line = "REGISTER {name.name} {survey.static_level} {survey.shutoff_level}"
       if survey.shutoff_time is some(time) { "{line} {time}" } else { line }
     }
-    :send(name, turn, water) => "{name.name} {turn.count % 65_536} {turn.count} {water.level}"
+    :send(name, turn, water) => "{name.name} {turn.count % 65_536} {turn.time} {water.level}"
     :resync(name) => "RESYNC {name.name}"
     :hold(name, patience) => "HOLD {name.name} {patience.seconds}"
     :drop(name) => "DROP {name.name}"
@@ -66,7 +69,7 @@ pub fn Step.message(self) -> Text {
 data ModelWell {
   survey: Survey? = none,
   heard: List<(Turn, Water)> = [],
-  resynced_at: Size = 0,  // Only the readings from this place in `heard` on can be the latest.
+  latest_at: Size = 0,  // the latest reading's place in `heard`
   recovered_at: Int? = none,
   hold: Int = 0,
 }
@@ -93,9 +96,9 @@ pub fn Model.reply_to(edit self, step: Step) -> Text {
     }
     :send(name, turn, water) => {
       if edit @dropped.get(name) is some(well) {
-        _ = well.heard.push_unique((turn, water))
+        _ = well.file(turn, water)
       } else if @wells.get_or_insert(name, ModelWell {}).hear(turn, water) {
-        @announcements.add("RECOVERED {name.name} level={water.level} time={turn.count}\n")
+        @announcements.add("RECOVERED {name.name} level={water.level} time={turn.time}\n")
       }
 
       "OK {name.name} {turn.count % 65_536}\n"
@@ -103,7 +106,7 @@ pub fn Model.reply_to(edit self, step: Step) -> Text {
     :resync(name) => {
       edit well = @wells.get(name) else return unknown_well
       if well.heard.is_empty() { return "ERR no_readings that well has no readings yet\n" }
-      well.resynced_at = well.heard.size - 1
+      well.latest_at = well.heard.size - 1
       "OK\n"
     }
     :hold(name, patience) => {
@@ -137,7 +140,7 @@ pub fn Model.reply_to(edit self, step: Step) -> Text {
     :readings(name, skips_first) => {
       well = @wells.get(name) else return unknown_well
       shown = if skips_first and well.heard.size > 0 { well.heard[1..] } else { well.heard[..] }
-      listing(shown.map(((turn, water)) => "{turn.count % 65_536} {turn.count} {water.level}"))
+      listing(shown.map(((turn, water)) => "{turn.count % 65_536} {turn.time} {water.level}"))
     }
   }
 }
@@ -151,14 +154,22 @@ fn listing(lines: [Text]) -> Text {
   text
 }
 
+// Returns whether the reading becomes the latest.
+fn ModelWell.file(edit self, turn: Turn, water: Water) -> Bool {
+  if @heard.has((turn, water)) { return false }
+  is_held_back =
+    @latest() is some((latest, _)) and (turn.count <= latest.count or turn.time < latest.time)
+  if not is_held_back { @latest_at = @heard.size }
+  @heard.push((turn, water))
+  not is_held_back
+}
+
 // Returns whether the well is announced.
 fn ModelWell.hear(edit self, turn: Turn, water: Water) -> Bool {
-  if @heard.has((turn, water)) { return false }
-  is_newest = @heard[@resynced_at..].all(((earlier, _)) => earlier.count < turn.count)
-  @heard.push((turn, water))
+  is_newest = @file(turn, water)
   if not is_newest or not @is_good(turn, water) or @recovered_at is not none { return false }
   if @held() < @hold { return false }
-  @recovered_at = turn.count
+  @recovered_at = turn.time
   true
 }
 
@@ -168,21 +179,19 @@ fn Survey.is_close_enough(self, level: Int) -> Bool {
 
 fn ModelWell.is_good(self, turn: Turn, water: Water) -> Bool {
   survey = @survey else return false
-  if survey.shutoff_time is some(time) and turn.count <= time { return false }
+  if survey.shutoff_time is some(time) and turn.time <= time { return false }
   survey.is_close_enough(water.level)
 }
 
-fn ModelWell.latest(self) -> (Turn, Water)? {
-  @heard[@resynced_at..].sorted_by(((turn, _)) => -turn.count).first()
-}
+fn ModelWell.latest(self) -> (Turn, Water)? { @heard.get(@latest_at) }
 
 fn ModelWell.held(self) -> Int {
   (end, _) = @latest() else return 0
   var longest = 0
   for (start, _) in @heard {
-    span = @heard.filter(((turn, _)) => start.count <= turn.count <= end.count)
+    span = @heard.filter(((turn, _)) => start.time <= turn.time <= end.time)
     if span.all(((turn, water)) => @is_good(turn, water)) {
-      longest = max(longest, end.count - start.count)
+      longest = max(longest, end.time - start.time)
     }
   }
 
@@ -193,8 +202,11 @@ fn ModelWell.reason(self) -> Text? {
   if @recovered_at is not none { return none }
   survey = @survey else return "unregistered"
   (turn, water) = @latest() else return "no_readings"
-  if @heard.last() is some((filed, _)) and filed.count > turn.count { return "check_logger" }
-  if survey.shutoff_time is some(time) and turn.count <= time { return "before_shutoff" }
+  if @heard[@latest_at..].any(((since, _)) => since.time > turn.time or since.count > turn.count) {
+    return "check_logger"
+  }
+
+  if survey.shutoff_time is some(time) and turn.time <= time { return "before_shutoff" }
   var short = 0
   while not survey.is_close_enough(water.level + short) { short += 1 }
 
@@ -214,7 +226,7 @@ fn ModelWell.describe(self) -> Text {
   var text = "{stage} readings={@heard.size}"
   latest = @latest()
   if latest is some((turn, water)) {
-    text.add(" level={water.level} sequence={turn.count % 65_536} time={turn.count}")
+    text.add(" level={water.level} sequence={turn.count % 65_536} time={turn.time}")
   }
 
   if @survey is some(survey) {

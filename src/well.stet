@@ -436,3 +436,24 @@ pub fn Well.obstacle(self) -> Obstacle {
   left = @hold - @held()
   if left > 0 { :holding(left) } else { :next_reading }
 }
+
+// A logger that's still counting on, or whose clock is still running on, can't leave its well
+// standing still without the crew being told to check it.
+pub proof fn stall_is_shown(well: Well, reading: Reading, latest: Reading) {
+  require well.drawdown is not none and well.latest == latest and not well.filed.has(reading)
+  require reading.time > latest.time
+    or 1 <= (Int(reading.sequence) - latest.sequence).floor_mod(65_536) <= 32_768
+
+  spec after = after_filing(well, reading).0
+
+  claim (after.obstacle() is :check_logger) == (after.latest != reading)
+}
+
+// No late reading or copy hides that, and only a new latest reading ends it.
+pub proof fn stall_stays_shown(well: Well, reading: Reading) {
+  require well.obstacle() is :check_logger
+
+  spec after = after_filing(well, reading).0
+
+  claim (after.obstacle() is :check_logger) == (after.latest == well.latest)
+}
