@@ -4,7 +4,7 @@
 There are none.
 
 ## Rules that must always hold
-1. A reading less than half the range behind the newest never becomes my well's latest level, however often the counter has wrapped. Nothing but my RESYNC makes an older reading the latest, and it changes nothing else.
+1. A reading less than half the range behind the newest never becomes my well's latest level, however often the counter has wrapped. Nothing but my RESYNC makes an older reading the latest, and it changes nothing else, apart from clearing `check_logger`.
 2. A copy of a filed reading changes nothing, however late it comes.
 3. I'm never told that a well has recovered unless its latest level is within five percent of its drawdown at shut-off.
 4. If my well has no hold and isn't dropped, I'm told as soon as a reading arrives that becomes the latest and is within that five percent, if it's timed after any shut-off time that I've given.
@@ -19,10 +19,11 @@ There are none.
 13. Dropping a well changes no other well.
 14. Nothing in a well's own rules stops the server, so long as its readings fit in memory.
 15. No reading that's timed before my well's latest replaces it, except by RESYNC, or announces it.
+16. Once WAITING says `check_logger`, no late reading or copy hides it.
 
 ## Other rules
 - A level is a height, so pumping lowers it, and a logger that measures depth to water has to send negative numbers. A registration whose shut-off level isn't below its static level is refused, since with the two swapped a well would be announced at once.
-- Readings that an earlier build filed keep the order that it gave them, though it let one that was timed before the latest replace it. A backlog of them may still make each start slow. An earlier build won't start on data that this one has filed a reading in (exit code 4).
+- Readings that an earlier build filed keep the order that it gave them, though it let one that was timed before the latest replace it. They count toward `check_logger` like any others. A backlog of them may still make each start slow. An earlier build won't start on data that this one has filed a reading in (exit code 4).
 - A copy has the same logger, sequence number, time and level. A reading that repeats only the latest one's number is filed as older.
 - Readings are filed for a well that isn't registered yet.
 - A registration or a hold, corrected or not, waits for the next reading. One that's already filed never declares recovery, so until then a well may show over 95 percent, and have held long enough, and still be `recovering`.

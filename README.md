@@ -65,7 +65,7 @@ Each line of `WAITING` is a well's id and the first of these that fits, as in `O
 |-|-|
 | `unregistered` | It isn't registered. |
 | `no_readings` | It has none. |
-| `check_logger` | Its last filed reading is timed after its latest, so it may need a `RESYNC`. |
+| `check_logger` | A reading was filed as older, although it's timed after the latest or numbered 1 to 32,768 ahead of it. The well may need a `RESYNC`. This lasts until it gets one or has a new latest reading, even across a restart. |
 | `before_shutoff` | Its latest is timed at or before its shut-off time. |
 | `rising short=N` | Its latest level needs N more millimetres to be within five percent. |
 | `holding left=N` | It has held for N seconds less than its hold. |
@@ -79,7 +79,9 @@ A `REGISTER` that gets `OK` puts it back, with its hold and all its readings. Li
 ### When a logger restarts
 If a logger's counter restarts, as it may with a new battery, or its clock is set back, the server takes its new readings for late ones. They're filed, but **the well stands still until a reading is both numbered ahead of the latest and not timed before it, or you send `RESYNC`.** One reading that's timed far in the future does the same.
 
-The log warns that a `reading counts as older`, or only notes a `late reading` if both its number and its time went back. Check that the last in `READINGS` is one that the logger has just taken, send `RESYNC id`, and check `STATUS`. Later readings are judged against that one. `RESYNC` never declares recovery itself, so the well waits for the next reading, and a recovered well stays recovered.
+`WAITING` says `check_logger`, and the log warns that a `reading counts as older`. A reading that's resent from far back in the counter does that too, but the logger's next reading clears it. **A reading that's behind by both number and time just looks late, even if its logger restarted both,** so `WAITING` doesn't show that stall, and the log only notes a `late reading`.
+
+Check that the last in `READINGS` is one that the logger has just taken, send `RESYNC id`, and check `STATUS`. Later readings are judged against that one. `RESYNC` never declares recovery itself, so the well waits for the next reading, and a recovered well stays recovered.
 
 If the clock was changed, also register the well again, with the shut-off time by the new clock.
 
@@ -92,12 +94,12 @@ The proofs start once a message has been read, and stop before its reply is put 
 - A reading less than half the range behind the latest never replaces it, however often the counter has wrapped, except by `RESYNC`. A new one that's ahead replaces it just when it isn't timed earlier.
 - A reading that's timed before the latest never replaces it as it arrives, or declares recovery, whatever its number and its logger's pace. This doesn't cover the readings in an earlier build's journal, which keep that build's order (src/legacy.stet).
 - Filing a reading adds it at the end, and loses or moves no other. A copy of a filed reading changes nothing.
-- `RESYNC` makes the last filed reading the latest, and changes nothing else.
+- `RESYNC` makes the last filed reading the latest and clears `check_logger`, and changes nothing else.
 - Recovery is declared by the first reading that meets all of these as it arrives, and by no other. Its well is registered and isn't dropped. It becomes the latest, is within five percent, and is timed after any shut-off time. It leaves the well held for as long as any hold.
 - Dropping a well changes nothing else in its record, and only a registration brings it back.
 - With a hold, recovery takes two good readings that are timed at least the hold apart, and every filed reading that's timed between them is good too. There needn't be any between them, and with no shut-off time the first may be from before pumping, so a stray reading can still announce a well.
 - A well with a hold shows exactly how long it has held, whatever order its readings, registrations, holds and `RESYNC`s came in. Setting a hold changes nothing else, and a registration leaves the hold alone.
-- A well's reason in `WAITING` is the first in the table that fits, and its N is exact.
+- A well's reason in `WAITING` is the first in the table that fits, and its N is exact. `check_logger` begins just as the table says, and no late reading, copy or command hides it, except `RESYNC`.
 - A declared recovery is never taken back or declared again.
 - At every level, the residual is exact and the percentage is rounded down by less than a tenth. The percentage never falls as the water rises, and is 95.0 or more exactly when the level is within that five percent.
 - No input makes these rules, or those in src/site.stet, crash the server. Running out of memory isn't covered.

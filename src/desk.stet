@@ -288,6 +288,15 @@ fn Clerk.answer(edit self, request: Request) -> Reply fails Refusal {
     }
   }
 
+  // **Stalls.** Nothing but a new latest reading or the well's own resync hides one.
+  claim every id: WellId {
+    if request != :resync(id)
+        and (old @site).record(id).may_be_stalled
+        and @site.record(id).latest == (old @site).record(id).latest {
+      @site.record(id).may_be_stalled
+    }
+  }
+
   // **Announcements.** One falls due just when a well's recovery is declared, and none is dropped.
   claim every id: WellId {
     @is_due(id)

@@ -610,6 +610,28 @@ test "it goes on showing a stall, through a late reading, a copy and a restart" 
   })
 }
 
+test "no command but RESYNC hides a stall, even one that began while the well was dropped" {
+  with_server(() => {
+    send_readings(["G 5 5300 10500"])
+    send_commands(["DROP G"])
+    send_readings([each("G 5 5301 10500", "G 6 5299 10500", "G 32773 0 10500")])
+    send_commands(["REGISTER G 13000 10000 9000", "HOLD G 600", "REGISTER G 12000 10000"])
+    expect_waiting("G check_logger")
+    send_commands(["RESYNC G"])
+    restart(:kill)
+    expect_waiting("G rising short=1400")
+  })
+}
+
+test "a reading that isn't ahead by either number or time just looks late" {
+  with_server(() => {
+    send_commands(["REGISTER C 12000 10000"])
+    send_readings(["C 500 6000 10500"])
+    send_readings([each("C 0 10 11950", "C 500 6000 11950", "C 499 6000 11950", "C 33269 0 11950")])
+    expect_waiting("C rising short=1400")
+  })
+}
+
 fn expect_unknown(id: Str) {
   for line in ["STATUS {id}", "READINGS {id}", "HOLD {id} 600", "RESYNC {id}", "DROP {id}"] {
     expect command(line) == "ERR unknown_well no such well\n"
@@ -933,6 +955,7 @@ test "a reading that became the latest with its clock set back still did, after 
         + " shutoff_at=5000 residual=50 percent=97.5 recovered_at=5990\n"
         + "K recovering readings=3 level=10400 sequence=500 time=5990 static=13000 shutoff=10000"
         + " shutoff_at=5000 residual=2600 percent=13.3\n"
+    expect_waiting("K check_logger")
 
     send_readings(["J 3 6100 11960", "K 501 5980 12900"])
     restart(each(Stop.all))

@@ -17,8 +17,9 @@ pub type Well {
   pub readonly latest: Reading? = none,
   pub readonly recovered_by: Reading? = none,  // the reading that was announced
   pub readonly hold: Hold = 0,
-  pub readonly is_dropped: Bool = false,  // off the test, until it's registered
-  timeline: Timeline = Timeline.new(),    // of all that's filed, but only while there's a hold
+  pub readonly is_dropped: Bool = false,      // off the test, until it's registered
+  pub readonly may_be_stalled: Bool = false,  // until there's a new latest reading, or a resync
+  timeline: Timeline = Timeline.new(),        // of all that's filed, but only while there's a hold
 }
   claim if @latest is some(latest) { @filed.has(latest) } else { @filed.size == 0 }
 
@@ -48,6 +49,9 @@ pub type Well {
   claim every method except [register] {
     if old @is_dropped { @is_dropped }
   }
+
+  // Only a reading or a resync changes whether the crew is told to check the logger.
+  claim every method except [file, resync] { @may_be_stalled == old @may_be_stalled }
 
 spec fn Well.is_within_five_percent(self, reading: Reading) -> Bool {
   @drawdown is some(drawdown) and drawdown.is_within_five_percent(reading.level)
@@ -84,7 +88,7 @@ spec fn Well.has_held_exactly(self, seconds: Int) -> Bool {
 pub fn Well.new() -> Well {
   claim result.drawdown is none and result.filed.size == 0
   claim result.latest is none and result.recovered_by is none and result.hold == 0
-  claim not result.is_dropped
+  claim not result.is_dropped and not result.may_be_stalled
 
   Well {}
 }
@@ -187,10 +191,16 @@ fn Well.held(self) -> Int {
 pub fn Well.resync(edit self) {
   proved require @filed.size > 0
 
-  // The last reading in the file becomes the latest, and nothing else changes.
-  claim identical(self, Well { ..old self, latest: (old @filed).keys().last() })
+  // The last reading in the file becomes the latest, which ends any stall, and nothing else
+  // changes.
+  claim identical(self, Well {
+    ..old self,
+    latest: (old @filed).keys().last(),
+    may_be_stalled: false,
+  })
 
   @latest = @filed.key_at(@filed.size - 1)
+  @may_be_stalled = false
 }
 
 // The record is kept, and its readings are still filed, since the operator may want the well back.
@@ -289,6 +299,17 @@ pub fn Well.file(edit self, reading: Reading, rule: Rule = :current) -> Filing {
       == (if old @latest is some(latest) { reading.is_newer_than(latest) } else { true })
   }
 
+  // **Stalls.** An older reading shows one if it's timed after the latest or numbered ahead of it,
+  // and a new latest reading ends it.
+  claim if result is :newest(_, _) { not @may_be_stalled }
+  claim if result is :older(latest) {
+    @latest == latest
+      and @may_be_stalled
+        == (old @may_be_stalled
+          or reading.time > latest.time
+          or 1 <= (Int(reading.sequence) - latest.sequence).floor_mod(65_536) <= 32_768)
+  }
+
   // **Recovery.** It's declared by the first latest reading that's within five percent, is after
   // any shut-off time and leaves the well held for as long as its hold, and by no other. One that
   // comes while the well is dropped doesn't count.
@@ -309,8 +330,12 @@ pub fn Well.file(edit self, reading: Reading, rule: Rule = :current) -> Filing {
   is_newer = @is_superseded_by(reading, rule)
   @filed.add(reading)
   if @hold > 0 { @timeline.add(reading.time, is_high(reading, @drawdown)) }
-  if not is_newer and @latest is some(latest) { return :older(latest) }
+  if not is_newer and @latest is some(latest) {
+    if reading.time > latest.time or reading.is_numbered_after(latest) { @may_be_stalled = true }
+    return :older(latest)
+  }
 
+  @may_be_stalled = false
   previous = replace(edit @latest, reading)
   verdict = @judge(reading)
   if verdict is :recovered { @recovered_by = reading }
@@ -409,10 +434,7 @@ pub spec fn Obstacle.explains(self, well: Well) -> Bool {
   drawdown = well.drawdown else return self is :unregistered
   if well.filed.size == 0 { return self is :no_readings }
   latest = well.latest else return false
-  if well.filed.keys().last() is some(last) and last.time > latest.time {
-    return self is :check_logger
-  }
-
+  if well.may_be_stalled { return self is :check_logger }
   if drawdown.shutoff_time is some(time) and latest.time <= time { return self is :before_shutoff }
   if not drawdown.is_within_five_percent(latest.level) {
     return self is :rising(short) and every level: Level {
@@ -430,7 +452,7 @@ pub fn Well.obstacle(self) -> Obstacle {
 
   drawdown = @drawdown else return :unregistered
   latest = @latest else return :no_readings
-  if @filed.key_at(@filed.size - 1).time > latest.time { return :check_logger }
+  if @may_be_stalled { return :check_logger }
   if not drawdown.is_after_shutoff(latest.time) { return :before_shutoff }
   if not drawdown.is_recovered_at(latest.level) { return :rising(drawdown.shortfall(latest.level)) }
   left = @hold - @held()
