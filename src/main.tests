@@ -723,6 +723,27 @@ test "one that had been announced comes back as it was, and isn't announced agai
   })
 }
 
+test "the refusal of other levels shows the registration that brings it back" {
+  with_server(() => {
+    since = checkpoint()
+    refusal = "ERR already_recovered its levels can't change once it has been announced"
+    send_commands(["REGISTER H 12000 10000 5000"])
+    send_readings(["H 1 6000 11950"])
+    send_commands(["DROP H"])
+    expect command("REGISTER H 12000 10000")
+      == "{refusal} static=12000 shutoff=10000 shutoff_at=5000\n"
+    expect command("STATUS") == "OK 0\n"
+    send_commands(["REGISTER H 12000 10000 5000"])
+    expect command("READINGS H") == "OK 1\n1 6000 11950\n"
+
+    send_commands(["REGISTER I 0 -2000"])
+    send_readings(["I 1 6000 -50"])
+    expect command("REGISTER I 0 -3000") == "{refusal} static=0 shutoff=-2000\n"
+    expect announcements(since)
+      == "RECOVERED H level=11950 time=6000\nRECOVERED I level=-50 time=6000\n"
+  })
+}
+
 test "a shutdown doesn't wait for an idle operator" {
   with_server(() => {
     expect command("STATUS") == "OK 0\n"
