@@ -744,6 +744,27 @@ test "the refusal of other levels shows the registration that brings it back" {
   })
 }
 
+test "whatever its registration, what the server says is enough to get a dropped well back" (
+  registered: Drawdown,
+  is_announced: Bool,
+) {
+  with_server(() => {
+    time = registered.shutoff_time.map(seconds => " {seconds}") else ""
+    send_commands(["REGISTER A {registered.static_level} {registered.shutoff_level}{time}"])
+    level = if is_announced { registered.static_level } else { registered.shutoff_level }
+    send_readings(["A 1 {Int.max_value()} {level}"])
+    before = command("READINGS A")
+    send_commands(["DROP A"])
+    restart(:kill)
+
+    // The operator guesses, and then sends any numbers that the reply gives.
+    reply = command("REGISTER A 2 1")
+    numbers = reply.words().filter_map(word => word.cut('=').1)
+    if reply != "OK\n" { send_commands(["REGISTER A {numbers.join(" ")}"]) }
+    expect command("READINGS A") == before
+  })
+}
+
 test "a shutdown doesn't wait for an idle operator" {
   with_server(() => {
     expect command("STATUS") == "OK 0\n"

@@ -85,8 +85,9 @@ pub fn Model.reply_to(edit self, step: Step) -> Text {
   match step {
     :register(name, survey) => {
       var well = @dropped.get(name) else @wells.get(name) else ModelWell {}
-      if well.recovered_at is not none and well.survey != survey {
-        return "ERR already_recovered its levels can't change once it has been announced\n"
+      if well.recovered_at is not none and well.survey is some(settled) and settled != survey {
+        return "ERR already_recovered its levels can't change once it has been announced"
+          + " {settled.describe()}\n"
       }
 
       well.survey = survey
@@ -214,6 +215,11 @@ fn ModelWell.reason(self) -> Text? {
   if @held() < @hold { "holding left={@hold - @held()}" } else { "next_reading" }
 }
 
+fn Survey.describe(self) -> Text {
+  levels = "static={@static_level} shutoff={@shutoff_level}"
+  if @shutoff_time is some(time) { "{levels} shutoff_at={time}" } else { levels }
+}
+
 fn ModelWell.describe(self) -> Text {
   stage = if @recovered_at is not none {
     "recovered"
@@ -230,8 +236,7 @@ fn ModelWell.describe(self) -> Text {
   }
 
   if @survey is some(survey) {
-    text.add(" static={survey.static_level} shutoff={survey.shutoff_level}")
-    if survey.shutoff_time is some(time) { text.add(" shutoff_at={time}") }
+    text.add(" {survey.describe()}")
     if latest is some((_, water)) {
       drawdown = survey.static_level - survey.shutoff_level
       residual = survey.static_level - water.level
