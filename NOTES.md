@@ -32,7 +32,6 @@ There are none.
 - Water above its static level counts as recovered. The percentage is rounded down to a tenth, and may be below 0 or above 100.
 - A recovered well stays recovered if its level falls again, or a late reading shows that it hadn't held, and its readings are still filed.
 - A dropped well keeps its readings, its hold and any recovery, and has them again once it's registered. Readings that came meanwhile are filed and logged as usual, may have become its latest, and count toward its hold.
-- A well that was announced and then dropped only comes back with the registration that it had. Any other gets `ERR already_recovered`, and leaves it dropped.
 - A recovery that was declared before a DROP is still announced, even if a slow disk or standard output puts the line after the DROP.
 - The log's list of wells at each start leaves out the dropped ones.
 - There's room for 2,000 wells, counting dropped ones. Once there are 1,000, a new logger has to be registered before its readings are taken.

@@ -32,7 +32,7 @@ A new reading becomes its well's *latest* just when it's the first, or is number
 
 | Command | What it does |
 |-|-|
-| `REGISTER id static shut-off [time]` | Gives a well its two levels, and the time that the pump stopped. Send it again to correct them, until the well is announced. Each replaces the last one whole, so one with no time removes the time. |
+| `REGISTER id static shut-off [time]` | Gives a well its two levels, and the time that the pump stopped. Send it again to correct them, until the well is announced. Each replaces the last one whole, so one with no time removes the time. Once it's announced, a different one gets `ERR already_recovered`, and that line ends with the well's registration. |
 | `HOLD id seconds` | Says how long the well has to stay recovered, from 0 to 604800. The reply is `OK` once that's on disk, or `ERR bad_hold`, `ERR unknown_well` or `ERR out_of_memory`. Once the well is announced, a different hold gets `ERR already_recovered`. |
 | `RESYNC id` | Makes the well's last filed reading, the last in `READINGS`, its latest, whatever its number and time. The reply is `OK` once that's on disk, or `ERR unknown_well` or `ERR no_readings`. |
 | `DROP id` | Takes a well off the test, whatever its stage, until it's registered. The reply is `OK` once that's on disk, or `ERR unknown_well`. |
@@ -74,7 +74,9 @@ Each line of `WAITING` is a well's id and the first of these that fits, as in `O
 ### Dropping a well
 `DROP` is for a stray logger, a mistyped id, or a well that's finished with. `STATUS` and `WAITING` leave the well out, and every command that names it gets `ERR unknown_well`, except `REGISTER`. Its logger's readings are still filed and acknowledged, but don't bring it back or announce it. It frees no memory, and the well still counts toward the limits on the number of wells.
 
-A `REGISTER` that gets `OK` puts it back, with its hold and all its readings. Like any registration, that waits for the next reading to declare recovery. A well that had been announced comes back as `recovered`, and isn't announced again. **That needs the same levels and shut-off time as before,** so note them from `STATUS` before you drop it.
+A `REGISTER` that gets `OK` puts it back, with its hold and all its readings. Like any registration, that waits for the next reading to declare recovery. A well that had been announced comes back as `recovered`, and isn't announced again. That needs the same levels and shut-off time as before. If you don't have them, register it with any others, which changes nothing, and the refusal gives them:
+
+    ERR already_recovered its levels can't change once it has been announced static=12000 shutoff=10000 shutoff_at=5000
 
 ### When a logger restarts
 If a logger's counter restarts, as it may with a new battery, or its clock is set back, the server takes its new readings for late ones. They're filed, but **the well stands still until a reading is both numbered ahead of the latest and not timed before it, or you send `RESYNC`.** One reading that's timed far in the future does the same.
@@ -110,6 +112,7 @@ The proofs start once a message has been read, and stop before its reply is put 
 - A query shows the status or the readings of the well that was asked for. The list of all wells has each that isn't dropped once, in order of id, and no other.
 - `WAITING` has each well that hasn't recovered and isn't dropped once, in order of id, and no other.
 - A dropped well stays dropped until its own registration is taken. Meanwhile nothing declares it recovered, and every other command that names it is refused. That the refusal is `unknown_well` is only tested.
+- Refusing to change an announced well's registration gives the one that it has, even if it's dropped.
 - A copy needs no room, and isn't saved again.
 - Any request may be refused if the disk fails or the server is stopping. Otherwise, each is refused in just these cases:
 

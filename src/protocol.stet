@@ -2,7 +2,7 @@
 import ./desk { Reply, Request }
 import ./drawdown { Drawdown, Level }
 import ./reading { Reading, Time }
-import ./site { WellId }
+import ./site { Refusal, WellId }
 import ./well { Hold, Obstacle, Status }
 
 pub const max_message_size = 256
@@ -84,8 +84,13 @@ pub fn reply_lines(reply: Reply) -> Text {
     :statuses(wells) => listing(wells.map(((id, status)) => status_line(id, status)))
     :waiting(wells) => listing(wells.map(((id, obstacle)) => "{id} {reason(obstacle)}\n"))
     :readings(readings) => listing(readings.map(reading_line))
-    :refused(refusal) => error_line(refusal.code(), refusal.message)
+    :refused(refusal) => error_line(refusal.code(), explanation(refusal))
   }
+}
+
+fn explanation(refusal: Refusal) -> Text {
+  :already_recovered(registered) = refusal else return refusal.message
+  "{refusal.message} {registration(registered)}"
 }
 
 fn listing(lines: [Text]) -> Text { "OK {lines.size}\n{lines.join("")}" }
@@ -104,6 +109,11 @@ fn reason(obstacle: Obstacle) -> Text {
   }
 }
 
+fn registration(drawdown: Drawdown) -> Text {
+  levels = "static={drawdown.static_level} shutoff={drawdown.shutoff_level}"
+  if drawdown.shutoff_time is some(time) { "{levels} shutoff_at={time}" } else { levels }
+}
+
 fn status_line(id: WellId, status: Status) -> Text {
   var line = "{id} {status.stage().name} readings={status.reading_count}"
   if status.latest is some(latest) {
@@ -111,8 +121,7 @@ fn status_line(id: WellId, status: Status) -> Text {
   }
 
   if status.drawdown is some(drawdown) {
-    line.add(" static={drawdown.static_level} shutoff={drawdown.shutoff_level}")
-    if drawdown.shutoff_time is some(time) { line.add(" shutoff_at={time}") }
+    line.add(" {registration(drawdown)}")
     if status.latest?.level is some(level) {
       line.add(" residual={drawdown.residual(level)} percent={drawdown.percent_recovered(level)}")
     }

@@ -21,16 +21,16 @@ pub fn is_well_id(text: Str) -> Bool {
   1 <= text.size <= max_id_size and text.bytes.all(byte => id_characters.has(byte))
 }
 
-pub table Refusal   | message: Str {
-  unknown_well      | "no such well"
-  no_wells          | "no well has been registered or heard from"
-  all_dropped       | "every well has been dropped"
-  no_readings       | "that well has no readings yet"
-  too_many_wells    | "there's no room for another well"
-  out_of_memory     | "the server's memory is full"
-  already_recovered | "its levels can't change once it has been announced"
-  hold_is_settled   | "its hold can't change once it has been announced"
-  unavailable       | "the server is stopping, or can't save its data"
+pub table Refusal                         | message: Str {
+  unknown_well                            | "no such well"
+  no_wells                                | "no well has been registered or heard from"
+  all_dropped                             | "every well has been dropped"
+  no_readings                             | "that well has no readings yet"
+  too_many_wells                          | "there's no room for another well"
+  out_of_memory                           | "the server's memory is full"
+  already_recovered(registered: Drawdown) | "its levels can't change once it has been announced"
+  hold_is_settled                         | "its hold can't change once it has been announced"
+  unavailable                             | "the server is stopping, or can't save its data"
 }
 
 // Some refusals are the same error to the operator, and only differ in their explanation.
@@ -93,7 +93,15 @@ pub spec fn Site.takes_registration(self, id: WellId, drawdown: Drawdown) -> Boo
 pub fn Site.check_registration(self, id: WellId, drawdown: Drawdown) fails Refusal {
   claim succeeds == @takes_registration(id, drawdown)
 
-  if not @can_register(id, drawdown) { fail :already_recovered }
+  // The refusal of a known well gives the registration that it would take.
+  claim if fails and @wells.has(id) {
+    fails :already_recovered(registered) and @takes_registration(id, registered)
+  }
+
+  if not @can_register(id, drawdown) and @wells[id].drawdown is some(registered) {
+    fail :already_recovered(registered)
+  }
+
   if not @wells.has(id) and @wells.size >= max_wells { fail :too_many_wells }
 }
 

@@ -70,6 +70,9 @@ fn main() {
   server.command("STATUS", ["OK 0"])
   server.command("WAITING", ["ERR no_wells every well has been dropped"])
   server.command("REGISTER OW2 1 0", [no_room])
+  server.command("REGISTER OW1 1 0", [
+    "ERR already_recovered its levels can't change once it has been announced {registration}",
+  ])
   server.command("REGISTER OW1 200000 0 0", ["OK"])
   server.command("STATUS", ["OK 1", status])
 
