@@ -35,7 +35,7 @@ There are none.
 - A recovery that was declared before a DROP is still announced, even if a slow disk or standard output puts the line after the DROP.
 - The log's list of wells at each start leaves out the dropped ones.
 - There's room for 2,000 wells, counting dropped ones. Once there are 1,000, a new logger has to be registered before its readings are taken.
-- When memory or the disk is full, new readings get no reply, and the log says why. A month of readings from one logger, at one a second, takes about 100 MB of each, and a hold adds about 40 MB of memory.
+- When memory or the disk is full, new readings get no reply, and the log says why. A month of readings from one logger, at one a second, takes about 100 MB of memory, and a hold adds about 40 MB.
 - A well with no hold is refused one, with `ERR out_of_memory`, if there's no memory to index its readings. A hold can always be changed or removed until the well is announced.
 - A recovery isn't announced until it's on disk. If the disk is slow or failing, or standard output is full or unread, the announcement comes about a second after that has caught up, even if nobody sends anything more. While it waits for standard output, the log warns of it and the server goes on serving.
 - If an announcement is printed to a file whose disk fills partway through the line, the whole line follows the part once there's room. If a terminal stalls partway through one, the line is finished, but the exit code is later 101.

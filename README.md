@@ -7,6 +7,8 @@ A server for the field laptop at a pumping test. Loggers in the observation well
 
 In the field, give `--loggers` the address of the radio link. Nobody signs in, so keep `--operator` on 127.0.0.1. Give each pumping test a `--data` folder of its own, and start with the same one to carry on after a restart. SIGTERM stops the server.
 
+**Keep at least as much disk free as the `--data` folder takes.** A start after a kill or a power failure makes a second copy of the data, and then frees the first. A month of readings at one a second takes about 150 MB for each logger, so allow 300 MB, or twice that if its id is as long as can be. Without that room the server starts, but takes no readings and answers commands with `ERR unavailable`. The log says how much to free, and it carries on once there's room.
+
 To try it, from another bash shell:
 
     exec 3<>/dev/tcp/127.0.0.1/7401
