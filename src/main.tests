@@ -1476,3 +1476,12 @@ test "so does one of drops and registrations that race with readings" {
     [:send(:west, :at_wrap, :nearly), :readings(:east, false), :waiting],
   ])
 }
+
+test "and one of readings by a changed clock that race with RESYNC and WAITING" {
+  check_concurrent([
+    [:register(:east, :timed), :waiting, :resync(:east), :waiting],
+    [:send(:east, :at_wrap, :nearly), :send(:east, :clock_back, :just_enough), :waiting],
+    [:send(:east, :clock_ahead, :nearly), :send(:east, :first, :above_static), :waiting],
+    [:send(:east, :after_wrap, :nearly), :status(:east)],
+  ])
+}
