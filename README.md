@@ -83,7 +83,7 @@ A `REGISTER` that gets `OK` puts it back, with its hold and all its readings. Li
 ### When a logger restarts
 If a logger's counter restarts, as it may with a new battery, or its clock is set back, the server takes its new readings for late ones. They're filed, but **the well stands still until a reading is both numbered ahead of the latest and not timed before it, or you send `RESYNC`.** One reading that's timed far in the future does the same.
 
-`WAITING` says `check_logger`, and the log warns that a `reading counts as older`. A reading that's resent from far back in the counter does that too, but the logger's next reading clears it. **A reading that's behind by both number and time just looks late, even if its logger restarted both,** so `WAITING` doesn't show that stall, and the log only notes a `late reading`.
+`WAITING` says `check_logger`, and the log warns that a `reading counts as older`. A lost reading that comes over half a lap late can do that too, but then the logger's next reading clears it. **A reading that's behind by both number and time just looks late, even if its logger restarted both,** so `WAITING` doesn't show that stall, and the log only notes a `late reading`.
 
 Check that the last in `READINGS` is one that the logger has just taken, send `RESYNC id`, and check `STATUS`. Later readings are judged against that one. `RESYNC` never declares recovery itself, so the well waits for the next reading, and a recovered well stays recovered.
 
@@ -103,7 +103,7 @@ The proofs start once a message has been read, and stop before its reply is put 
 - Dropping a well changes nothing else in its record, and only a registration brings it back.
 - With a hold, recovery takes two good readings that are timed at least the hold apart, and every filed reading that's timed between them is good too. There needn't be any between them, and with no shut-off time the first may be from before pumping, so a stray reading can still announce a well.
 - A well with a hold shows exactly how long it has held, whatever order its readings, registrations, holds and `RESYNC`s came in. Setting a hold changes nothing else, and a registration leaves the hold alone.
-- A well's reason in `WAITING` is the first in the table that fits, and its N is exact. `check_logger` begins just as the table says, and no late reading, copy or command hides it, except `RESYNC`.
+- A well's reason in `WAITING` is the first in the table that fits, and its N is exact. `check_logger` begins just as the table says, and only a new latest reading or a `RESYNC` clears it.
 - A declared recovery is never taken back or declared again.
 - At every level, the residual is exact and the percentage is rounded down by less than a tenth. The percentage never falls as the water rises, and is 95.0 or more exactly when the level is within that five percent.
 - No input makes these rules, or those in src/site.stet, crash the server. Running out of memory isn't covered.
@@ -114,7 +114,7 @@ The proofs start once a message has been read, and stop before its reply is put 
 - A query shows the status or the readings of the well that was asked for. The list of all wells has each that isn't dropped once, in order of id, and no other.
 - `WAITING` has each well that hasn't recovered and isn't dropped once, in order of id, and no other.
 - A dropped well stays dropped until its own registration is taken. Meanwhile nothing declares it recovered, and every other command that names it is refused. That the refusal is `unknown_well` is only tested.
-- Refusing to change an announced well's registration gives the one that it has, even if it's dropped.
+- Refusing to change an announced well's registration gives the one that it has, even if it's dropped. Passing that on to the operator is only tested.
 - A copy needs no room, and isn't saved again.
 - Any request may be refused if the disk fails or the server is stopping. Otherwise, each is refused in just these cases:
 
@@ -135,7 +135,7 @@ That each answer reaches the caller who asked is only tested, and so is the meas
 - Nothing is accepted or shown until the journal has said that it's on disk.
 - A logger is only acknowledged for the reading that it sent, and only once that's filed.
 
-These are about one record or one batch of requests. That a restart replays every record in order, and refuses to serve if one is rejected, is only tested. So is surviving a kill, a power failure or a failing disk.
+These are about one record or one batch of requests. That a restart replays every record in order, and refuses to serve if one is rejected, is only tested. So is surviving a kill, a power failure or a failing disk, and that an earlier build's data opens with the same statuses.
 
 **Announcements** (src/desk.stet, src/report.stet)
 - A well is announced only after its recovery has been declared and is on disk, and with the reading that declared it.

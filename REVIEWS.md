@@ -1,4 +1,5 @@
 # Reviews
+The five bugs below have since been dealt with, and README.md gives the limits that remain. So have the first review's gap 2, and the second's questions 2 to 4.
 
 ## 2027-01-07, of 80658e3
 Two bugs, both false announcements from a lost reading that comes about a lap late. All of this was seen in the built server. `T` is 1800000000.
