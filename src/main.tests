@@ -34,6 +34,28 @@ fn radio(datagram: Str, logger: Str = "logger") -> Text {
   write_bytes(logger, datagram, 1s).bytes().utf8_lossy()
 }
 
+// Sends commands that all have to get OK.
+fn send_commands(lines: [Str]) {
+  for line in lines { expect command(line) == "OK\n" }
+}
+
+// Sends datagrams that each have to be acknowledged, with their id and sequence number.
+fn send_readings(datagrams: [Str]) {
+  for datagram in datagrams {
+    expect radio(datagram) == "OK {datagram.words().list()[..2].join(" ")}\n"
+  }
+}
+
+// Expects WAITING to list just this line.
+fn expect_waiting(line: Str) { expect command("WAITING") == "OK 1\n{line}\n" }
+
+// Expects every command that names a well, except REGISTER, not to know it.
+fn expect_unknown(id: Str) {
+  for line in ["STATUS {id}", "READINGS {id}", "HOLD {id} 600", "RESYNC {id}", "DROP {id}"] {
+    expect command(line) == "ERR unknown_well no such well\n"
+  }
+}
+
 type Stop = sigterm | kill | power_loss
 
 fn stop_server(stop: Stop) {
@@ -58,11 +80,53 @@ fn announcements(since: Checkpoint) -> Text {
   since.output().replace("listening on 127.0.0.1:8090\n", "")
 }
 
+// Starts another server on the same data, and returns its exit code if it refuses to serve.
+fn refused_start() -> Int? {
+  process = start_command("--data data --loggers 127.0.0.1:8093 --operator 127.0.0.1:8092")
+  code = process.wait_for_exit(60s)
+  if process.stdout() == "" { code } else { none }
+}
+
+const journal_file = "data/journal.0"
+
+// How many records the journal has.
+fn journal_size() -> Int {
+  var records = 0
+  main_host().run_function(() => {
+    wal.read("data", "journal", _ => {
+      records += 1
+      true
+    }) catch e {
+      panic("can't read: {e}")
+    }
+  })
+
+  records
+}
+
+// Adds records to a stopped server's journal, with checksums that are right.
+fn plant_records(records: [List<u8>]) {
+  main_host().run_function(() => {
+    var log = wal.open_blocking("data", "journal", _ => true) catch e { panic("can't open: {e}") }
+    for record in records {
+      log.append(record) catch e { panic("can't append: {e}") }
+    }
+
+    wal.ended(log)
+  })
+}
+
+// Starts the server again on records that an earlier build wrote, which are given in hex.
+fn upgrade_from(records: [Text]) {
+  send_sigterm()
+  plant_records(records.map(record => codec.from_hex(record) else panic("that isn't hex")))
+  start([])
+}
+
 test "registered wells are listed in order of id" {
   with_server(() => {
     expect command("STATUS") == "OK 0\n"
-    expect command("REGISTER OW2 -3000 -4500") == "OK\n"
-    expect command("REGISTER OW1 12000 10000") == "OK\n"
+    send_commands(["REGISTER OW2 -3000 -4500", "REGISTER OW1 12000 10000"])
     expect command("STATUS", connection: "another") == """
       OK 2
       OW1 recovering readings=0 static=12000 shutoff=10000
@@ -118,8 +182,7 @@ test "a well shows its newest reading, through a wrap, a late reading and a copy
 
 test "the operator can read a well's file, in order of arrival" {
   with_server(() => {
-    for datagram in ["OW1 2 102 20", "OW1 1 101 10", "OW1 2 102 20"] { _ = radio(datagram) }
-
+    send_readings(["OW1 2 102 20", "OW1 1 101 10", "OW1 2 102 20"])
     expect command("READINGS OW1") == "OK 2\n2 102 20\n1 101 10\n"
     expect command("READINGS OW1 1") == "OK 1\n1 101 10\n"
     expect command("READINGS OW1 72057594037927936") == "OK 0\n"
@@ -167,15 +230,15 @@ test "a datagram that isn't a reading gets no reply, and files nothing" {
 test "a well is announced at ninety-five percent, and only once" {
   with_server(() => {
     since = checkpoint()
-    expect command("REGISTER OW1 12000 10000") == "OK\n"
-    _ = radio("OW1 1 100 11899")
+    send_commands(["REGISTER OW1 12000 10000"])
+    send_readings(["OW1 1 100 11899"])
     expect command("STATUS OW1")
       == "OK 1\nOW1 recovering readings=1 level=11899 sequence=1 time=100"
         + " static=12000 shutoff=10000 residual=101 percent=94.9\n"
     expect since.output() == ""
 
     for datagram in ["OW1 2 110 11900", "OW1 2 110 11900", "OW1 3 120 11800", "OW1 4 130 11950"] {
-      _ = radio(datagram)
+      send_readings([datagram])
       expect since.output() == "RECOVERED OW1 level=11900 time=110\n"
     }
 
@@ -190,12 +253,9 @@ test "a well is announced at ninety-five percent, and only once" {
 test "a reading from before the registration, or a late one, announces nothing" {
   with_server(() => {
     since = checkpoint()
-    _ = radio("OW1 1 100 12000")
-    expect command("REGISTER OW1 12000 10000") == "OK\n"
-    for datagram in ["OW1 1 100 12000", "OW1 9 900 10000", "OW1 2 200 11990"] {
-      _ = radio(datagram)
-    }
-
+    send_readings(["OW1 1 100 12000"])
+    send_commands(["REGISTER OW1 12000 10000"])
+    send_readings(["OW1 1 100 12000", "OW1 9 900 10000", "OW1 2 200 11990"])
     expect since.output() == ""
       and command("STATUS").contains(" recovering readings=3 level=10000 ")
   })
@@ -204,15 +264,15 @@ test "a reading from before the registration, or a late one, announces nothing" 
 test "nor does one that was lost until the counter had nearly come round to it again" {
   with_server(() => {
     since = checkpoint()
-    for count in [100, 30_000, 60_000, 65_000] { _ = radio("OW1 {count} {count} 10000") }
+    for count in [100, 30_000, 60_000, 65_000] { send_readings(["OW1 {count} {count} 10000"]) }
 
-    expect command("REGISTER OW1 12000 10000") == "OK\n"
-    expect radio("OW1 0 0 12000") == "OK OW1 0\n" and radio("OW1 1 1 11990") == "OK OW1 1\n"
+    send_commands(["REGISTER OW1 12000 10000"])
+    send_readings(["OW1 0 0 12000", "OW1 1 1 11990"])
     expect since.output() == ""
 
     restart(:kill)
     expect command("STATUS").contains(" recovering readings=6 level=10000 sequence=65000 ")
-    _ = radio("OW1 65001 65001 11900")
+    send_readings(["OW1 65001 65001 11900"])
     expect announcements(since) == "RECOVERED OW1 level=11900 time=65001\n"
   })
 }
@@ -232,9 +292,9 @@ test "nor does the very next number, if it's timed a second before the latest" {
 
 test "the log warns of a reading that's ahead, but is held back by its time" {
   with_server(() => {
-    _ = radio("OW1 10 1800000000 10000")
+    send_readings(["OW1 10 1800000000 10000"])
     since = checkpoint()
-    expect radio("OW1 1100 5 11990") == "OK OW1 1100\n"
+    send_readings(["OW1 1100 5 11990"])
     expect since.log_lines() == [
       `warn: reading counts as older, but is numbered after the latest well="OW1" sequence=1100 taken=5 mm=11990`,
     ]
@@ -244,13 +304,13 @@ test "the log warns of a reading that's ahead, but is held back by its time" {
 test "a well's levels can be corrected until it's announced" {
   with_server(() => {
     since = checkpoint()
-    expect command("REGISTER OW1 21000 10000") == "OK\n"
-    _ = radio("OW1 1 100 11950")
-    expect command("REGISTER OW1 12000 10000") == "OK\n"
-    _ = radio("OW1 2 110 11960")
+    send_commands(["REGISTER OW1 21000 10000"])
+    send_readings(["OW1 1 100 11950"])
+    send_commands(["REGISTER OW1 12000 10000"])
+    send_readings(["OW1 2 110 11960"])
     expect command("REGISTER OW1 12000 11000").starts_with("ERR already_recovered ")
-    expect command("REGISTER OW1 12000 10000") == "OK\n"
-    _ = radio("OW1 3 120 11970")
+    send_commands(["REGISTER OW1 12000 10000"])
+    send_readings(["OW1 3 120 11970"])
     expect since.output() == "RECOVERED OW1 level=11960 time=110\n"
   })
 }
@@ -258,16 +318,16 @@ test "a well's levels can be corrected until it's announced" {
 test "a backlog from before the shut-off time announces nothing, and a later reading does" {
   with_server(() => {
     since = checkpoint()
-    expect command("REGISTER A 12000 10000 5000") == "OK\n"
-    expect radio("A 1 1000 12000") == "OK A 1\n" and radio("A 2 5000 11900") == "OK A 2\n"
+    send_commands(["REGISTER A 12000 10000 5000"])
+    send_readings(["A 1 1000 12000", "A 2 5000 11900"])
     expect command("STATUS A")
       == "OK 1\nA recovering readings=2 level=11900 sequence=2 time=5000"
         + " static=12000 shutoff=10000 shutoff_at=5000 residual=100 percent=95.0\n"
     expect announcements(since) == ""
 
     restart(each(Stop.all))
-    expect radio("A 3 5001 11900") == "OK A 3\n"
-    expect command("REGISTER A 12000 10000 5000") == "OK\n"
+    send_readings(["A 3 5001 11900"])
+    send_commands(["REGISTER A 12000 10000 5000"])
     expect command("REGISTER A 12000 10000 4000").starts_with("ERR already_recovered ")
     expect command("REGISTER A 12000 10000").starts_with("ERR already_recovered ")
     expect announcements(since) == "RECOVERED A level=11900 time=5001\n"
@@ -277,9 +337,9 @@ test "a backlog from before the shut-off time announces nothing, and a later rea
 test "nor does a lost reading announce a well, if the laptop started a lap late" {
   with_server(() => {
     since = checkpoint()
-    expect radio("C 65000 65000 10000") == "OK C 65000\n"
-    expect command("REGISTER C 12000 10000 65000") == "OK\n"
-    expect radio("C 0 0 12000") == "OK C 0\n"
+    send_readings(["C 65000 65000 10000"])
+    send_commands(["REGISTER C 12000 10000 65000"])
+    send_readings(["C 0 0 12000"])
     expect command("STATUS C").contains(" recovering readings=2 level=10000 sequence=65000 ")
     expect since.output() == ""
     expect since.log_lines() == [
@@ -290,14 +350,14 @@ test "nor does a lost reading announce a well, if the laptop started a lap late"
 
 test "a time that a reading couldn't have is refused, and the connection stays open" {
   with_server(() => {
-    expect command("REGISTER C 12000 10000 65000") == "OK\n"
+    send_commands(["REGISTER C 12000 10000 65000"])
     for time in ["-1", "noon", "1.5", "9223372036854775808"] {
       expect command("REGISTER C 12000 10000 {time}").starts_with("ERR bad_time ")
       expect command("STATUS C").ends_with(" shutoff=10000 shutoff_at=65000\n")
     }
 
     for time in [0, Int.max_value()] {
-      expect command("REGISTER C 12000 10000 {time}") == "OK\n"
+      send_commands(["REGISTER C 12000 10000 {time}"])
       expect command("STATUS C").ends_with(" shutoff=10000 shutoff_at={time}\n")
     }
   })
@@ -306,10 +366,9 @@ test "a time that a reading couldn't have is refused, and the connection stays o
 test "a registration with no time removes the time" {
   with_server(() => {
     since = checkpoint()
-    expect command("REGISTER D 12000 10000 5000") == "OK\n"
-    expect command("REGISTER D 12000 10000") == "OK\n"
+    send_commands(["REGISTER D 12000 10000 5000", "REGISTER D 12000 10000"])
     if each(false, true) { restart(:kill) }
-    expect radio("D 1 0 11900") == "OK D 1\n"
+    send_readings(["D 1 0 11900"])
     expect announcements(since) == "RECOVERED D level=11900 time=0\n"
     expect not command("STATUS D").contains("shutoff_at")
     expect command("REGISTER D 12000 10000 0").starts_with("ERR already_recovered ")
@@ -319,18 +378,15 @@ test "a registration with no time removes the time" {
 test "the log only warns of the shut-off time if nothing else stops a reading from declaring" {
   with_server(() => {
     since = checkpoint()
-    expect command("REGISTER A 12000 10000 5000") == "OK\n"
-    for datagram in [
+    send_commands(["REGISTER A 12000 10000 5000"])
+    send_readings([
       "A 2 2000 11899",  // too low
       "A 1 1000 12000",  // older
       "A 3 3000 11900",
       "A 3 3000 11900",  // a copy
       "A 4 5001 11900",
       "A 2 3500 11900",  // older
-    ] {
-      expect radio(datagram).starts_with("OK ")
-    }
-
+    ])
     send_commands(["RESYNC A"])
     send_readings(["A 5 4000 11900"])  // after the announcement
     expect command("STATUS A").contains(" sequence=5 ")
@@ -343,26 +399,27 @@ test "the log only warns of the shut-off time if nothing else stops a reading fr
 test "RESYNC frees a well whose logger has restarted its counter, each time that it does" {
   with_server(() => {
     since = checkpoint()
-    expect radio("B 5000 5000 10000") == "OK B 5000\n"
-    expect command("REGISTER B 12000 10000 5000") == "OK\n"
-    expect radio("B 0 5060 11000") == "OK B 0\n" and radio("B 1 5120 11950") == "OK B 1\n"
+    send_readings(["B 5000 5000 10000"])
+    send_commands(["REGISTER B 12000 10000 5000"])
+    send_readings(["B 0 5060 11000", "B 1 5120 11950"])
     expect command("STATUS B").contains(" level=10000 ")
-    expect command("RESYNC B") == "OK\n"
+    send_commands(["RESYNC B"])
     resynced = "OK 1\nB recovering readings=3 level=11950 sequence=1 time=5120"
       + " static=12000 shutoff=10000 shutoff_at=5000 residual=50 percent=97.5\n"
     expect command("STATUS B") == resynced
 
     restart(each(Stop.all))
-    expect radio("B 5000 5000 10000") == "OK B 5000\n" and command("STATUS B") == resynced
-    expect radio("B 4999 4940 10010") == "OK B 4999\n"
+    send_readings(["B 5000 5000 10000"])
+    expect command("STATUS B") == resynced
+    send_readings(["B 4999 4940 10010"])
     expect command("STATUS B") == resynced.replace("readings=3", "readings=4")
     expect announcements(since) == ""
-    expect radio("B 2 5180 11960") == "OK B 2\n"
+    send_readings(["B 2 5180 11960"])
     expect announcements(since) == "RECOVERED B level=11960 time=5180\n"
 
-    expect radio("B 0 5240 11970") == "OK B 0\n"
-    expect command("RESYNC B") == "OK\n"
-    expect radio("B 1 5300 11980") == "OK B 1\n"
+    send_readings(["B 0 5240 11970"])
+    send_commands(["RESYNC B"])
+    send_readings(["B 1 5300 11980"])
     expect command("STATUS B")
       == "OK 1\nB recovered readings=7 level=11980 sequence=1 time=5300"
         + " static=12000 shutoff=10000 shutoff_at=5000 residual=20 percent=99.0 recovered_at=5180\n"
@@ -373,16 +430,16 @@ test "RESYNC frees a well whose logger has restarted its counter, each time that
 test "it frees one whose clock was set back a long way, which may then need a new shut-off time" {
   with_server(() => {
     since = checkpoint()
-    expect radio("B 10 1800000000 10000") == "OK B 10\n"
-    expect command("REGISTER B 12000 10000 1800000000") == "OK\n"
-    expect radio("B 1100 5 11000") == "OK B 1100\n"
+    send_readings(["B 10 1800000000 10000"])
+    send_commands(["REGISTER B 12000 10000 1800000000"])
+    send_readings(["B 1100 5 11000"])
     expect command("STATUS B").contains(" level=10000 ")
-    expect command("RESYNC B") == "OK\n"
-    expect radio("B 1101 6 11900") == "OK B 1101\n"
+    send_commands(["RESYNC B"])
+    send_readings(["B 1101 6 11900"])
     expect command("STATUS B").contains(" recovering readings=3 level=11900 ")
 
-    expect command("REGISTER B 12000 10000 5") == "OK\n"
-    expect radio("B 1102 7 11910") == "OK B 1102\n"
+    send_commands(["REGISTER B 12000 10000 5"])
+    send_readings(["B 1102 7 11910"])
     expect since.output() == "RECOVERED B level=11910 time=7\n"
   })
 }
@@ -398,13 +455,11 @@ test "after a RESYNC, a lost reading from before the counter restarted is only f
 
 test "one from before the clock went back too may pass for new, and a second RESYNC mends it" {
   with_server(() => {
-    for datagram in ["B 500 5000 10000", "B 0 60 11000"] { _ = radio(datagram) }
-
-    expect command("RESYNC B") == "OK\n"
-    for datagram in ["B 499 4940 10010", "B 1 120 11500"] { _ = radio(datagram) }
-
+    send_readings(["B 500 5000 10000", "B 0 60 11000"])
+    send_commands(["RESYNC B"])
+    send_readings(["B 499 4940 10010", "B 1 120 11500"])
     expect command("STATUS B").contains(" level=10010 ")
-    expect command("RESYNC B") == "OK\n"
+    send_commands(["RESYNC B"])
     expect command("STATUS B").contains(" level=11500 ")
   })
 }
@@ -414,20 +469,10 @@ test "RESYNC needs a well with a reading, and a refused one isn't saved" {
     expect command("RESYNC D").starts_with("ERR unknown_well ")
     expect command("RESYNC D/").starts_with("ERR bad_id ")
     expect command("STATUS") == "OK 0\n"
-    expect command("REGISTER D 12000 10000 5000") == "OK\n"
+    send_commands(["REGISTER D 12000 10000 5000"])
     expect command("RESYNC D").starts_with("ERR no_readings ")
     expect journal_size() == 1
   })
-}
-
-// Sends datagrams that all have to be acknowledged.
-fn send_readings(datagrams: [Str]) {
-  for datagram in datagrams { expect radio(datagram).starts_with("OK ") }
-}
-
-// Sends commands that all have to get OK.
-fn send_commands(lines: [Str]) {
-  for line in lines { expect command(line) == "OK\n" }
 }
 
 test "a hold needs a well and a number of seconds, and a refused one isn't saved" {
@@ -519,8 +564,6 @@ test "a lost reading can lengthen the span, and a hold can be changed or removed
     expect announcements(since) == "RECOVERED D level=11950 time=6601\n"
   })
 }
-
-fn expect_waiting(line: Str) { expect command("WAITING") == "OK 1\n{line}\n" }
 
 test "WAITING says what keeps each well, until the crew can pack up" {
   with_server(() => {
@@ -632,12 +675,6 @@ test "a reading that isn't ahead by either number or time just looks late" {
   })
 }
 
-fn expect_unknown(id: Str) {
-  for line in ["STATUS {id}", "READINGS {id}", "HOLD {id} 600", "RESYNC {id}", "DROP {id}"] {
-    expect command(line) == "ERR unknown_well no such well\n"
-  }
-}
-
 test "DROP takes a well off the test until it's registered, even across a restart" {
   with_server(() => {
     since = checkpoint()
@@ -655,9 +692,9 @@ test "DROP takes a well off the test until it's registered, even across a restar
       == "OK 1\nOW1 recovering readings=0 static=12000 shutoff=10000 shutoff_at=5000\n"
     expect_unknown("OW11")
 
-    expect radio("BARO 2 5160 10131") == "OK BARO 2\n"
+    send_readings(["BARO 2 5160 10131"])
     restart(stop)
-    expect radio("BARO 3 5220 10131") == "OK BARO 3\n"
+    send_readings(["BARO 3 5220 10131"])
     expect_waiting("OW1 no_readings")
     expect announcements(since) == ""
 
@@ -666,7 +703,7 @@ test "DROP takes a well off the test until it's registered, even across a restar
     expect announcements(since) == first and command("WAITING") == "OK 0\n"
 
     send_commands(["REGISTER OW2 12000 10000 5000", "DROP OW2"])
-    expect radio("OW2 1 6000 11950") == "OK OW2 1\n"
+    send_readings(["OW2 1 6000 11950"])
     expect announcements(since) == first and command("WAITING") == "OK 0\n"
 
     send_commands(["DROP OW1"])
@@ -776,28 +813,22 @@ test "a shutdown doesn't wait for an idle operator" {
 
 test "a restart keeps the wells, knows copies, and doesn't announce again" {
   with_server(() => {
-    expect command("REGISTER OW1 12000 10000") == "OK\n"
-    for datagram in ["OW1 65535 100 10000", "OW1 0 110 11900", "OW2 7 100 500"] {
-      _ = radio(datagram)
-    }
-
+    send_commands(["REGISTER OW1 12000 10000"])
+    send_readings(["OW1 65535 100 10000", "OW1 0 110 11900", "OW2 7 100 500"])
     before = command("STATUS")
     since = checkpoint()
     restart(each(Stop.all))
-    expect radio("OW1 0 110 11900") == "OK OW1 0\n"
+    send_readings(["OW1 0 110 11900"])
     expect command("STATUS") == before
     expect since.was_logged(`well restored well="OW1" stage="recovered" readings=2`)
-    expect radio("OW1 1 120 11990") == "OK OW1 1\n"
+    send_readings(["OW1 1 120 11990"])
     expect not since.output().contains("RECOVERED")
   })
 }
 
 test "a restart keeps late readings, in their order of arrival" {
   with_server(() => {
-    for datagram in ["OW1 1 103 30", "OW1 65535 101 10", "OW1 1 103 31", "OW1 2 104 40"] {
-      expect radio(datagram).starts_with("OK ")
-    }
-
+    send_readings(["OW1 1 103 30", "OW1 65535 101 10", "OW1 1 103 31", "OW1 2 104 40"])
     restart(each(Stop.all))
     expect command("READINGS OW1") == "OK 4\n1 103 30\n65535 101 10\n1 103 31\n2 104 40\n"
   })
@@ -807,34 +838,25 @@ test "after a restart, a well is judged by its corrected levels, and not by refu
   with_server(() => {
     since = checkpoint()
     stop = each(Stop.all)
-    expect command("REGISTER OW1 11000 10000") == "OK\n"
-    expect command("REGISTER OW1 12000 10000") == "OK\n"
+    send_commands(["REGISTER OW1 11000 10000", "REGISTER OW1 12000 10000"])
     restart(stop)
-    expect radio("OW1 1 100 11000") == "OK OW1 1\n" and announcements(since) == ""
-    expect radio("OW1 2 110 11900") == "OK OW1 2\n"
+    send_readings(["OW1 1 100 11000"])
+    expect announcements(since) == ""
+    send_readings(["OW1 2 110 11900"])
     expect command("REGISTER OW1 13000 10000").starts_with("ERR already_recovered ")
 
     restart(stop)
-    expect radio("OW1 3 120 13000") == "OK OW1 3\n"
+    send_readings(["OW1 3 120 13000"])
     expect command("STATUS OW1").contains(" static=12000 ")
     expect announcements(since) == "RECOVERED OW1 level=11900 time=110\n"
   })
 }
 
-const journal_file = "data/journal.0"
-
-// Starts another server on the same data, and returns its exit code if it refuses to serve.
-fn refused_start() -> Int? {
-  process = start_command("--data data --loggers 127.0.0.1:8093 --operator 127.0.0.1:8092")
-  code = process.wait_for_exit(60s)
-  if process.stdout() == "" { code } else { none }
-}
-
 test "a second server refuses data that's in use, and the first carries on" {
   with_server(() => {
-    expect radio("OW1 1 100 10") == "OK OW1 1\n"
+    send_readings(["OW1 1 100 10"])
     expect refused_start() == 3
-    expect radio("OW1 2 110 20") == "OK OW1 2\n"
+    send_readings(["OW1 2 110 20"])
     restart(:kill)
     expect command("READINGS OW1") == "OK 2\n1 100 10\n2 110 20\n"
   })
@@ -842,7 +864,7 @@ test "a second server refuses data that's in use, and the first carries on" {
 
 test "the server refuses a journal that's damaged or cut short, and leaves it to be mended" {
   with_server(() => {
-    for count in 0..4 { expect radio("OW{count} 1 100 10") == "OK OW{count} 1\n" }
+    for count in 0..4 { send_readings(["OW{count} 1 100 10"]) }
 
     before = command("STATUS")
     send_sigterm()
@@ -860,21 +882,9 @@ test "the server refuses a journal that's damaged or cut short, and leaves it to
   })
 }
 
-// Adds records to a stopped server's journal, with checksums that are right.
-fn plant_records(records: [List<u8>]) {
-  main_host().run_function(() => {
-    var log = wal.open_blocking("data", "journal", _ => true) catch e { panic("can't open: {e}") }
-    for record in records {
-      log.append(record) catch e { panic("can't append: {e}") }
-    }
-
-    wal.ended(log)
-  })
-}
-
 test "the server refuses a record that it can't read, rather than skip it" {
   with_server(() => {
-    expect radio("OW1 1 100 10") == "OK OW1 1\n"
+    send_readings(["OW1 1 100 10"])
     send_sigterm()
     whole = bytes.encode(Entry.heard("OW1", Reading { sequence: 2, time: 110, level: 20 }))
     record = match each(0..4) {
@@ -891,8 +901,8 @@ test "the server refuses a record that it can't read, rather than skip it" {
 
 test "it also refuses a record that changes an announced well's levels" {
   with_server(() => {
-    expect command("REGISTER OW1 12000 10000") == "OK\n"
-    expect radio("OW1 1 100 11900") == "OK OW1 1\n"
+    send_commands(["REGISTER OW1 12000 10000"])
+    send_readings(["OW1 1 100 11900"])
     send_sigterm()
     changed = Drawdown { static_level: 13_000, shutoff_level: 10_000 }
     plant_records([bytes.encode(Entry.registered("OW1", changed))])
@@ -902,7 +912,7 @@ test "it also refuses a record that changes an announced well's levels" {
 
 test "and one that resyncs a well with no readings" {
   with_server(() => {
-    expect command("REGISTER OW1 12000 10000") == "OK\n"
+    send_commands(["REGISTER OW1 12000 10000"])
     send_sigterm()
     plant_records([bytes.encode(Entry.resynced(each("OW1", "OW2")))])
     expect refused_start() == 4
@@ -911,8 +921,8 @@ test "and one that resyncs a well with no readings" {
 
 test "and one that gives a hold to an unknown or an announced well" {
   with_server(() => {
-    expect command("REGISTER OW1 12000 10000") == "OK\n"
-    expect radio("OW1 1 100 11900") == "OK OW1 1\n"
+    send_commands(["REGISTER OW1 12000 10000"])
+    send_readings(["OW1 1 100 11900"])
     send_sigterm()
     plant_records([bytes.encode(Entry.hold_set(each("OW1", "OW2"), 600))])
     expect refused_start() == 4
@@ -926,13 +936,6 @@ test "and one that drops an unknown or a dropped well" {
     plant_records([bytes.encode(Entry.dropped(each("OW1", "OW2")))])
     expect refused_start() == 4
   })
-}
-
-// Starts the server again on records that an earlier build wrote, which are given in hex.
-fn upgrade_from(records: [Text]) {
-  send_sigterm()
-  plant_records(records.map(record => codec.from_hex(record) else panic("that isn't hex")))
-  start([])
 }
 
 test "a journal in the first layout still opens, and shows the same statuses" {
@@ -955,7 +958,8 @@ test "a journal in the first layout still opens, and shows the same statuses" {
       B recovering readings=2 level=10000 sequence=5000 {common}
 
       """
-    expect command("REGISTER A 12000 10000") == "OK\n" and announcements(since) == ""
+    send_commands(["REGISTER A 12000 10000"])
+    expect announcements(since) == ""
   })
 }
 
@@ -1027,29 +1031,13 @@ test "and one that was too far ahead, or from an earlier lap, still didn't" {
   })
 }
 
-fn journal_size() -> Int {
-  var records = 0
-  main_host().run_function(() => {
-    wal.read("data", "journal", _ => {
-      records += 1
-      true
-    }) catch e {
-      panic("can't read: {e}")
-    }
-  })
-
-  records
-}
-
 test "copies, queries and refused requests don't grow the journal" {
   with_server(() => {
     datagrams = ["OW1 2 110 11900", "OW1 1 100 11000"]
-    expect command("REGISTER OW1 12000 10000") == "OK\n"
-    for datagram in datagrams { expect radio(datagram).starts_with("OK ") }
-
+    send_commands(["REGISTER OW1 12000 10000"])
+    send_readings(datagrams)
     if each(false, true) { restart(:kill) }
-    for datagram in datagrams { expect radio(datagram).starts_with("OK ") }
-
+    send_readings(datagrams)
     expect command("REGISTER OW1 13000 10000").starts_with("ERR already_recovered ")
     expect command("STATUS").starts_with("OK 1\n") and command("READINGS OW1").starts_with("OK 2\n")
     expect journal_size() == 3
@@ -1071,14 +1059,14 @@ test "once there are a thousand wells, a new logger is only heard if it's regist
     expect command("STATUS OW2").starts_with("ERR unknown_well ") and journal_size() == 1_000
 
     expect radio("OW1 2 110 20") == "OK OW1 2\n"
-    expect command("REGISTER OW2 12000 10000") == "OK\n"
+    send_commands(["REGISTER OW2 12000 10000"])
     expect radio("OW2 1 100 10") == "OK OW2 1\n"
   })
 }
 
 test "while the disk fails nothing is acknowledged or announced, and then a copy brings both" {
   with_server(() => {
-    expect command("REGISTER OW1 12000 10000") == "OK\n"
+    send_commands(["REGISTER OW1 12000 10000"])
     since = checkpoint()
     set_disk_fault(each(:full, :error))
     expect radio("OW1 1 100 11900") == ""
@@ -1094,7 +1082,7 @@ test "while the disk fails nothing is acknowledged or announced, and then a copy
 
 test "a shutdown during a slow sync still announces the well" {
   with_server(() => {
-    expect command("REGISTER OW1 12000 10000") == "OK\n"
+    send_commands(["REGISTER OW1 12000 10000"])
     since = checkpoint()
     set_disk_fault(:slow(2s))
     expect radio("OW1 1 100 11900") == ""
@@ -1105,7 +1093,7 @@ test "a shutdown during a slow sync still announces the well" {
 
 test "a recovery whose sync outlasts its reply is announced as soon as it's on disk" {
   with_server(() => {
-    expect command("REGISTER OW1 12000 10000") == "OK\n"
+    send_commands(["REGISTER OW1 12000 10000"])
     since = checkpoint()
     set_disk_fault(each(:slow(8s), :error))
     expect radio("OW1 1 100 11900") == ""
@@ -1136,7 +1124,7 @@ test "so is one whose well has been dropped meanwhile" {
 
 test "a shutdown just after the disk has mended still announces the well" {
   with_server(() => {
-    expect command("REGISTER OW1 12000 10000") == "OK\n"
+    send_commands(["REGISTER OW1 12000 10000"])
     since = checkpoint()
     set_disk_fault(each(:slow(8s), :error))
     expect radio("OW1 1 100 11900") == ""
@@ -1144,14 +1132,14 @@ test "a shutdown just after the disk has mended still announces the well" {
     set_disk_fault(:ok)
     wait(each(0s, 1s, 3s, 30s))
     restart(:sigterm)
-    expect radio("OW1 1 100 11900") == "OK OW1 1\n"
+    send_readings(["OW1 1 100 11900"])
     expect announcements(since) == "RECOVERED OW1 level=11900 time=100\n"
   })
 }
 
 test "so does a shutdown during which it mends" {
   with_server(() => {
-    expect command("REGISTER OW1 12000 10000") == "OK\n"
+    send_commands(["REGISTER OW1 12000 10000"])
     since = checkpoint()
     set_disk_fault(:error)
     expect radio("OW1 1 100 11900") == ""
@@ -1167,7 +1155,7 @@ test "so does a shutdown during which it mends" {
 
 test "a shutdown doesn't wait for ever on a disk that stays broken, and announces nothing" {
   with_server(() => {
-    expect command("REGISTER OW1 12000 10000") == "OK\n"
+    send_commands(["REGISTER OW1 12000 10000"])
     since = checkpoint()
     set_disk_fault(:error)
     expect radio("OW1 1 100 11900") == ""
@@ -1185,9 +1173,9 @@ test "a recovery that can't be printed isn't logged as announced" {
     send_sigterm()
     process = start_command("--data data --loggers 127.0.0.1:8091 --operator 127.0.0.1:8090")
     wait(1s)
-    expect command("REGISTER OW1 12000 10000") == "OK\n"
+    send_commands(["REGISTER OW1 12000 10000"])
     process.close_output()
-    expect radio("OW1 1 100 11900") == "OK OW1 1\n"
+    send_readings(["OW1 1 100 11900"])
     expect command("STATUS OW1").contains(" recovered ")
 
     process.signal(:term)
@@ -1200,7 +1188,7 @@ test "a recovery that can't be printed isn't logged as announced" {
 test "whatever fails, no acknowledged reading is lost and no well is announced twice" {
   with_server(() => {
     ids: List<Text> = ["OW1", "OW2"]
-    for id in ids { expect command("REGISTER {id} 12000 10000") == "OK\n" }
+    for id in ids { send_commands(["REGISTER {id} 12000 10000"]) }
 
     since = checkpoint()
     replies = simulate(() => tasks.map(ids, id => radio("{id} 1 100 11900", logger: id)))
@@ -1214,8 +1202,7 @@ test "whatever fails, no acknowledged reading is lost and no well is announced t
         expect command("STATUS {id}", connection: "later").contains(" recovered readings=1 ")
       }
 
-      expect radio("{id} 1 100 11900") == "OK {id} 1\n"
-      expect radio("{id} 2 110 11950") == "OK {id} 2\n"
+      send_readings(["{id} 1 100 11900", "{id} 2 110 11950"])
       expect command("STATUS {id}", connection: "later").contains(" recovered readings=2 ")
       expect since.output().count("RECOVERED {id} ") <= 1
     }
@@ -1224,8 +1211,8 @@ test "whatever fails, no acknowledged reading is lost and no well is announced t
 
 test "whatever fails, an acknowledged correction or late reading is kept" {
   with_server(() => {
-    expect command("REGISTER OW1 11000 10000") == "OK\n"
-    expect radio("OW1 5 150 10500") == "OK OW1 5\n"
+    send_commands(["REGISTER OW1 11000 10000"])
+    send_readings(["OW1 5 150 10500"])
     (corrected, late) = simulate(
       () => tasks.all(() => command("REGISTER OW1 12000 10000 150"), () => radio("OW1 4 140 10400"))
     )
@@ -1245,11 +1232,8 @@ test "whatever fails, an acknowledged correction or late reading is kept" {
 
 test "whatever fails, an acknowledged RESYNC is kept, and announces nothing" {
   with_server(() => {
-    expect command("REGISTER OW1 12000 10000") == "OK\n"
-    for datagram in ["OW1 500 100 10000", "OW1 0 110 11950"] {
-      expect radio(datagram).starts_with("OK ")
-    }
-
+    send_commands(["REGISTER OW1 12000 10000"])
+    send_readings(["OW1 500 100 10000", "OW1 0 110 11950"])
     since = checkpoint()
     reply = simulate(() => command("RESYNC OW1"))
     power_loss()
@@ -1301,7 +1285,7 @@ test "whatever fails, an acknowledged DROP is kept, and no later reading announc
 test "whatever else fails, a well that shows as recovered has been announced" {
   with_server(() => {
     ids: List<Text> = ["OW1", "OW2"]
-    for id in ids { expect command("REGISTER {id} 12000 10000") == "OK\n" }
+    for id in ids { send_commands(["REGISTER {id} 12000 10000"]) }
 
     since = checkpoint()
     simulate(except: [:crash, :power_loss], () => {
@@ -1405,7 +1389,7 @@ test "however a logger restarts, after RESYNC its well follows it and is announc
 ) {
   with_server(() => {
     since = checkpoint()
-    expect command("REGISTER OW1 12000 0") == "OK\n"
+    send_commands(["REGISTER OW1 12000 0"])
     starts = [first] + later
     var count = 0
     for at, begun in starts {
@@ -1414,8 +1398,8 @@ test "however a logger restarts, after RESYNC its well follows it and is announc
         count += 1
         level = if at == later.size { 12_000 + count } else { -count }
         (sequence, time) = ((Int(begun.sequence) + step) % 65_536, Int(begun.time) + step)
-        expect radio("OW1 {sequence} {time} {level}") == "OK OW1 {sequence}\n"
-        if step == 0 { expect command("RESYNC OW1") == "OK\n" }
+        send_readings(["OW1 {sequence} {time} {level}"])
+        if step == 0 { send_commands(["RESYNC OW1"]) }
         expect command("STATUS OW1")
           .contains(" readings={count} level={level} sequence={sequence} time={time} ")
       }
