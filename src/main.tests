@@ -161,7 +161,7 @@ test "a line that isn't a command closes the connection" {
   })
 }
 
-test "a well shows its newest reading, through a wrap, a late reading and a copy" {
+test "a well shows its latest reading, through a wrap, a late reading and a copy" {
   with_server(() => {
     since = checkpoint()
     expect radio("OW1 65534 100 10100") == "OK OW1 65534\n"
@@ -261,7 +261,7 @@ test "a reading from before the registration, or a late one, announces nothing" 
   })
 }
 
-test "nor does one that was lost until the counter had nearly come round to it again" {
+test "a reading that was lost until the counter had nearly come round again announces nothing" {
   with_server(() => {
     since = checkpoint()
     for count in [100, 30_000, 60_000, 65_000] { send_readings(["OW1 {count} {count} 10000"]) }
@@ -277,7 +277,7 @@ test "nor does one that was lost until the counter had nearly come round to it a
   })
 }
 
-test "nor does the very next number, if it's timed a second before the latest" {
+test "the very next number announces nothing if it's timed a second before the latest" {
   with_server(() => {
     since = checkpoint()
     send_commands(["REGISTER E 12000 10000 5000"])
@@ -334,7 +334,7 @@ test "a backlog from before the shut-off time announces nothing, and a later rea
   })
 }
 
-test "nor does a lost reading announce a well, if the laptop started a lap late" {
+test "a lost reading announces nothing if the laptop started a lap late" {
   with_server(() => {
     since = checkpoint()
     send_readings(["C 65000 65000 10000"])
@@ -427,7 +427,7 @@ test "RESYNC frees a well whose logger has restarted its counter, each time that
   })
 }
 
-test "it frees one whose clock was set back a long way, which may then need a new shut-off time" {
+test "RESYNC frees a well whose clock was set back, which may then need a new shut-off time" {
   with_server(() => {
     since = checkpoint()
     send_readings(["B 10 1800000000 10000"])
@@ -453,7 +453,7 @@ test "after a RESYNC, a lost reading from before the counter restarted is only f
   })
 }
 
-test "one from before the clock went back too may pass for new, and a second RESYNC mends it" {
+test "after a RESYNC, a lost reading by the old clock may pass for new, until a second RESYNC" {
   with_server(() => {
     send_readings(["B 500 5000 10000", "B 0 60 11000"])
     send_commands(["RESYNC B"])
@@ -521,7 +521,7 @@ test "a well with a hold is announced once it has stayed recovered, whatever cam
   })
 }
 
-test "a corrected registration counts the readings before it, and waits for the next" {
+test "a corrected registration counts earlier readings toward the hold, and waits for the next" {
   with_server(() => {
     since = checkpoint()
     send_commands(["REGISTER B 12119 10000 5000", "HOLD B 600"])
@@ -536,7 +536,7 @@ test "a corrected registration counts the readings before it, and waits for the 
   })
 }
 
-test "so does a RESYNC" {
+test "a RESYNC counts earlier readings toward the hold, and waits for the next" {
   with_server(() => {
     since = checkpoint()
     send_commands(["REGISTER C 12000 10000 5000", "HOLD C 600"])
@@ -632,7 +632,7 @@ test "WAITING shows a well that has stalled because its logger's clock was set b
   })
 }
 
-test "it goes on showing a stall, through a late reading, a copy and a restart" {
+test "WAITING goes on showing a stall, through a late reading, a copy and a restart" {
   with_server(() => {
     since = checkpoint()
     send_commands(["REGISTER G 12000 10000 5000"])
@@ -742,7 +742,7 @@ test "a well that was dropped by mistake comes back with its hold and all its re
   })
 }
 
-test "one that had been announced comes back as it was, and isn't announced again" {
+test "a dropped well that had been announced comes back as it was, and isn't announced again" {
   with_server(() => {
     since = checkpoint()
     send_commands(["REGISTER A 12000 10000"])
@@ -760,7 +760,7 @@ test "one that had been announced comes back as it was, and isn't announced agai
   })
 }
 
-test "the refusal of other levels shows the registration that brings it back" {
+test "refusing an announced well's new levels shows the registration that brings it back" {
   with_server(() => {
     since = checkpoint()
     refusal = "ERR already_recovered its levels can't change once it has been announced"
@@ -899,7 +899,7 @@ test "the server refuses a record that it can't read, rather than skip it" {
   })
 }
 
-test "it also refuses a record that changes an announced well's levels" {
+test "the server refuses a record that changes an announced well's levels" {
   with_server(() => {
     send_commands(["REGISTER OW1 12000 10000"])
     send_readings(["OW1 1 100 11900"])
@@ -910,7 +910,7 @@ test "it also refuses a record that changes an announced well's levels" {
   })
 }
 
-test "and one that resyncs a well with no readings" {
+test "the server refuses a record that resyncs a well with no readings" {
   with_server(() => {
     send_commands(["REGISTER OW1 12000 10000"])
     send_sigterm()
@@ -919,7 +919,7 @@ test "and one that resyncs a well with no readings" {
   })
 }
 
-test "and one that gives a hold to an unknown or an announced well" {
+test "the server refuses a record that gives a hold to an unknown or an announced well" {
   with_server(() => {
     send_commands(["REGISTER OW1 12000 10000"])
     send_readings(["OW1 1 100 11900"])
@@ -929,7 +929,7 @@ test "and one that gives a hold to an unknown or an announced well" {
   })
 }
 
-test "and one that drops an unknown or a dropped well" {
+test "the server refuses a record that drops an unknown or a dropped well" {
   with_server(() => {
     send_commands(["REGISTER OW1 12000 10000", "DROP OW1"])
     send_sigterm()
@@ -963,7 +963,7 @@ test "a journal in the first layout still opens, and shows the same statuses" {
   })
 }
 
-test "so does one from before DROP" {
+test "a journal from before DROP still opens, and shows the same status" {
   records: List<Text> = [
     "c28889414183a051bc7dc78219e02e198813191027",  // REGISTER A 12000 10000 5000
     "c235144141195802",                            // HOLD A 600
@@ -980,7 +980,7 @@ test "so does one from before DROP" {
   })
 }
 
-test "a reading that became the latest with its clock set back still did, after an upgrade" {
+test "an upgrade keeps the latest reading that an earlier build took from a clock set back" {
   records: List<Text> = [
     "c28889414a83a051bc7dc78219e02e198813191027",  // REGISTER J 12000 10000 5000
     "c28207414a83447cd8c62bd319042919701701",      // J 1 6000 10500
@@ -1011,7 +1011,7 @@ test "a reading that became the latest with its clock set back still did, after 
   })
 }
 
-test "and one that was too far ahead, or from an earlier lap, still didn't" {
+test "an upgrade keeps a reading older if it was too far ahead, or from an earlier lap" {
   records: List<Text> = [
     "c28207414c83447cd8c62bd319102718641864",      // L 100 100 10000
     "c28207414c83447cd8c62bd3191027193075193075",  // L 30000 30000 10000
@@ -1106,7 +1106,7 @@ test "a recovery whose sync outlasts its reply is announced as soon as it's on d
   })
 }
 
-test "so is one whose well has been dropped meanwhile" {
+test "a recovery that's waiting for the disk is still announced if its well is dropped" {
   with_server(() => {
     send_commands(["REGISTER OW1 12000 10000"])
     since = checkpoint()
@@ -1137,7 +1137,7 @@ test "a shutdown just after the disk has mended still announces the well" {
   })
 }
 
-test "so does a shutdown during which it mends" {
+test "a shutdown during which the disk mends still announces the well" {
   with_server(() => {
     send_commands(["REGISTER OW1 12000 10000"])
     since = checkpoint()
@@ -1282,7 +1282,7 @@ test "whatever fails, an acknowledged DROP is kept, and no later reading announc
 }
 
 // Only the end of the process can lose an announcement, as NOTES.md says.
-test "whatever else fails, a well that shows as recovered has been announced" {
+test "unless the server dies, a well that shows as recovered has been announced" {
   with_server(() => {
     ids: List<Text> = ["OW1", "OW2"]
     for id in ids { send_commands(["REGISTER {id} 12000 10000"]) }
@@ -1344,22 +1344,26 @@ test "the server agrees with a plain model" (steps: List<Step>) {
 }
 
 // Few random steps get as far as a hold that's met, so here the wells begin with one.
-test "it does with wells that have holds" (survey: Survey, patience: Patience, steps: List<Step>) {
+test "the server agrees with the model on wells that have holds" (
+  survey: Survey,
+  patience: Patience,
+  steps: List<Step>,
+) {
   setup = Name.all.flat_map(name => [Step.register(name, survey), Step.hold(name, patience)])
   compare_with_model((setup + steps).map(step => Event.step(step)) + read_everything)
 }
 
-// Few stall a well and then look at it, so here any two readings are followed by all the rest, and
-// WAITING follows each.
-test "it does about what keeps a well" {
+// Few random steps stall a well and then look at it, so here any two readings are followed by all
+// the rest, and WAITING follows each.
+test "the server agrees with the model on WAITING's reasons, after any two readings" {
   var turns: List<Turn> = [each(Turn.all), each(Turn.all)]
   turns.extend(Turn.all)
   sends = turns.flat_map(turn => [Step.send(:east, turn, :nearly), Step.waiting])
   compare_with_model(([Step.register(:east, :timed)] + sends).map(step => Event.step(step)))
 }
 
-// Nor do many bring a dropped well back, so here the steps are on both sides of that.
-test "it does with wells that are dropped and registered again" (
+// Few random steps bring a dropped well back, so here the steps are on both sides of that.
+test "the server agrees with the model on wells that are dropped and registered again" (
   survey: Survey,
   before: List<Step>,
   meanwhile: List<Step>,
@@ -1371,7 +1375,9 @@ test "it does with wells that are dropped and registered again" (
   compare_with_model(steps.map(step => Event.step(step)) + read_everything)
 }
 
-test "it still does if it's restarted between steps" (runs: List<(List<Step>, Stop)>) {
+test "the server agrees with the model if it's restarted between steps" (
+  runs: List<(List<Step>, Stop)>,
+) {
   set_time_limit(120s)
   compare_with_model(
     runs.flat_map(
@@ -1452,7 +1458,7 @@ test "some order of concurrent readings and queries explains every reply" {
   ])
 }
 
-test "so does one of drops and registrations that race with readings" {
+test "some order explains drops and registrations that race with readings" {
   check_concurrent([
     [:register(:east, :right), :drop(:east), :status(:east), :register(:east, :right)],
     [:drop(:east), :waiting, :register(:east, :right), :drop(:west)],
@@ -1461,7 +1467,7 @@ test "so does one of drops and registrations that race with readings" {
   ])
 }
 
-test "and one of readings by a changed clock that race with RESYNC and WAITING" {
+test "some order explains readings by a changed clock that race with RESYNC and WAITING" {
   check_concurrent([
     [:register(:east, :timed), :waiting, :resync(:east), :waiting],
     [:send(:east, :at_wrap, :nearly), :send(:east, :clock_back, :just_enough), :waiting],

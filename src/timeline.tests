@@ -1,7 +1,7 @@
 // There are few of these, so that they often tie.
 type Second = Int where 0 <= it <= 12
 
-test "it finds the span that trying every start finds" (
+test "a timeline finds the span that trying every start finds" (
   marks: List<(Second, Bool)>,
   after: Second?,
   until: Second,

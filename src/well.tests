@@ -21,7 +21,7 @@ test "a second reading with the latest one's number is filed as older" {
   expect well.filed.size == 2
 }
 
-test "through three wraps, each reading is the newest once and a duplicate ever after" {
+test "through three wraps, each reading is the latest once and a duplicate ever after" {
   var well = Well.new()
   for count in 0..200_000 {
     expect well.file(taken(count)) is :newest(_, _)
@@ -49,7 +49,7 @@ test "a copy from before the water fell declares nothing, though its number look
   expect well.recovered_by is none and well.latest == taken(65_535)
 }
 
-test "nor does a reading from then that was lost until now" {
+test "a lost reading from before the water fell declares nothing" {
   var well = registered()
   _ = well.file(taken(40_000))
   expect well.file(taken(each(0, 7_232, 7_233, 39_999), level: 12_000)) is :older(_)
@@ -118,7 +118,7 @@ test "a well whose clock is set back stands still, until the clock catches up or
     is :newest(_, :recovered)
 }
 
-test "so does one with a reading that's timed far in the future" {
+test "a well with a reading that's timed far in the future stands still, until it's resynced" {
   var well = Well.new()
   for count in 0..=200_000 by 100 { _ = well.file(taken(count)) }
 
@@ -218,7 +218,7 @@ type Change =
   | hold(Small)
   | resync
 
-// The ticket's words, which use no timeline.
+// How long a well has held, by README.md's definition and with no timeline.
 fn plainly_held(well: Well) -> Int {
   (some(drawdown), some(latest)) = (well.drawdown, well.latest) else return 0
   var longest = 0
