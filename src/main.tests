@@ -1,21 +1,22 @@
-// These tests run the real main on a simulated network and clock.
+// These tests run the real main on a simulated network and clock. Those in src/scenes/ use the
+// helpers here.
 import bytes
 import codec
 import concurrency_check { Timing }
 import tasks
 import server/scenarios {
-  Checkpoint, checkpoint, close, main_host, read_file_bytes, start_command, write_file, wait, kill,
-  power_loss, send_sigterm, set_disk_fault, start, udp_connect_to, write_bytes,
+  Checkpoint, checkpoint, close, kill, main_host, power_loss, read_file_bytes, send_sigterm,
+  set_disk_fault, start, start_command, udp_connect_to, wait, write_bytes, write_file,
 }
 import server/wal
 import ./drawdown { Drawdown }
 import ./journal { Entry }
-import ./reading { Reading }
 import ./model { Model, Name, Patience, Step, Survey, Turn }
+import ./reading { Reading }
 
 with scenarios
 
-fn with_server(scenario: fn()) {
+pub fn with_server(scenario: fn()) {
   scenarios.run(
     main,
     settings: ["--data", "data", "--loggers", "127.0.0.1:8091", "--operator", "127.0.0.1:8090"],
@@ -24,30 +25,30 @@ fn with_server(scenario: fn()) {
 }
 
 // Sends one of the operator's commands, and returns the reply.
-fn command(line: Str, connection: Str = "operator") -> Text {
+pub fn command(line: Str, connection: Str = "operator") -> Text {
   write_bytes(connection, "{line}\n", 1s).bytes().utf8_lossy()
 }
 
 // Sends a logger's datagram, and returns the reply, which is empty if there's none.
-fn radio(datagram: Str, logger: Str = "logger") -> Text {
+pub fn radio(datagram: Str, logger: Str = "logger") -> Text {
   udp_connect_to(logger, 8091)
   write_bytes(logger, datagram, 1s).bytes().utf8_lossy()
 }
 
 // Sends commands that all have to get OK.
-fn send_commands(lines: [Str]) {
+pub fn send_commands(lines: [Str]) {
   for line in lines { expect command(line) == "OK\n" }
 }
 
 // Sends datagrams that each have to be acknowledged, with their id and sequence number.
-fn send_readings(datagrams: [Str]) {
+pub fn send_readings(datagrams: [Str]) {
   for datagram in datagrams {
     expect radio(datagram) == "OK {datagram.words().list()[..2].join(" ")}\n"
   }
 }
 
 // Expects WAITING to list just this line.
-fn expect_waiting(line: Str) { expect command("WAITING") == "OK 1\n{line}\n" }
+pub fn expect_waiting(line: Str) { expect command("WAITING") == "OK 1\n{line}\n" }
 
 // Expects every command that names a well, except REGISTER, not to know it.
 fn expect_unknown(id: Str) {
@@ -56,7 +57,7 @@ fn expect_unknown(id: Str) {
   }
 }
 
-type Stop = sigterm | kill | power_loss
+pub type Stop = sigterm | kill | power_loss
 
 fn stop_server(stop: Stop) {
   match stop {
@@ -66,7 +67,7 @@ fn stop_server(stop: Stop) {
   }
 }
 
-fn restart(stop: Stop) {
+pub fn restart(stop: Stop) {
   stop_server(stop)
   start([])
 
@@ -76,7 +77,7 @@ fn restart(stop: Stop) {
 }
 
 // The lines of the server's output that announce a well.
-fn announcements(since: Checkpoint) -> Text {
+pub fn announcements(since: Checkpoint) -> Text {
   since.output().replace("listening on 127.0.0.1:8090\n", "")
 }
 
@@ -90,7 +91,7 @@ fn refused_start() -> Int? {
 const journal_file = "data/journal.0"
 
 // How many records the journal has.
-fn journal_size() -> Int {
+pub fn journal_size() -> Int {
   var records = 0
   main_host().run_function(() => {
     wal.read("data", "journal", _ => {
@@ -105,7 +106,7 @@ fn journal_size() -> Int {
 }
 
 // Adds records to a stopped server's journal, with checksums that are right.
-fn plant_records(records: [List<u8>]) {
+pub fn plant_records(records: [List<u8>]) {
   main_host().run_function(() => {
     var log = wal.open_blocking("data", "journal", _ => true) catch e { panic("can't open: {e}") }
     for record in records {
@@ -121,279 +122,6 @@ fn upgrade_from(records: [Text]) {
   send_sigterm()
   plant_records(records.map(record => codec.from_hex(record) else panic("that isn't hex")))
   start([])
-}
-
-test "registered wells are listed in order of id" {
-  with_server(() => {
-    expect command("STATUS") == "OK 0\n"
-    send_commands(["REGISTER OW2 -3000 -4500", "REGISTER OW1 12000 10000"])
-    expect command("STATUS", connection: "another") == """
-      OK 2
-      OW1 recovering readings=0 static=12000 shutoff=10000
-      OW2 recovering readings=0 static=-3000 shutoff=-4500
-
-      """
-    expect command("STATUS OW1") == "OK 1\nOW1 recovering readings=0 static=12000 shutoff=10000\n"
-    expect command("STATUS OW3") == "ERR unknown_well no such well\n"
-  })
-}
-
-test "a mistaken registration is refused, and the connection stays open" {
-  with_server(() => {
-    expect command("REGISTER OW1 10000 12000").starts_with("ERR no_drawdown ")
-    expect command("REGISTER OW1 10000 10000").starts_with("ERR no_drawdown ")
-    expect command("REGISTER OW1 12.5 10").starts_with("ERR bad_level ")
-    expect command("REGISTER OW1 2147483648 10").starts_with("ERR bad_level ")
-    expect command("REGISTER OW/1 12000 10000").starts_with("ERR bad_id ")
-    expect command("REGISTER {"w".repeat(33)} 12000 10000").starts_with("ERR bad_id ")
-    expect command("STATUS") == "OK 0\n"
-  })
-}
-
-test "a line that isn't a command closes the connection" {
-  with_server(() => {
-    for line, code in Map.of_pairs([("HELLO", "unknown_command"), ("x".repeat(300), "too_long")]) {
-      reply = write_bytes(code, "{line}\nREGISTER OW1 12000 10000\n", 1s)
-      expect reply.bytes().starts_with("ERR {code} ") and reply.is_closed()
-    }
-
-    expect command("STATUS") == "OK 0\n"
-  })
-}
-
-test "a well shows its latest reading, through a wrap, a late reading and a copy" {
-  with_server(() => {
-    since = checkpoint()
-    expect radio("OW1 65534 100 10100") == "OK OW1 65534\n"
-    expect radio("OW1 1 103 10400\n") == "OK OW1 1\n"
-    expect radio("OW1 65535 101 10200") == "OK OW1 65535\n"
-    expect radio("OW1 65534 100 10100") == "OK OW1 65534\n"
-    expect radio("OW1 0 900 10900") == "OK OW1 0\n"
-    expect command("STATUS")
-      == "OK 1\nOW1 unregistered readings=4 level=10400 sequence=1 time=103\n"
-    expect since.log_lines() == [
-      `info: sequence wrapped well="OW1" sequence=1 taken=103 mm=10400`,
-      `info: late reading well="OW1" sequence=65535 taken=101 mm=10200`,
-      `info: duplicate reading well="OW1" sequence=65534 taken=100 mm=10100`,
-      `warn: reading counts as older, but is timed after the latest well="OW1" sequence=0 taken=900 mm=10900`,
-    ]
-  })
-}
-
-test "the operator can read a well's file, in order of arrival" {
-  with_server(() => {
-    send_readings(["OW1 2 102 20", "OW1 1 101 10", "OW1 2 102 20"])
-    expect command("READINGS OW1") == "OK 2\n2 102 20\n1 101 10\n"
-    expect command("READINGS OW1 1") == "OK 1\n1 101 10\n"
-    expect command("READINGS OW1 72057594037927936") == "OK 0\n"
-    expect command("READINGS OW1 -1").starts_with("ERR bad_skip ")
-    expect command("READINGS OW2").starts_with("ERR unknown_well ")
-  })
-}
-
-test "each logger has its own sequence numbers" {
-  with_server(() => {
-    expect radio("OW1 500 100 10100") == "OK OW1 500\n"
-    expect radio("OW2 500 100 10100") == "OK OW2 500\n"
-    expect radio("OW2 501 101 -7") == "OK OW2 501\n"
-    expect command("STATUS") == """
-      OK 2
-      OW1 unregistered readings=1 level=10100 sequence=500 time=100
-      OW2 unregistered readings=2 level=-7 sequence=501 time=101
-
-      """
-  })
-}
-
-test "a datagram that isn't a reading gets no reply, and files nothing" {
-  with_server(() => {
-    for datagram in [
-      "OW1 1 100",
-      "OW1 1 100 5 6",
-      "OW1 65536 100 5",
-      "OW1 -1 100 5",
-      "OW1 1 -1 5",
-      "OW1 1 100 5.5",
-      "OW1 1 100 2147483648",
-      "OW/1 1 100 5",
-      "OK OW1 1\n",
-      "STATUS",
-      "OW1 1 100 5{" ".repeat(300)}6",
-    ] {
-      expect radio(datagram) == ""
-    }
-
-    expect command("STATUS") == "OK 0\n"
-  })
-}
-
-test "a well is announced at ninety-five percent, and only once" {
-  with_server(() => {
-    since = checkpoint()
-    send_commands(["REGISTER OW1 12000 10000"])
-    send_readings(["OW1 1 100 11899"])
-    expect command("STATUS OW1")
-      == "OK 1\nOW1 recovering readings=1 level=11899 sequence=1 time=100"
-        + " static=12000 shutoff=10000 residual=101 percent=94.9\n"
-    expect since.output() == ""
-
-    for datagram in ["OW1 2 110 11900", "OW1 2 110 11900", "OW1 3 120 11800", "OW1 4 130 11950"] {
-      send_readings([datagram])
-      expect since.output() == "RECOVERED OW1 level=11900 time=110\n"
-    }
-
-    expect since.log_lines().filter(line => line.contains("announced"))
-      == [`info: recovery announced well="OW1" sequence=2 taken=110 mm=11900`]
-    expect command("STATUS OW1")
-      == "OK 1\nOW1 recovered readings=4 level=11950 sequence=4 time=130"
-        + " static=12000 shutoff=10000 residual=50 percent=97.5 recovered_at=110\n"
-  })
-}
-
-test "a reading from before the registration, or a late one, announces nothing" {
-  with_server(() => {
-    since = checkpoint()
-    send_readings(["OW1 1 100 12000"])
-    send_commands(["REGISTER OW1 12000 10000"])
-    send_readings(["OW1 1 100 12000", "OW1 9 900 10000", "OW1 2 200 11990"])
-    expect since.output() == ""
-      and command("STATUS").contains(" recovering readings=3 level=10000 ")
-  })
-}
-
-test "a reading that was lost until the counter had nearly come round again announces nothing" {
-  with_server(() => {
-    since = checkpoint()
-    for count in [100, 30_000, 60_000, 65_000] { send_readings(["OW1 {count} {count} 10000"]) }
-
-    send_commands(["REGISTER OW1 12000 10000"])
-    send_readings(["OW1 0 0 12000", "OW1 1 1 11990"])
-    expect since.output() == ""
-
-    restart(:kill)
-    expect command("STATUS").contains(" recovering readings=6 level=10000 sequence=65000 ")
-    send_readings(["OW1 65001 65001 11900"])
-    expect announcements(since) == "RECOVERED OW1 level=11900 time=65001\n"
-  })
-}
-
-test "the very next number announces nothing if it's timed a second before the latest" {
-  with_server(() => {
-    since = checkpoint()
-    send_commands(["REGISTER E 12000 10000 5000"])
-    send_readings(["E 65535 6000 10500", "E 0 5999 11950"])
-    if each(false, true) { restart(:kill) }
-    expect command("STATUS E").contains(" readings=2 level=10500 ") and announcements(since) == ""
-    expect_waiting("E check_logger")
-    send_readings(["E 1 6000 11950"])
-    expect announcements(since) == "RECOVERED E level=11950 time=6000\n"
-  })
-}
-
-test "the log warns of a reading that's ahead, but is held back by its time" {
-  with_server(() => {
-    send_readings(["OW1 10 1800000000 10000"])
-    since = checkpoint()
-    send_readings(["OW1 1100 5 11990"])
-    expect since.log_lines() == [
-      `warn: reading counts as older, but is numbered after the latest well="OW1" sequence=1100 taken=5 mm=11990`,
-    ]
-  })
-}
-
-test "a well's levels can be corrected until it's announced" {
-  with_server(() => {
-    since = checkpoint()
-    send_commands(["REGISTER OW1 21000 10000"])
-    send_readings(["OW1 1 100 11950"])
-    send_commands(["REGISTER OW1 12000 10000"])
-    send_readings(["OW1 2 110 11960"])
-    expect command("REGISTER OW1 12000 11000").starts_with("ERR already_recovered ")
-    send_commands(["REGISTER OW1 12000 10000"])
-    send_readings(["OW1 3 120 11970"])
-    expect since.output() == "RECOVERED OW1 level=11960 time=110\n"
-  })
-}
-
-test "a backlog from before the shut-off time announces nothing, and a later reading does" {
-  with_server(() => {
-    since = checkpoint()
-    send_commands(["REGISTER A 12000 10000 5000"])
-    send_readings(["A 1 1000 12000", "A 2 5000 11900"])
-    expect command("STATUS A")
-      == "OK 1\nA recovering readings=2 level=11900 sequence=2 time=5000"
-        + " static=12000 shutoff=10000 shutoff_at=5000 residual=100 percent=95.0\n"
-    expect announcements(since) == ""
-
-    restart(each(Stop.all))
-    send_readings(["A 3 5001 11900"])
-    send_commands(["REGISTER A 12000 10000 5000"])
-    expect command("REGISTER A 12000 10000 4000").starts_with("ERR already_recovered ")
-    expect command("REGISTER A 12000 10000").starts_with("ERR already_recovered ")
-    expect announcements(since) == "RECOVERED A level=11900 time=5001\n"
-  })
-}
-
-test "a lost reading announces nothing if the laptop started a lap late" {
-  with_server(() => {
-    since = checkpoint()
-    send_readings(["C 65000 65000 10000"])
-    send_commands(["REGISTER C 12000 10000 65000"])
-    send_readings(["C 0 0 12000"])
-    expect command("STATUS C").contains(" recovering readings=2 level=10000 sequence=65000 ")
-    expect since.output() == ""
-    expect since.log_lines() == [
-      `warn: reading counts as older, but is numbered after the latest well="C" sequence=0 taken=0 mm=12000`,
-    ]
-  })
-}
-
-test "a time that a reading couldn't have is refused, and the connection stays open" {
-  with_server(() => {
-    send_commands(["REGISTER C 12000 10000 65000"])
-    for time in ["-1", "noon", "1.5", "9223372036854775808"] {
-      expect command("REGISTER C 12000 10000 {time}").starts_with("ERR bad_time ")
-      expect command("STATUS C").ends_with(" shutoff=10000 shutoff_at=65000\n")
-    }
-
-    for time in [0, Int.max_value()] {
-      send_commands(["REGISTER C 12000 10000 {time}"])
-      expect command("STATUS C").ends_with(" shutoff=10000 shutoff_at={time}\n")
-    }
-  })
-}
-
-test "a registration with no time removes the time" {
-  with_server(() => {
-    since = checkpoint()
-    send_commands(["REGISTER D 12000 10000 5000", "REGISTER D 12000 10000"])
-    if each(false, true) { restart(:kill) }
-    send_readings(["D 1 0 11900"])
-    expect announcements(since) == "RECOVERED D level=11900 time=0\n"
-    expect not command("STATUS D").contains("shutoff_at")
-    expect command("REGISTER D 12000 10000 0").starts_with("ERR already_recovered ")
-  })
-}
-
-test "the log only warns of the shut-off time if nothing else stops a reading from declaring" {
-  with_server(() => {
-    since = checkpoint()
-    send_commands(["REGISTER A 12000 10000 5000"])
-    send_readings([
-      "A 2 2000 11899",  // too low
-      "A 1 1000 12000",  // older
-      "A 3 3000 11900",
-      "A 3 3000 11900",  // a copy
-      "A 4 5001 11900",
-      "A 2 3500 11900",  // older
-    ])
-    send_commands(["RESYNC A"])
-    send_readings(["A 5 4000 11900"])  // after the announcement
-    expect command("STATUS A").contains(" sequence=5 ")
-    expect since.log_lines().filter(line => line.starts_with("warn: ")) == [
-      `warn: reading would declare recovery, but isn't timed after the shut-off well="A" sequence=3 taken=3000 mm=11900`,
-    ]
-  })
 }
 
 test "RESYNC frees a well whose logger has restarted its counter, each time that it does" {
@@ -1041,26 +769,6 @@ test "copies, queries and refused requests don't grow the journal" {
     expect command("REGISTER OW1 13000 10000").starts_with("ERR already_recovered ")
     expect command("STATUS").starts_with("OK 1\n") and command("READINGS OW1").starts_with("OK 2\n")
     expect journal_size() == 3
-  })
-}
-
-test "once there are a thousand wells, a new logger is only heard if it's registered" {
-  with_server(() => {
-    send_sigterm()
-    reading = Reading { sequence: 1, time: 100, level: 10 }
-    plant_records(
-      List.filled_by(999, number => bytes.encode(Entry.heard("stray{number}", reading)))
-    )
-    start([])
-    since = checkpoint()
-    expect radio("OW1 1 100 10") == "OK OW1 1\n"
-    expect radio("OW2 1 100 10") == ""
-    expect since.was_logged(`reading not acknowledged well="OW2" why="too_many_wells"`)
-    expect command("STATUS OW2").starts_with("ERR unknown_well ") and journal_size() == 1_000
-
-    expect radio("OW1 2 110 20") == "OK OW1 2\n"
-    send_commands(["REGISTER OW2 12000 10000"])
-    expect radio("OW2 1 100 10") == "OK OW2 1\n"
   })
 }
 
