@@ -51,7 +51,7 @@ pub fn send_readings(datagrams: [Str]) {
 pub fn expect_waiting(line: Str) { expect command("WAITING") == "OK 1\n{line}\n" }
 
 // Expects every command that names a well, except REGISTER, not to know it.
-fn expect_unknown(id: Str) {
+pub fn expect_unknown(id: Str) {
   for line in ["STATUS {id}", "READINGS {id}", "HOLD {id} 600", "RESYNC {id}", "DROP {id}"] {
     expect command(line) == "ERR unknown_well no such well\n"
   }
@@ -122,412 +122,6 @@ fn upgrade_from(records: [Text]) {
   send_sigterm()
   plant_records(records.map(record => codec.from_hex(record) else panic("that isn't hex")))
   start([])
-}
-
-test "RESYNC frees a well whose logger has restarted its counter, each time that it does" {
-  with_server(() => {
-    since = checkpoint()
-    send_readings(["B 5000 5000 10000"])
-    send_commands(["REGISTER B 12000 10000 5000"])
-    send_readings(["B 0 5060 11000", "B 1 5120 11950"])
-    expect command("STATUS B").contains(" level=10000 ")
-    send_commands(["RESYNC B"])
-    resynced = "OK 1\nB recovering readings=3 level=11950 sequence=1 time=5120"
-      + " static=12000 shutoff=10000 shutoff_at=5000 residual=50 percent=97.5\n"
-    expect command("STATUS B") == resynced
-
-    restart(each(Stop.all))
-    send_readings(["B 5000 5000 10000"])
-    expect command("STATUS B") == resynced
-    send_readings(["B 4999 4940 10010"])
-    expect command("STATUS B") == resynced.replace("readings=3", "readings=4")
-    expect announcements(since) == ""
-    send_readings(["B 2 5180 11960"])
-    expect announcements(since) == "RECOVERED B level=11960 time=5180\n"
-
-    send_readings(["B 0 5240 11970"])
-    send_commands(["RESYNC B"])
-    send_readings(["B 1 5300 11980"])
-    expect command("STATUS B")
-      == "OK 1\nB recovered readings=7 level=11980 sequence=1 time=5300"
-        + " static=12000 shutoff=10000 shutoff_at=5000 residual=20 percent=99.0 recovered_at=5180\n"
-    expect announcements(since) == "RECOVERED B level=11960 time=5180\n"
-  })
-}
-
-test "RESYNC frees a well whose clock was set back, which may then need a new shut-off time" {
-  with_server(() => {
-    since = checkpoint()
-    send_readings(["B 10 1800000000 10000"])
-    send_commands(["REGISTER B 12000 10000 1800000000"])
-    send_readings(["B 1100 5 11000"])
-    expect command("STATUS B").contains(" level=10000 ")
-    send_commands(["RESYNC B"])
-    send_readings(["B 1101 6 11900"])
-    expect command("STATUS B").contains(" recovering readings=3 level=11900 ")
-
-    send_commands(["REGISTER B 12000 10000 5"])
-    send_readings(["B 1102 7 11910"])
-    expect since.output() == "RECOVERED B level=11910 time=7\n"
-  })
-}
-
-test "after a RESYNC, a lost reading from before the counter restarted is only filed" {
-  with_server(() => {
-    send_readings(["B 500 5000 10000", "B 0 5060 11000"])
-    send_commands(["RESYNC B"])
-    send_readings(["B 499 4940 10010", "B 1 5120 11500"])
-    expect command("STATUS B").contains(" readings=4 level=11500 ")
-  })
-}
-
-test "after a RESYNC, a lost reading by the old clock may pass for new, until a second RESYNC" {
-  with_server(() => {
-    send_readings(["B 500 5000 10000", "B 0 60 11000"])
-    send_commands(["RESYNC B"])
-    send_readings(["B 499 4940 10010", "B 1 120 11500"])
-    expect command("STATUS B").contains(" level=10010 ")
-    send_commands(["RESYNC B"])
-    expect command("STATUS B").contains(" level=11500 ")
-  })
-}
-
-test "RESYNC needs a well with a reading, and a refused one isn't saved" {
-  with_server(() => {
-    expect command("RESYNC D").starts_with("ERR unknown_well ")
-    expect command("RESYNC D/").starts_with("ERR bad_id ")
-    expect command("STATUS") == "OK 0\n"
-    send_commands(["REGISTER D 12000 10000 5000"])
-    expect command("RESYNC D").starts_with("ERR no_readings ")
-    expect journal_size() == 1
-  })
-}
-
-test "a hold needs a well and a number of seconds, and a refused one isn't saved" {
-  with_server(() => {
-    expect command("HOLD A 600").starts_with("ERR unknown_well ")
-    expect command("HOLD A/ 600").starts_with("ERR bad_id ")
-    send_readings(["A 1 4000 12000"])
-    send_commands(["HOLD A 600"])
-    for seconds in ["-1", "604801", "10m", "1.5", "9223372036854775808"] {
-      expect command("HOLD A {seconds}").starts_with("ERR bad_hold ")
-    }
-
-    expect command("STATUS A")
-      == "OK 1\nA unregistered readings=1 level=12000 sequence=1 time=4000 hold=600\n"
-    expect journal_size() == 2
-  })
-}
-
-test "a well with a hold is announced once it has stayed recovered, whatever came late" {
-  with_server(() => {
-    since = checkpoint()
-    send_readings(["A 1 4000 12000"])
-    send_commands(["HOLD A 600", "REGISTER A 12000 10000 5000"])
-    send_readings(["A 2 5100 12040"])
-    expect command("STATUS A")
-      == "OK 1\nA recovering readings=2 level=12040 sequence=2 time=5100 static=12000"
-        + " shutoff=10000 shutoff_at=5000 residual=-40 percent=102.0 hold=600 held=0\n"
-    send_readings(["A 3 5200 11000"])
-
-    send_readings(["A 4 6000 11900", "A 7 6599 11910"])
-    expect command("STATUS A").ends_with(" held=599\n")
-    send_readings(["A 5 6200 11899"])
-    expect command("STATUS A").ends_with(" held=0\n")
-    send_readings(["A 6 6400 11905"])
-    expect command("STATUS A").ends_with(" held=199\n")
-
-    restart(each(Stop.all))
-    expect command("STATUS A").ends_with(" hold=600 held=199\n")
-    send_readings(["A 8 6999 11920"])
-    expect announcements(since) == ""
-    send_readings(["A 9 7000 11920"])
-    expect command("STATUS A").ends_with(" percent=96.0 recovered_at=7000 hold=600\n")
-    send_commands(["HOLD A 600"])
-    expect command("HOLD A 0").starts_with("ERR already_recovered ")
-    expect announcements(since) == "RECOVERED A level=11920 time=7000\n"
-  })
-}
-
-test "a corrected registration counts earlier readings toward the hold, and waits for the next" {
-  with_server(() => {
-    since = checkpoint()
-    send_commands(["REGISTER B 12119 10000 5000", "HOLD B 600"])
-    expect command("STATUS B").ends_with(" shutoff_at=5000 hold=600 held=0\n")
-    send_readings(["B 1 6000 11950", "B 2 6600 11950"])
-    send_commands(["REGISTER B 12000 10000 5000"])
-    expect command("STATUS B").ends_with(" hold=600 held=600\n")
-    send_readings(["B 2 6600 11950"])
-    expect announcements(since) == ""
-    send_readings(["B 3 6660 11950"])
-    expect announcements(since) == "RECOVERED B level=11950 time=6660\n"
-  })
-}
-
-test "a RESYNC counts earlier readings toward the hold, and waits for the next" {
-  with_server(() => {
-    since = checkpoint()
-    send_commands(["REGISTER C 12000 10000 5000", "HOLD C 600"])
-    send_readings(["C 900 6000 11900", "C 0 6300 11910", "C 1 6600 11920"])
-    expect command("STATUS C").ends_with(" held=0\n")
-    send_commands(["RESYNC C"])
-    expect command("STATUS C").ends_with(" held=600\n") and announcements(since) == ""
-    send_readings(["C 2 6660 11920"])
-    expect announcements(since) == "RECOVERED C level=11920 time=6660\n"
-  })
-}
-
-test "a lost reading can lengthen the span, and a hold can be changed or removed" {
-  with_server(() => {
-    since = checkpoint()
-    send_commands(["REGISTER D 12000 10000", "HOLD D 600"])
-    send_readings(["D 2 6600 11950", "D 1 6000 11950"])
-    expect command("STATUS D").ends_with(" held=600\n")
-    send_commands(["HOLD D 604800"])
-    expect command("STATUS D").ends_with(" hold=604800 held=600\n")
-    send_commands(["HOLD D 0"])
-    if each(false, true) { restart(:kill) }
-    expect command("STATUS D").ends_with(" percent=97.5\n") and announcements(since) == ""
-    send_readings(["D 3 6601 11950"])
-    expect announcements(since) == "RECOVERED D level=11950 time=6601\n"
-  })
-}
-
-test "WAITING says what keeps each well, until the crew can pack up" {
-  with_server(() => {
-    expect command("WAITING").starts_with("ERR no_wells ")
-    send_readings(["A 1 4000 12000"])
-    send_commands(["HOLD A 600"])
-    expect_waiting("A unregistered")
-    send_commands(["REGISTER A 12000 10000 5000"])
-    expect_waiting("A before_shutoff")
-    send_readings(["A 2 5100 12040", "A 3 5200 11000"])
-    expect_waiting("A rising short=900")
-    send_readings(["A 4 6000 11900", "A 7 6599 11910"])
-    expect_waiting("A holding left=1")
-    send_readings(["A 5 6200 11899", "A 6 6400 11905"])
-    restart(:kill)
-    send_readings(["A 8 6999 11920", "A 9 7000 11920"])
-    expect command("WAITING") == "OK 0\n"
-
-    send_commands(["REGISTER B 12119 10000 5000", "HOLD B 600"])
-    expect_waiting("B no_readings")
-    send_readings(["B 1 6000 11950", "B 2 6600 11950"])
-    expect_waiting("B rising short=64")
-    send_commands(["REGISTER B 12000 10000 5000"])
-    expect_waiting("B next_reading")
-    send_readings(["B 2 6600 11950", "B 3 6660 11950"])
-
-    send_commands(["REGISTER C 12000 10000 5000", "HOLD C 600"])
-    send_readings(["C 900 6000 11900", "C 0 6300 11910", "C 1 6600 11920"])
-    expect_waiting("C check_logger")
-    send_commands(["RESYNC C"])
-    expect_waiting("C next_reading")
-    send_readings(["C 2 6660 11920"])
-
-    send_commands(["REGISTER D 12000 10000", "HOLD D 600"])
-    send_readings(["D 2 6600 11950", "D 1 6000 11950"])
-    send_commands(["HOLD D 604800"])
-    expect_waiting("D holding left=604200")
-    send_commands(["HOLD D 0"])
-    send_readings(["D 3 6601 11950"])
-
-    send_commands(["REGISTER F 12000 10000 5000", "HOLD F 600"])
-    send_readings(["F 1 6000 11899", "F 2 6000 11900", "F 3 6600 11900", "E 1 6000 5"])
-    records = journal_size()
-    expect command("WAITING") == "OK 2\nE unregistered\nF holding left=600\n"
-    expect journal_size() == records
-  })
-}
-
-test "WAITING shows a well that has stalled because its logger's clock was set back" {
-  with_server(() => {
-    since = checkpoint()
-    send_commands(["REGISTER F 12000 10000 1800000000"])
-    for count in 0..500 {
-      send_readings(["F {count} {1_800_000_000 + 60 * count} 10500"])
-    }
-
-    send_readings(["F 0 1800030000 11000"])
-    send_commands(["RESYNC F"])
-    send_readings(["F 1 1800022860 11950"])
-    expect_waiting("F check_logger")
-    send_commands(["RESYNC F"])
-    expect_waiting("F next_reading")
-    expect announcements(since) == ""
-    send_readings(["F 2 1800022920 11950"])
-    expect announcements(since) == "RECOVERED F level=11950 time=1800022920\n"
-  })
-}
-
-test "WAITING goes on showing a stall, through a late reading, a copy and a restart" {
-  with_server(() => {
-    since = checkpoint()
-    send_commands(["REGISTER G 12000 10000 5000"])
-    send_readings(["G 5 5300 10500", "G 3 5180 10300"])
-    expect_waiting("G rising short=1400")
-    send_readings(["G 20000 5360 10500"])
-    for datagram in ["G 7 5420 11950", "G 4 5240 10400", "G 5 5300 10500"] {
-      send_readings([datagram])
-      expect_waiting("G check_logger")
-    }
-
-    restart(each(Stop.all))
-    expect_waiting("G check_logger")
-    send_readings(["G 8 5480 11000"])
-    send_commands(["RESYNC G"])
-    expect_waiting("G rising short=900")
-    expect announcements(since) == ""
-  })
-}
-
-test "no command but RESYNC hides a stall, even one that began while the well was dropped" {
-  with_server(() => {
-    send_readings(["G 5 5300 10500"])
-    send_commands(["DROP G"])
-    send_readings([each("G 5 5301 10500", "G 6 5299 10500", "G 32773 0 10500")])
-    send_commands(["REGISTER G 13000 10000 9000", "HOLD G 600", "REGISTER G 12000 10000"])
-    expect_waiting("G check_logger")
-    send_commands(["RESYNC G"])
-    restart(:kill)
-    expect_waiting("G rising short=1400")
-  })
-}
-
-test "a reading that isn't ahead by either number or time just looks late" {
-  with_server(() => {
-    send_commands(["REGISTER C 12000 10000"])
-    send_readings(["C 500 6000 10500"])
-    send_readings([each("C 0 10 11950", "C 500 6000 11950", "C 499 6000 11950", "C 33269 0 11950")])
-    expect_waiting("C rising short=1400")
-  })
-}
-
-test "DROP takes a well off the test until it's registered, even across a restart" {
-  with_server(() => {
-    since = checkpoint()
-    stop = each(Stop.all)
-    expect command("DROP OW1").starts_with("ERR unknown_well ")
-    expect command("DROP a/b").starts_with("ERR bad_id ")
-    expect command("STATUS") == "OK 0\n"
-
-    send_commands(["REGISTER OW11 12000 10000 5000", "REGISTER OW1 12000 10000 5000"])
-    send_readings(["BARO 1 5100 10130"])
-    expect command("WAITING") == "OK 3\nBARO unregistered\nOW1 no_readings\nOW11 no_readings\n"
-    send_commands(["DROP OW11", "DROP BARO"])
-    expect_waiting("OW1 no_readings")
-    expect command("STATUS")
-      == "OK 1\nOW1 recovering readings=0 static=12000 shutoff=10000 shutoff_at=5000\n"
-    expect_unknown("OW11")
-
-    send_readings(["BARO 2 5160 10131"])
-    restart(stop)
-    send_readings(["BARO 3 5220 10131"])
-    expect_waiting("OW1 no_readings")
-    expect announcements(since) == ""
-
-    first = "RECOVERED OW1 level=11950 time=6000\n"
-    send_readings(["OW1 1 6000 11950"])
-    expect announcements(since) == first and command("WAITING") == "OK 0\n"
-
-    send_commands(["REGISTER OW2 12000 10000 5000", "DROP OW2"])
-    send_readings(["OW2 1 6000 11950"])
-    expect announcements(since) == first and command("WAITING") == "OK 0\n"
-
-    send_commands(["DROP OW1"])
-    expect command("STATUS") == "OK 0\n"
-    expect command("WAITING") == "ERR no_wells every well has been dropped\n"
-
-    expect command("REGISTER OW11 8000 9000").starts_with("ERR no_drawdown ")
-    expect command("STATUS") == "OK 0\n"
-    send_commands(["REGISTER OW11 9000 8000 5000"])
-    restart(stop)
-    expect_waiting("OW11 no_readings")
-    send_readings(["OW11 1 6100 8950"])
-    expect announcements(since) == first + "RECOVERED OW11 level=8950 time=6100\n"
-  })
-}
-
-test "a well that was dropped by mistake comes back with its hold and all its readings" {
-  with_server(() => {
-    since = checkpoint()
-    send_commands(["REGISTER A 12000 10000 5000", "HOLD A 600"])
-    send_readings(["A 1 6000 11950"])
-    send_commands(["DROP A"])
-    send_readings(["A 3 6600 11970", "A 2 6300 11960", "A 3 6600 11970"])
-    expect_unknown("A")
-    expect journal_size() == 6
-
-    if each(false, true) { restart(:kill) }
-    send_commands(["REGISTER A 12000 10000 5000"])
-    expect command("READINGS A") == "OK 3\n1 6000 11950\n3 6600 11970\n2 6300 11960\n"
-    expect command("STATUS A").ends_with(" percent=98.5 hold=600 held=600\n")
-    send_readings(["A 3 6600 11970"])
-    expect_waiting("A next_reading")
-    expect announcements(since) == ""
-    send_readings(["A 4 6660 11970"])
-    expect announcements(since) == "RECOVERED A level=11970 time=6660\n"
-  })
-}
-
-test "a dropped well that had been announced comes back as it was, and isn't announced again" {
-  with_server(() => {
-    since = checkpoint()
-    send_commands(["REGISTER A 12000 10000"])
-    send_readings(["A 1 6000 11950"])
-    before = command("STATUS")
-    send_commands(["DROP A"])
-    expect command("REGISTER A 13000 10000").starts_with("ERR already_recovered ")
-    if each(false, true) { restart(:kill) }
-    expect_unknown("A")
-
-    send_commands(["REGISTER A 12000 10000"])
-    expect command("STATUS") == before and command("WAITING") == "OK 0\n"
-    send_readings(["A 1 6000 11950", "A 2 6060 11960"])
-    expect announcements(since) == "RECOVERED A level=11950 time=6000\n"
-  })
-}
-
-test "refusing an announced well's new levels shows the registration that brings it back" {
-  with_server(() => {
-    since = checkpoint()
-    refusal = "ERR already_recovered its levels can't change once it has been announced"
-    send_commands(["REGISTER H 12000 10000 5000"])
-    send_readings(["H 1 6000 11950"])
-    send_commands(["DROP H"])
-    expect command("REGISTER H 12000 10000")
-      == "{refusal} static=12000 shutoff=10000 shutoff_at=5000\n"
-    expect command("STATUS") == "OK 0\n"
-    send_commands(["REGISTER H 12000 10000 5000"])
-    expect command("READINGS H") == "OK 1\n1 6000 11950\n"
-
-    send_commands(["REGISTER I 0 -2000"])
-    send_readings(["I 1 6000 -50"])
-    expect command("REGISTER I 0 -3000") == "{refusal} static=0 shutoff=-2000\n"
-    expect announcements(since)
-      == "RECOVERED H level=11950 time=6000\nRECOVERED I level=-50 time=6000\n"
-  })
-}
-
-test "whatever its registration, what the server says is enough to get a dropped well back" (
-  registered: Drawdown,
-  is_announced: Bool,
-) {
-  with_server(() => {
-    time = registered.shutoff_time.map(seconds => " {seconds}") else ""
-    send_commands(["REGISTER A {registered.static_level} {registered.shutoff_level}{time}"])
-    level = if is_announced { registered.static_level } else { registered.shutoff_level }
-    send_readings(["A 1 {Int.max_value()} {level}"])
-    before = command("READINGS A")
-    send_commands(["DROP A"])
-    restart(:kill)
-
-    // The operator guesses, and then sends any numbers that the reply gives.
-    reply = command("REGISTER A 2 1")
-    numbers = reply.words().filter_map(word => word.cut('=').1)
-    if reply != "OK\n" { send_commands(["REGISTER A {numbers.join(" ")}"]) }
-    expect command("READINGS A") == before
-  })
 }
 
 test "a shutdown doesn't wait for an idle operator" {
@@ -1092,35 +686,6 @@ test "the server agrees with the model if it's restarted between steps" (
       ((steps, stop)) => steps.map(step => Event.step(step)) + [:restart(stop)] + read_everything
     )
   )
-}
-
-// Where a logger's counter and clock begin, each time that it's started.
-data LoggerStart { sequence: u16, time: u32 }
-
-test "however a logger restarts, after RESYNC its well follows it and is announced once" (
-  first: LoggerStart,
-  later: List<LoggerStart>,
-) {
-  with_server(() => {
-    since = checkpoint()
-    send_commands(["REGISTER OW1 12000 0"])
-    starts = [first] + later
-    var count = 0
-    for at, begun in starts {
-      for step in 0..3 {
-        // No two levels are the same, and the water is only back once the last start is reached.
-        count += 1
-        level = if at == later.size { 12_000 + count } else { -count }
-        (sequence, time) = ((Int(begun.sequence) + step) % 65_536, Int(begun.time) + step)
-        send_readings(["OW1 {sequence} {time} {level}"])
-        if step == 0 { send_commands(["RESYNC OW1"]) }
-        expect command("STATUS OW1")
-          .contains(" readings={count} level={level} sequence={sequence} time={time} ")
-      }
-    }
-
-    expect announcements(since).count("RECOVERED OW1 ") == 1
-  })
 }
 
 // Each caller takes its steps in turn, while the others take theirs. The east well has to end up on
