@@ -1,18 +1,13 @@
 // These tests run the real main on a simulated network and clock. Those in src/scenes/ use the
 // helpers here.
-import bytes
-import codec
 import concurrency_check { Timing }
 import tasks
 import server/scenarios {
-  Checkpoint, checkpoint, close, kill, main_host, power_loss, read_file_bytes, send_sigterm,
-  set_disk_fault, start, start_command, udp_connect_to, wait, write_bytes, write_file,
+  Checkpoint, checkpoint, close, kill, main_host, power_loss, send_sigterm, set_disk_fault, start,
+  start_command, udp_connect_to, wait, write_bytes,
 }
 import server/wal
-import ./drawdown { Drawdown }
-import ./journal { Entry }
 import ./model { Model, Name, Patience, Step, Survey, Turn }
-import ./reading { Reading }
 
 with scenarios
 
@@ -82,13 +77,11 @@ pub fn announcements(since: Checkpoint) -> Text {
 }
 
 // Starts another server on the same data, and returns its exit code if it refuses to serve.
-fn refused_start() -> Int? {
+pub fn refused_start() -> Int? {
   process = start_command("--data data --loggers 127.0.0.1:8093 --operator 127.0.0.1:8092")
   code = process.wait_for_exit(60s)
   if process.stdout() == "" { code } else { none }
 }
-
-const journal_file = "data/journal.0"
 
 // How many records the journal has.
 pub fn journal_size() -> Int {
@@ -114,255 +107,6 @@ pub fn plant_records(records: [List<u8>]) {
     }
 
     wal.ended(log)
-  })
-}
-
-// Starts the server again on records that an earlier build wrote, which are given in hex.
-fn upgrade_from(records: [Text]) {
-  send_sigterm()
-  plant_records(records.map(record => codec.from_hex(record) else panic("that isn't hex")))
-  start([])
-}
-
-test "a shutdown doesn't wait for an idle operator" {
-  with_server(() => {
-    expect command("STATUS") == "OK 0\n"
-    since = checkpoint()
-    send_sigterm()
-    expect since.exit_codes() == [0] and checkpoint().at - since.at < 1000
-  })
-}
-
-test "a restart keeps the wells, knows copies, and doesn't announce again" {
-  with_server(() => {
-    send_commands(["REGISTER OW1 12000 10000"])
-    send_readings(["OW1 65535 100 10000", "OW1 0 110 11900", "OW2 7 100 500"])
-    before = command("STATUS")
-    since = checkpoint()
-    restart(each(Stop.all))
-    send_readings(["OW1 0 110 11900"])
-    expect command("STATUS") == before
-    expect since.was_logged(`well restored well="OW1" stage="recovered" readings=2`)
-    send_readings(["OW1 1 120 11990"])
-    expect not since.output().contains("RECOVERED")
-  })
-}
-
-test "a restart keeps late readings, in their order of arrival" {
-  with_server(() => {
-    send_readings(["OW1 1 103 30", "OW1 65535 101 10", "OW1 1 103 31", "OW1 2 104 40"])
-    restart(each(Stop.all))
-    expect command("READINGS OW1") == "OK 4\n1 103 30\n65535 101 10\n1 103 31\n2 104 40\n"
-  })
-}
-
-test "after a restart, a well is judged by its corrected levels, and not by refused ones" {
-  with_server(() => {
-    since = checkpoint()
-    stop = each(Stop.all)
-    send_commands(["REGISTER OW1 11000 10000", "REGISTER OW1 12000 10000"])
-    restart(stop)
-    send_readings(["OW1 1 100 11000"])
-    expect announcements(since) == ""
-    send_readings(["OW1 2 110 11900"])
-    expect command("REGISTER OW1 13000 10000").starts_with("ERR already_recovered ")
-
-    restart(stop)
-    send_readings(["OW1 3 120 13000"])
-    expect command("STATUS OW1").contains(" static=12000 ")
-    expect announcements(since) == "RECOVERED OW1 level=11900 time=110\n"
-  })
-}
-
-test "a second server refuses data that's in use, and the first carries on" {
-  with_server(() => {
-    send_readings(["OW1 1 100 10"])
-    expect refused_start() == 3
-    send_readings(["OW1 2 110 20"])
-    restart(:kill)
-    expect command("READINGS OW1") == "OK 2\n1 100 10\n2 110 20\n"
-  })
-}
-
-test "the server refuses a journal that's damaged or cut short, and leaves it to be mended" {
-  with_server(() => {
-    for count in 0..4 { send_readings(["OW{count} 1 100 10"]) }
-
-    before = command("STATUS")
-    send_sigterm()
-    intact = read_file_bytes(journal_file) else panic("there's no journal")
-    at = intact.find_bytes("OW{each(0..4)}") else panic("a reading isn't in the journal")
-    var damaged = copy intact
-    if each(true, false) { damaged[at] = 'X' } else { damaged.truncate(at) }
-    write_file(journal_file, damaged)
-    expect refused_start() == 4
-    expect read_file_bytes(journal_file) == damaged
-
-    write_file(journal_file, intact)
-    start([])
-    expect command("STATUS", connection: "later") == before
-  })
-}
-
-test "the server refuses a record that it can't read, rather than skip it" {
-  with_server(() => {
-    send_readings(["OW1 1 100 10"])
-    send_sigterm()
-    whole = bytes.encode(Entry.heard("OW1", Reading { sequence: 2, time: 110, level: 20 }))
-    record = match each(0..4) {
-      0 => copy "not an entry".bytes
-      1 => copy whole[..whole.size - 1]
-      2 => whole + [0]
-      else => whole.replace("OW1", "OW/")
-    }
-
-    plant_records([record])
-    expect refused_start() == 4
-  })
-}
-
-test "the server refuses a record that changes an announced well's levels" {
-  with_server(() => {
-    send_commands(["REGISTER OW1 12000 10000"])
-    send_readings(["OW1 1 100 11900"])
-    send_sigterm()
-    changed = Drawdown { static_level: 13_000, shutoff_level: 10_000 }
-    plant_records([bytes.encode(Entry.registered("OW1", changed))])
-    expect refused_start() == 4
-  })
-}
-
-test "the server refuses a record that resyncs a well with no readings" {
-  with_server(() => {
-    send_commands(["REGISTER OW1 12000 10000"])
-    send_sigterm()
-    plant_records([bytes.encode(Entry.resynced(each("OW1", "OW2")))])
-    expect refused_start() == 4
-  })
-}
-
-test "the server refuses a record that gives a hold to an unknown or an announced well" {
-  with_server(() => {
-    send_commands(["REGISTER OW1 12000 10000"])
-    send_readings(["OW1 1 100 11900"])
-    send_sigterm()
-    plant_records([bytes.encode(Entry.hold_set(each("OW1", "OW2"), 600))])
-    expect refused_start() == 4
-  })
-}
-
-test "the server refuses a record that drops an unknown or a dropped well" {
-  with_server(() => {
-    send_commands(["REGISTER OW1 12000 10000", "DROP OW1"])
-    send_sigterm()
-    plant_records([bytes.encode(Entry.dropped(each("OW1", "OW2")))])
-    expect refused_start() == 4
-  })
-}
-
-test "a journal in the first layout still opens, and shows the same statuses" {
-  records: List<Text> = [
-    "c28889414182a051c78219e02e191027",            // REGISTER A 12000 10000
-    "c28207414183447cd8c62bd319e02e19e80301",      // A 1 1000 12000
-    "c28207414183447cd8c62bd319102719881302",      // A 2 5000 10000
-    "c28207414283447cd8c62bd3191027198813198813",  // B 5000 5000 10000
-    "c28889414282a051c78219e02e191027",            // REGISTER B 12000 10000
-    "c28207414283447cd8c62bd319f82a19c41300",      // B 0 5060 11000
-  ]
-
-  with_server(() => {
-    since = checkpoint()
-    upgrade_from(records)
-    common = "time=5000 static=12000 shutoff=10000 residual=2000 percent=0.0"
-    expect command("STATUS") == """
-      OK 2
-      A recovered readings=2 level=10000 sequence=2 {common} recovered_at=1000
-      B recovering readings=2 level=10000 sequence=5000 {common}
-
-      """
-    send_commands(["REGISTER A 12000 10000"])
-    expect announcements(since) == ""
-  })
-}
-
-test "a journal from before DROP still opens, and shows the same status" {
-  records: List<Text> = [
-    "c28889414183a051bc7dc78219e02e198813191027",  // REGISTER A 12000 10000 5000
-    "c235144141195802",                            // HOLD A 600
-    "c28207414183447cd8c62bd3197c2e197017198403",  // A 900 6000 11900
-    "c28207414183447cd8c62bd319862e199c1800",      // A 0 6300 11910
-    "c190194141",                                  // RESYNC A
-  ]
-
-  with_server(() => {
-    upgrade_from(records)
-    expect command("STATUS")
-      == "OK 1\nA recovering readings=2 level=11910 sequence=0 time=6300 static=12000"
-        + " shutoff=10000 shutoff_at=5000 residual=90 percent=95.5 hold=600 held=300\n"
-  })
-}
-
-test "an upgrade keeps the latest reading that an earlier build took from a clock set back" {
-  records: List<Text> = [
-    "c28889414a83a051bc7dc78219e02e198813191027",  // REGISTER J 12000 10000 5000
-    "c28207414a83447cd8c62bd319042919701701",      // J 1 6000 10500
-    "c28207414a83447cd8c62bd319ae2e19661702",      // J 2 5990 11950
-    "c28889414b83a051bc7dc78219e02e198813191027",  // REGISTER K 12000 10000 5000
-    "c28207414b83447cd8c62bd319042919701701",      // K 1 6000 10500
-    "c28207414b83447cd8c62bd319a02819661719f401",  // K 500 5990 10400
-    "c28207414b83447cd8c62bd319ae2e19ac1702",      // K 2 6060 11950
-    "c28889414b83a051bc7dc78219c832198813191027",  // REGISTER K 13000 10000 5000
-  ]
-
-  with_server(() => {
-    since = checkpoint()
-    upgrade_from(records)
-    expect command("STATUS")
-      == "OK 2\n"
-        + "J recovered readings=2 level=11950 sequence=2 time=5990 static=12000 shutoff=10000"
-        + " shutoff_at=5000 residual=50 percent=97.5 recovered_at=5990\n"
-        + "K recovering readings=3 level=10400 sequence=500 time=5990 static=13000 shutoff=10000"
-        + " shutoff_at=5000 residual=2600 percent=13.3\n"
-    expect_waiting("K check_logger")
-
-    send_readings(["J 3 6100 11960", "K 501 5980 12900"])
-    restart(each(Stop.all))
-    expect command("STATUS J").ends_with(" recovered_at=5990\n")
-    expect command("STATUS K").contains(" readings=4 level=10400 ")
-    expect announcements(since) == ""
-  })
-}
-
-test "an upgrade keeps a reading older if it was too far ahead, or from an earlier lap" {
-  records: List<Text> = [
-    "c28207414c83447cd8c62bd319102718641864",      // L 100 100 10000
-    "c28207414c83447cd8c62bd3191027193075193075",  // L 30000 30000 10000
-    "c28207414c83447cd8c62bd31910271960ea1960ea",  // L 60000 60000 10000
-    "c28207414c83447cd8c62bd319102719e8fd19e8fd",  // L 65000 65000 10000
-    "c28889414c83a051bc7dc78219e02ee0191027",      // REGISTER L 12000 10000
-    "c28207414c83447cd8c62bd319e02e0000",          // L 0 0 12000
-    "c28207414d83447cd8c62bd319102719282301",      // M 1 9000 10000
-    "c28207414d83447cd8c62bd3197427192723190204",  // M 1026 8999 10100
-    "c28207414d83447cd8c62bd319d82705190104",      // M 1025 5 10200
-  ]
-
-  with_server(() => {
-    upgrade_from(records)
-    expect command("STATUS L").contains(" recovering readings=5 level=10000 sequence=65000 ")
-    expect command("STATUS M").contains(" readings=3 level=10200 sequence=1025 ")
-  })
-}
-
-test "copies, queries and refused requests don't grow the journal" {
-  with_server(() => {
-    datagrams = ["OW1 2 110 11900", "OW1 1 100 11000"]
-    send_commands(["REGISTER OW1 12000 10000"])
-    send_readings(datagrams)
-    if each(false, true) { restart(:kill) }
-    send_readings(datagrams)
-    expect command("REGISTER OW1 13000 10000").starts_with("ERR already_recovered ")
-    expect command("STATUS").starts_with("OK 1\n") and command("READINGS OW1").starts_with("OK 2\n")
-    expect journal_size() == 3
   })
 }
 
