@@ -147,7 +147,7 @@ The line's wording is only tested. So are finishing a line that was cut short, a
 
 ## What's only tested
 Besides what's named above, the log and concurrent callers are only tested.
-- src/main.tests runs the whole server on a simulated network and disk. It compares replies and announcements with a plain model (src/model.tests), across restarts and with concurrent callers. It also injects faults, and starts the server on data that's damaged, in use or from earlier builds.
+- src/scenes/ runs the whole server on a simulated network and disk. It compares replies and announcements with a plain model (src/model.tests), across restarts and with concurrent callers. It also injects faults, and starts the server on data that's damaged, in use or from earlier builds.
 - test/run.stet takes the built server through three wraps, a kill, a `RESYNC` and the most wells, with holds and drops. test/lost_readings.stet resends readings a lap late, test/memory.stet fills its memory, test/slow_output.stet leaves its output unread, and test/stalled_terminal.stet stalls it partway through a line.
 - slow/month.stet checks that a week's hold at most doubles the time to file a month of readings, and to restart, and that so does resending half of them at the end. It takes about five minutes, so the gate leaves it out. Build it with `stet build slow/month.stet --dev -o tmp/month`, and run that in an empty folder, with the server's path in `PROGRAM` and a free port in `PORT`.
 

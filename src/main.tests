@@ -1,13 +1,11 @@
-// These tests run the real main on a simulated network and clock. Those in src/scenes/ use the
-// helpers here.
-import concurrency_check { Timing }
-import tasks
+// What the tests in src/scenes/ share. They run the real main on a simulated network, disk and
+// clock, and each file there has the tests for one subject.
 import server/scenarios {
-  Checkpoint, checkpoint, close, kill, main_host, power_loss, send_sigterm, start, start_command,
+  Checkpoint, close, kill, main_host, power_loss, send_sigterm, start, start_command,
   udp_connect_to, write_bytes,
 }
 import server/wal
-import ./model { Model, Name, Patience, Step, Survey, Turn }
+import ./model { Step }
 
 with scenarios
 
@@ -110,145 +108,11 @@ pub fn plant_records(records: [List<u8>]) {
   })
 }
 
-fn take_step(step: Step, logger: Str = "logger", connection: Str = "operator") -> Text {
+// Sends the message for one of the model's steps, and returns the reply.
+pub fn take_step(step: Step, logger: Str = "logger", connection: Str = "operator") -> Text {
   if step is :send(_, _, _) {
     radio(step.message(), logger)
   } else {
     command(step.message(), connection)
   }
-}
-
-// The model knows nothing of restarts, since they should change nothing.
-type Event = step(Step) | restart(Stop)
-
-fn compare_with_model(events: [Event]) {
-  with_server(() => {
-    since = checkpoint()
-    var expected = Model {}
-    for event in events {
-      match event {
-        :step(step) => expect take_step(step) == expected.reply_to(step)
-        :restart(stop) => restart(stop)
-      }
-
-      expect announcements(since) == expected.announcements
-    }
-  })
-}
-
-const read_everything: List<Event> = [
-  :step(:waiting),
-  :step(:all_statuses),
-  :step(:status(:east)),
-  :step(:status(:west)),
-  :step(:readings(:east, false)),
-  :step(:readings(:west, false)),
-]
-
-test "the server agrees with a plain model" (steps: List<Step>) {
-  compare_with_model(steps.map(step => Event.step(step)) + read_everything)
-}
-
-// Few random steps get as far as a hold that's met, so here the wells begin with one.
-test "the server agrees with the model on wells that have holds" (
-  survey: Survey,
-  patience: Patience,
-  steps: List<Step>,
-) {
-  setup = Name.all.flat_map(name => [Step.register(name, survey), Step.hold(name, patience)])
-  compare_with_model((setup + steps).map(step => Event.step(step)) + read_everything)
-}
-
-// Few random steps stall a well and then look at it, so here any two readings are followed by all
-// the rest, and WAITING follows each.
-test "the server agrees with the model on WAITING's reasons, after any two readings" {
-  var turns: List<Turn> = [each(Turn.all), each(Turn.all)]
-  turns.extend(Turn.all)
-  sends = turns.flat_map(turn => [Step.send(:east, turn, :nearly), Step.waiting])
-  compare_with_model(([Step.register(:east, :timed)] + sends).map(step => Event.step(step)))
-}
-
-// Few random steps bring a dropped well back, so here the steps are on both sides of that.
-test "the server agrees with the model on wells that are dropped and registered again" (
-  survey: Survey,
-  before: List<Step>,
-  meanwhile: List<Step>,
-  after: List<Step>,
-) {
-  registrations = Name.all.map(name => Step.register(name, survey))
-  drops = Name.all.map(name => Step.drop(name))
-  steps = registrations + before + drops + meanwhile + registrations + after
-  compare_with_model(steps.map(step => Event.step(step)) + read_everything)
-}
-
-test "the server agrees with the model if it's restarted between steps" (
-  runs: List<(List<Step>, Stop)>,
-) {
-  set_time_limit(120s)
-  compare_with_model(
-    runs.flat_map(
-      ((steps, stop)) => steps.map(step => Event.step(step)) + [:restart(stop)] + read_everything
-    )
-  )
-}
-
-// Each caller takes its steps in turn, while the others take theirs. The east well has to end up on
-// the test, since its status says whether it should have been announced.
-fn check_concurrent(callers: List<List<Step>>) {
-  with_server(() => {
-    since = checkpoint()
-    pace = Timing { gaps: [0s, 0s, 1ms, 150ms] }
-    calls = simulate(
-      only: [],
-      () => concurrency_check.merge(tasks.map_index(callers.size, caller => {
-        callers[caller].map(
-          step => concurrency_check.call(
-            step,
-            pace,
-            step_taken => take_step(step_taken, "logger-{caller}", "operator-{caller}"),
-          )
-        )
-      })),
-    )
-
-    violation = concurrency_check.find_violation(Model {}, calls, (expected, call) => {
-      reply = expected.reply_to(call.request)
-      call.result == reply
-    })
-
-    expect violation is none
-
-    is_recovered = command("STATUS east").contains(" recovered ")
-    expect since.output().count("RECOVERED east ") == if is_recovered { 1 } else { 0 }
-  })
-}
-
-test "some order of concurrent readings and queries explains every reply" {
-  check_concurrent([
-    [:send(:east, :before_wrap, :nearly), :send(:east, :at_wrap, :just_enough), :status(:east)],
-    [:send(:east, :after_wrap, :above_static), :send(:east, :before_wrap, :nearly), :status(:east)],
-    [:send(:east, :at_wrap, :just_enough), :status(:east), :send(:east, :last, :just_enough)],
-    [:register(:east, :right), :status(:east), :register(:east, :mistyped), :status(:east)],
-    [:send(:west, :at_wrap, :just_enough), :readings(:east, false), :all_statuses],
-    [:resync(:east), :status(:east)],
-    [:hold(:east, :one_second), :status(:east), :waiting],
-  ])
-}
-
-test "some order explains drops and registrations that race with readings" {
-  check_concurrent([
-    [:register(:east, :right), :drop(:east), :status(:east), :register(:east, :right)],
-    [:drop(:east), :waiting, :register(:east, :right), :drop(:west)],
-    [:send(:east, :at_wrap, :just_enough), :send(:east, :after_wrap, :above_static), :all_statuses],
-    [:send(:west, :at_wrap, :nearly), :readings(:east, false), :waiting],
-  ])
-}
-
-test "some order explains readings by a changed clock that race with RESYNC and WAITING" {
-  check_concurrent([
-    [:register(:east, :timed), :waiting, :resync(:east), :waiting],
-    [:send(:east, :at_wrap, :nearly), :send(:east, :clock_back, :just_enough), :waiting],
-    [:send(:east, :clock_ahead, :nearly), :send(:east, :first, :above_static), :waiting],
-    [:send(:east, :after_wrap, :nearly), :status(:east)],
-  ])
 }
