@@ -1,5 +1,5 @@
 // Stopping and starting the server, and what it keeps meanwhile.
-import server/scenarios { checkpoint, send_sigterm }
+import server/scenarios { checkpoint, send_sigterm, start_command }
 import ../main {
   Stop, announcements, command, refused_start, restart, send_commands, send_readings, with_server,
 }
@@ -63,5 +63,35 @@ test "a second server refuses data that's in use, and the first carries on" {
     send_readings(["OW1 2 110 20"])
     restart(:kill)
     expect command("READINGS OW1") == "OK 2\n1 100 10\n2 110 20\n"
+  })
+}
+
+test "each start logs the wells that are on the test, and no dropped one" {
+  with_server(() => {
+    send_commands(["REGISTER A 12000 10000"])
+    send_readings(["B 1 100 5"])
+    send_commands(["DROP A"])
+    since = checkpoint()
+    restart(:kill)
+    expect since.log_lines().filter(line => line.contains("well restored"))
+      == [`info: well restored well="B" stage="unregistered" readings=1`]
+  })
+}
+
+test "a second server exits if a port is taken or an option is missing, and the first carries on" {
+  with_server(() => {
+    send_commands(["REGISTER A 12000 10000"])
+    send_readings(["B 1 100 5"])
+    send_commands(["DROP A"])
+    restart(:kill)
+    for (options, code) in [
+      ("--data other --loggers 127.0.0.1:8093 --operator 127.0.0.1:8090", 1),
+      ("--data other --loggers 127.0.0.1:8091 --operator 127.0.0.1:8092", 1),
+      ("--loggers 127.0.0.1:8093 --operator 127.0.0.1:8092", 2),
+    ] {
+      expect start_command(options).wait_for_exit(60s) == code
+    }
+
+    expect command("STATUS") == "OK 1\nB unregistered readings=1 level=5 sequence=1 time=100\n"
   })
 }

@@ -116,3 +116,26 @@ test "a reading that isn't ahead by either number or time just looks late" {
     expect_waiting("C rising short=1400")
   })
 }
+
+test "WAITING only shows the stall of a well that's registered and hasn't recovered" {
+  with_server(() => {
+    since = checkpoint()
+    send_readings(["A 5 5300 10500", "A 6 5299 10500"])
+    expect_waiting("A unregistered")
+    send_commands(["REGISTER A 12000 10000 9000"])
+    expect_waiting("A check_logger")
+    send_commands(["RESYNC A"])
+    expect_waiting("A before_shutoff")
+    expect announcements(since) == ""
+    send_readings(["A 7 9001 11900"])
+
+    recovered = checkpoint()
+    send_readings(["A 8 9000 10000"])
+    expect recovered.log_lines() == [
+      `warn: reading counts as older, but is numbered after the latest well="A" sequence=8 taken=9000 mm=10000`,
+    ]
+    expect command("WAITING") == "OK 0\n"
+    expect command("STATUS A").contains(" recovered readings=4 level=11900 ")
+    expect announcements(since) == "RECOVERED A level=11900 time=9001\n"
+  })
+}
