@@ -18,10 +18,19 @@ pub fn is_newer(reading: Reading, latest: Reading, filed: Set<Reading>) -> Bool 
     0 < (Int(reading.sequence) - heard.sequence).floor_mod(65_536) < 32_768
   }
 
+  spec fits_before_one = any heard in filed {
+    (Int(heard.sequence) - reading.sequence).floor_mod(65_536) < 32_768
+      and reading.time <= heard.time
+      and 2 * heard.time <= reading.time + latest.time
+  }
+
   // The file only holds back a reading that's timed over an hour before the latest, and not even
   // that until the counter has gone half way round.
   claim if result { is_ahead }
   claim if is_ahead and (latest.time - reading.time <= 3_600 or is_ahead_of_all) { result }
+
+  // This is the whole rule, so that no edit can move a limit or a tie unnoticed.
+  claim result == (is_ahead and not (latest.time - reading.time > 3_600 and fits_before_one))
 
   reading.is_numbered_after(latest)
     and (reading.time >= latest.time or reading.sequence -% latest.sequence <= max_backdated_step)

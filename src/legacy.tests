@@ -29,3 +29,15 @@ test "a lost reading that fitted in front of one on file was from an earlier lap
   lost = 200_000 - each(1..=3) * 65_536 + each(1, 500, 1_024)
   expect not is_newer(at(lost, start + lost), at(200_000, start + 200_000), three_laps())
 }
+
+test "a reading fitted in front of one with its own number, or less than half the range ahead" {
+  latest = at(65_000, 9_000)
+  (count, fits) = each((0, true), (32_767, true), (32_768, false), (65_535, false))
+  expect is_newer(at(0, 1_000), latest, Set.of([at(count, 2_000), latest])) == not fits
+}
+
+test "a reading fitted in front of one timed from its own time to midway to the latest's" {
+  latest = at(65_000, 9_000)
+  (time, fits): (Time, Bool) = each((999, false), (1_000, true), (5_000, true), (5_001, false))
+  expect is_newer(at(0, 1_000), latest, Set.of([at(100, time), latest])) == not fits
+}

@@ -107,3 +107,43 @@ test "an upgrade keeps a reading older if it was too far ahead, or from an earli
     expect command("STATUS M").contains(" readings=3 level=10200 sequence=1025 ")
   })
 }
+
+// Each well's last reading is just ahead of its latest by number. P's is timed a second over an
+// hour before the latest, and Q's just an hour. R's first reading is midway in time between the
+// two, and S's is a second nearer to the latest.
+test "an upgrade keeps an earlier build's order at the very edges of its rule" {
+  records: List<Text> = [
+    "c28207415083447cd8c62bd319102719e8031864",    // P 100 1000 10000
+    "c28207415083447cd8c62bd319102719a00f193075",  // P 30000 4000 10000
+    "c28207415083447cd8c62bd319102719cc101960ea",  // P 60000 4300 10000
+    "c28207415083447cd8c62bd319102719f91119e8fd",  // P 65000 4601 10000
+    "c28207415083447cd8c62bd319e02e19e80300",      // P 0 1000 12000
+    "c28207415183447cd8c62bd319102719e8031864",    // Q 100 1000 10000
+    "c28207415183447cd8c62bd319102719a00f193075",  // Q 30000 4000 10000
+    "c28207415183447cd8c62bd319102719cc101960ea",  // Q 60000 4300 10000
+    "c28207415183447cd8c62bd319102719f81119e8fd",  // Q 65000 4600 10000
+    "c28207415183447cd8c62bd319e02e19e80300",      // Q 0 1000 12000
+    "c28207415283447cd8c62bd319102719b80b1864",    // R 100 3000 10000
+    "c28207415283447cd8c62bd319102719a00f193075",  // R 30000 4000 10000
+    "c28207415283447cd8c62bd319102719cc101960ea",  // R 60000 4300 10000
+    "c28207415283447cd8c62bd319102719881319e8fd",  // R 65000 5000 10000
+    "c28207415283447cd8c62bd319e02e19e80300",      // R 0 1000 12000
+    "c28207415383447cd8c62bd319102719b90b1864",    // S 100 3001 10000
+    "c28207415383447cd8c62bd319102719a00f193075",  // S 30000 4000 10000
+    "c28207415383447cd8c62bd319102719cc101960ea",  // S 60000 4300 10000
+    "c28207415383447cd8c62bd319102719881319e8fd",  // S 65000 5000 10000
+    "c28207415383447cd8c62bd319e02e19e80300",      // S 0 1000 12000
+  ]
+
+  with_server(() => {
+    upgrade_from(records)
+    expect command("STATUS") == """
+      OK 4
+      P unregistered readings=5 level=10000 sequence=65000 time=4601
+      Q unregistered readings=5 level=12000 sequence=0 time=1000
+      R unregistered readings=5 level=10000 sequence=65000 time=5000
+      S unregistered readings=5 level=12000 sequence=0 time=1000
+
+      """
+  })
+}
