@@ -357,7 +357,7 @@ fn Clerk.answer(edit self, request: Request) -> Reply fails Refusal {
 
       filing = @site.file(id, reading)
       report.log_filing(id, reading, filing)
-      if filing is :newest(_, :recovered) { @announcements_due.push((id, reading)) }
+      if filing is :latest(_, :recovered) { @announcements_due.push((id, reading)) }
       :done
     }
     :resync(id) => {

@@ -167,8 +167,8 @@ fn ModelWell.file(edit self, turn: Turn, water: Water) -> Bool {
 
 // Returns whether the well is announced.
 fn ModelWell.hear(edit self, turn: Turn, water: Water) -> Bool {
-  is_newest = @file(turn, water)
-  if not is_newest or not @is_good(turn, water) or @recovered_at is not none { return false }
+  is_latest = @file(turn, water)
+  if not is_latest or not @is_good(turn, water) or @recovered_at is not none { return false }
   if @held() < @hold { return false }
   @recovered_at = turn.time
   true

@@ -18,14 +18,14 @@ pub fn Reading.is_numbered_after(self, other: Reading) -> Bool {
 
 // One that's ahead but is timed earlier may be from an earlier lap of the counter, or from a clock
 // that was set back. The readings can't always tell which, and it's safer to wait.
-pub fn Reading.is_newer_than(self, newest: Reading) -> Bool {
+pub fn Reading.is_newer_than(self, latest: Reading) -> Bool {
   // Each of these holds for counters that have wrapped any number of times.
-  spec behind = (Int(newest.sequence) - @sequence).floor_mod(65_536)
+  spec behind = (Int(latest.sequence) - @sequence).floor_mod(65_536)
 
   claim if behind < 32_768 { not result }
-  claim if behind >= 32_768 { result == (@time >= newest.time) }
+  claim if behind >= 32_768 { result == (@time >= latest.time) }
 
-  @is_numbered_after(newest) and @time >= newest.time
+  @is_numbered_after(latest) and @time >= latest.time
 }
 
 // The same rule, for a logger that could count without wrapping: if two readings were taken fewer

@@ -7,9 +7,9 @@ test "the order of sequence numbers carries on across a wrap" {
 }
 
 test "less than half the range behind is older, whatever its time, and exactly half isn't" {
-  newest = at(each(0, 1, 32_767, 32_768, 65_535))
-  expect not at(newest.sequence -% 32_767, time: each(0, 100, 200)).is_newer_than(newest)
-  expect at(newest.sequence -% 32_768).is_newer_than(newest)
+  latest = at(each(0, 1, 32_767, 32_768, 65_535))
+  expect not at(latest.sequence -% 32_767, time: each(0, 100, 200)).is_newer_than(latest)
+  expect at(latest.sequence -% 32_768).is_newer_than(latest)
 }
 
 test "a reading that's ahead is newer only if it isn't timed earlier" {

@@ -68,13 +68,13 @@ pub fn log_filing(id: WellId, reading: Reading, filing: Filing) {
     :older(latest) if reading.is_numbered_after(latest) =>
       log_reading(:warn, "reading counts as older, but is numbered after the latest", id, reading)
     :older(_) => log_reading(:info, "late reading", id, reading)
-    :newest(some(previous), _) if reading.sequence < previous.sequence =>
+    :latest(some(previous), _) if reading.sequence < previous.sequence =>
       log_reading(:info, "sequence wrapped", id, reading)
-    :newest(_, _) => {}
+    :latest(_, _) => {}
   }
 
   // The time may be mistyped, or the logger's clock set back, which holds up the announcement.
-  if filing is :newest(_, :too_early) {
+  if filing is :latest(_, :too_early) {
     log_reading(
       :warn,
       "reading would declare recovery, but isn't timed after the shut-off",

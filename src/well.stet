@@ -98,8 +98,8 @@ pub fn Well.can_register(self, drawdown: Drawdown) -> Bool {
   @recovered_by is none or @drawdown == drawdown
 }
 
-// This never declares recovery. The pump is still running, so a reading that's already on file and
-// near the static level is from before the water fell.
+// This never declares recovery, since a reading that's already on file and near the static level
+// may be from before the water fell.
 pub fn Well.register(edit self, drawdown: Drawdown) {
   require @can_register(drawdown)
 
@@ -111,7 +111,7 @@ pub fn Well.register(edit self, drawdown: Drawdown) {
   rebuild(edit @timeline, @hold, @filed, @drawdown)
 }
 
-// The same goes for its hold.
+// The operator can change a well's hold until its recovery has been declared.
 pub fn Well.can_hold(self, hold: Hold) -> Bool { @recovered_by is none or @hold == hold }
 
 // About how much more memory `set_hold` would take.
@@ -121,7 +121,7 @@ pub fn Well.bytes_for_hold(self, hold: Hold) -> Int {
   if @hold == 0 and hold > 0 { @filed.size * timeline_bytes_per_reading } else { 0 }
 }
 
-// This never declares recovery either.
+// This never declares recovery, even if the well has already held for that long.
 pub fn Well.set_hold(edit self, hold: Hold) {
   require @can_hold(hold)
 
@@ -267,12 +267,12 @@ fn Well.judge(self, reading: Reading) -> Verdict {
 }
 
 // How a reading stood to the ones before it.
-pub type Filing = duplicate | older(latest: Reading) | newest(previous: Reading?, verdict: Verdict)
+pub type Filing = duplicate | older(latest: Reading) | latest(previous: Reading?, verdict: Verdict)
 
 pub fn Well.file(edit self, reading: Reading, rule: Rule = :current) -> Filing {
   spec is_copy = (old @filed).has(reading)
-  spec is_newest = not is_copy and (old self).is_superseded_by(reading, rule)
-  spec would_declare = is_newest
+  spec is_latest = not is_copy and (old self).is_superseded_by(reading, rule)
+  spec would_declare = is_latest
     and old @recovered_by is none
     and not old @is_dropped
     and (old self).is_within_five_percent(reading)
@@ -292,16 +292,16 @@ pub fn Well.file(edit self, reading: Reading, rule: Rule = :current) -> Filing {
   claim if is_copy { identical(self, old self) }
 
   // **Order.** Only a newer reading becomes the latest, and it always does.
-  claim (result is :newest(_, _)) == is_newest
-  claim @latest == if is_newest { some(reading) } else { old @latest }
+  claim (result is :latest(_, _)) == is_latest
+  claim @latest == if is_latest { some(reading) } else { old @latest }
   claim if rule is :current and not is_copy {
-    (result is :newest(_, _))
+    (result is :latest(_, _))
       == (if old @latest is some(latest) { reading.is_newer_than(latest) } else { true })
   }
 
   // **Stalls.** An older reading shows one if it's timed after the latest or numbered ahead of it,
   // and a new latest reading ends it.
-  claim if result is :newest(_, _) { not @may_be_stalled }
+  claim if result is :latest(_, _) { not @may_be_stalled }
   claim if result is :older(latest) {
     @latest == latest
       and @may_be_stalled
@@ -313,18 +313,18 @@ pub fn Well.file(edit self, reading: Reading, rule: Rule = :current) -> Filing {
   // **Recovery.** It's declared by the first latest reading that's within five percent, is after
   // any shut-off time and leaves the well held for as long as its hold, and by no other. One that
   // comes while the well is dropped doesn't count.
-  claim (result is :newest(_, :recovered))
+  claim (result is :latest(_, :recovered))
     == (would_declare
       and not is_too_early
       and @drawdown is some(drawdown)
       and has_held(@filed, drawdown, reading.time, @hold))
-  claim (result is :newest(_, :too_early))
+  claim (result is :latest(_, :too_early))
     == (would_declare
       and is_too_early
       and @drawdown is some(drawdown)
       and has_held(@filed, Drawdown { ..drawdown, shutoff_time: none }, reading.time, @hold))
   claim @recovered_by
-    == if result is :newest(_, :recovered) { some(reading) } else { old @recovered_by }
+    == if result is :latest(_, :recovered) { some(reading) } else { old @recovered_by }
 
   if @filed.has(reading) { return :duplicate }
   is_newer = @is_superseded_by(reading, rule)
@@ -339,7 +339,7 @@ pub fn Well.file(edit self, reading: Reading, rule: Rule = :current) -> Filing {
   previous = replace(edit @latest, reading)
   verdict = @judge(reading)
   if verdict is :recovered { @recovered_by = reading }
-  :newest(previous, verdict)
+  :latest(previous, verdict)
 }
 
 // What `Well.file` makes of a record, for claims.

@@ -7,9 +7,9 @@ fn taken(count: Size, level: Level = 10_000) -> Reading {
 
 test "a late reading is filed, and doesn't become the latest" {
   var well = Well.new()
-  expect well.file(taken(65_537)) == :newest(none, :nothing_new)
+  expect well.file(taken(65_537)) == :latest(none, :nothing_new)
   expect well.file(taken(65_535)) == :older(taken(65_537))
-  expect well.file(taken(65_538)) == :newest(taken(65_537), :nothing_new)
+  expect well.file(taken(65_538)) == :latest(taken(65_537), :nothing_new)
   expect well.status()
     == Status { drawdown: none, latest: taken(65_538), recovered_by: none, reading_count: 3 }
 }
@@ -24,7 +24,7 @@ test "a second reading with the latest one's number is filed as older" {
 test "through three wraps, each reading is the latest once and a duplicate ever after" {
   var well = Well.new()
   for count in 0..200_000 {
-    expect well.file(taken(count)) is :newest(_, _)
+    expect well.file(taken(count)) is :latest(_, _)
     for lag in [0, 1, 32_767, 32_768, 65_535, 65_536, 131_071] {
       if count % 97 == 0 and lag <= count { expect well.file(taken(count - lag)) is :duplicate }
     }
@@ -69,12 +69,12 @@ test "whatever its pace and losses, a logger's latest reading is the last that i
   for silence in [32_000, 32_000] + silences {
     count += silence
     latest = Reading { ..taken(count), time: count * 60 / pace }
-    expect well.file(latest) is :newest(_, _)
+    expect well.file(latest) is :latest(_, _)
     for laps in 1..=count / 65_536 + 1 {
       for ahead in [0, 1, 2, 500, 1_024, 1_025, 32_767, 32_768, 32_769, 65_535] {
         lost = Size.of(count - laps * 65_536 + ahead) else continue
         var after = copy well
-        expect after.file(Reading { ..taken(lost), time: lost * 60 / pace }) is not :newest(_, _)
+        expect after.file(Reading { ..taken(lost), time: lost * 60 / pace }) is not :latest(_, _)
       }
     }
   }
@@ -94,7 +94,7 @@ test "however unevenly its clock runs on, a logger's lost reading is only filed"
     count += stretch.readings
     time += stretch.seconds
     latest = Reading { ..taken(count), time }
-    expect well.file(latest) is :newest(_, _)
+    expect well.file(latest) is :latest(_, _)
     for sequence in [lost_sequence, latest.sequence +% 1, latest.sequence +% 32_768] {
       _ = well.file(Reading { sequence, time: lost_time, level: 12_000 })
       expect well.latest == latest and well.recovered_by is none
@@ -115,25 +115,25 @@ test "a well whose clock is set back stands still, until the clock catches up or
   if is_resynced { well.resync() }
   next_time = if is_resynced { time + 1 } else { start + 200_000 }
   expect well.file(Reading { ..taken(200_002, level: 11_900), time: next_time })
-    is :newest(_, :recovered)
+    is :latest(_, :recovered)
 }
 
 test "a well with a reading that's timed far in the future stands still, until it's resynced" {
   var well = Well.new()
   for count in 0..=200_000 by 100 { _ = well.file(taken(count)) }
 
-  expect well.file(Reading { ..taken(200_001), time: Int.max_value() }) is :newest(_, _)
+  expect well.file(Reading { ..taken(200_001), time: Int.max_value() }) is :latest(_, _)
   expect well.file(taken(200_002)) is :older(_)
   well.resync()
-  expect well.file(taken(200_003)) is :newest(_, _)
+  expect well.file(taken(200_003)) is :latest(_, _)
 }
 
 test "a well that falls back and recovers again is declared once" {
   var well = registered()
-  expect well.file(taken(1, level: 11_899)) is :newest(_, :nothing_new)
-  expect well.file(taken(2, level: 11_900)) is :newest(_, :recovered)
-  expect well.file(taken(3, level: 11_000)) is :newest(_, :nothing_new)
-  expect well.file(taken(4, level: 12_000)) is :newest(_, :nothing_new)
+  expect well.file(taken(1, level: 11_899)) is :latest(_, :nothing_new)
+  expect well.file(taken(2, level: 11_900)) is :latest(_, :recovered)
+  expect well.file(taken(3, level: 11_000)) is :latest(_, :nothing_new)
+  expect well.file(taken(4, level: 12_000)) is :latest(_, :nothing_new)
   expect well.recovered_by == taken(2, level: 11_900)
 }
 
@@ -147,20 +147,20 @@ fn with_hold(hold: Hold, shutoff_time: Int? = none) -> Well {
 test "with a hold, a spike declares nothing, and staying up for just that long does" {
   var well = with_hold(600)
   for (count, level) in [(100, 12_040), (101, 11_899), (102, 11_900), (701, 11_900)] {
-    expect well.file(taken(Size(count), Level(level))) is :newest(_, :nothing_new)
+    expect well.file(taken(Size(count), Level(level))) is :latest(_, :nothing_new)
   }
 
   expect well.status().held == 599
-  expect well.file(taken(702, level: 11_900)) is :newest(_, :recovered)
+  expect well.file(taken(702, level: 11_900)) is :latest(_, :recovered)
 }
 
 test "a reading is only too early if it would have held without the shut-off time" {
   var well = with_hold(600, shutoff_time: 5_000)
-  expect well.file(taken(4_000, level: 12_000)) is :newest(_, :nothing_new)
-  expect well.file(taken(5_000, level: 12_000)) is :newest(_, :too_early)
-  expect well.file(taken(5_001, level: 12_000)) is :newest(_, :nothing_new)
-  expect well.file(taken(5_600, level: 12_000)) is :newest(_, :nothing_new)
-  expect well.file(taken(5_601, level: 12_000)) is :newest(_, :recovered)
+  expect well.file(taken(4_000, level: 12_000)) is :latest(_, :nothing_new)
+  expect well.file(taken(5_000, level: 12_000)) is :latest(_, :too_early)
+  expect well.file(taken(5_001, level: 12_000)) is :latest(_, :nothing_new)
+  expect well.file(taken(5_600, level: 12_000)) is :latest(_, :nothing_new)
+  expect well.file(taken(5_601, level: 12_000)) is :latest(_, :recovered)
 }
 
 test "after a clock is set back, old readings count where their times fall" {
@@ -174,7 +174,7 @@ test "after a clock is set back, old readings count where their times fall" {
   ] {
     reading = Reading { sequence: u16(sequence), time, level: Level(level) }
     filing = well.file(reading)
-    if sequence == 4 { well.resync() } else { expect filing is :newest(_, :nothing_new) }
+    if sequence == 4 { well.resync() } else { expect filing is :latest(_, :nothing_new) }
     expect well.status().held == held and well.recovered_by is none
   }
 }
@@ -184,14 +184,14 @@ test "a dropped well files its readings and declares nothing, until it's registe
   drawdown = well.drawdown else panic("it's registered")
   well.drop()
   for count in [4_000, 5_000, 6_000, 7_000] {
-    expect well.file(taken(Size(count), level: 12_000)) is :newest(_, :nothing_new)
+    expect well.file(taken(Size(count), level: 12_000)) is :latest(_, :nothing_new)
   }
 
   expect well.is_dropped and well.filed.size == 4
   well.register(drawdown)
   expect not well.is_dropped and well.recovered_by is none
   expect well.file(taken(7_000, level: 12_000)) is :duplicate
-  expect well.file(taken(7_001, level: 12_000)) is :newest(_, :recovered)
+  expect well.file(taken(7_001, level: 12_000)) is :latest(_, :recovered)
 }
 
 // Work that grew with the file at each reading would take this far past a test's limit.
@@ -248,7 +248,7 @@ test "whatever is done to a well, it has held as the readings' times say" (
       :file(sequence, time, rise) => {
         filing = well.file(Reading { sequence: u16(sequence), time, level: Level(rise) })
         if well.hold == 0 and well.recovered_by is not none { return }
-        declares = filing is :newest(_, _) and plainly_held(well) >= well.hold > 0
+        declares = filing is :latest(_, _) and plainly_held(well) >= well.hold > 0
       }
       :register(rise_needed, shutoff_time) => {
         static_level = Level(rise_needed + 5)
