@@ -36,3 +36,14 @@ pub proof fn wrapping_keeps_order(earlier: Reading, later: Reading, count: Size,
 
   claim later.is_newer_than(earlier) and not earlier.is_newer_than(later)
 }
+
+// Why a reading that's filed as older may not just be late, so that its well may be standing still.
+pub type StallSign =
+  | timed_after     // as when the logger has restarted its counter
+  | numbered_after  // as when its clock was set back, or the reading is from an earlier lap
+
+// For a reading that's filed as older than `latest`. Returns none if it just looks late.
+pub fn Reading.stall_sign(self, latest: Reading) -> StallSign? {
+  if @time > latest.time { return :timed_after }
+  if @is_numbered_after(latest) { :numbered_after } else { none }
+}

@@ -17,3 +17,10 @@ test "a reading that's ahead is newer only if it isn't timed earlier" {
   expect at(sequence, time: each(100, 101)).is_newer_than(at(0))
   expect not at(sequence, time: each(0, 99)).is_newer_than(at(0))
 }
+
+test "an older reading is a sign of a stall if it's ahead by time, or else by number" {
+  latest = at(10)
+  expect at(each(9, 10), time: 101).stall_sign(latest) == :timed_after
+  expect at(each(11, 32_778), time: 99).stall_sign(latest) == :numbered_after
+  expect at(each(9, 10, 32_779), time: each(99, 100)).stall_sign(latest) is none
+}

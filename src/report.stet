@@ -59,15 +59,11 @@ pub fn log_restored(site: Site) {
 pub fn log_filing(id: WellId, reading: Reading, filing: Filing) {
   match filing {
     :duplicate => log_reading(:info, "duplicate reading", id, reading)
-
-    // The logger may have restarted its counter, which holds up the well's status.
-    :older(latest) if reading.time > latest.time =>
+    :older(some(:timed_after)) =>
       log_reading(:warn, "reading counts as older, but is timed after the latest", id, reading)
-
-    // So does a clock that was set back, which looks like a lost reading from an earlier lap.
-    :older(latest) if reading.is_numbered_after(latest) =>
+    :older(some(:numbered_after)) =>
       log_reading(:warn, "reading counts as older, but is numbered after the latest", id, reading)
-    :older(_) => log_reading(:info, "late reading", id, reading)
+    :older(none) => log_reading(:info, "late reading", id, reading)
     :latest(some(previous), _) if reading.sequence < previous.sequence =>
       log_reading(:info, "sequence wrapped", id, reading)
     :latest(_, _) => {}

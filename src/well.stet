@@ -3,7 +3,7 @@ must not panic
 
 import ./drawdown { Drawdown, Level }
 import ./legacy
-import ./reading { Reading, Time }
+import ./reading { Reading, StallSign, Time }
 import ./timeline { Timeline }
 
 const timeline_bytes_per_reading = 16
@@ -267,7 +267,10 @@ fn Well.judge(self, reading: Reading) -> Verdict {
 }
 
 // How a reading stood to the ones before it.
-pub type Filing = duplicate | older(latest: Reading) | latest(previous: Reading?, verdict: Verdict)
+pub type Filing =
+  | duplicate
+  | older(stall: StallSign?)
+  | latest(previous: Reading?, verdict: Verdict)
 
 pub fn Well.file(edit self, reading: Reading, rule: Rule = :current) -> Filing {
   spec is_copy = (old @filed).has(reading)
@@ -300,14 +303,15 @@ pub fn Well.file(edit self, reading: Reading, rule: Rule = :current) -> Filing {
   }
 
   // **Stalls.** An older reading shows one if it's timed after the latest or numbered ahead of it,
-  // and a new latest reading ends it.
+  // and a new latest reading ends it. The log is told of a sign by the same test as WAITING.
   claim if result is :latest(_, _) { not @may_be_stalled }
-  claim if result is :older(latest) {
-    @latest == latest
-      and @may_be_stalled
-        == (old @may_be_stalled
-          or reading.time > latest.time
+  claim if result is :older(stall) {
+    @latest is some(latest)
+      and (stall == :timed_after) == (reading.time > latest.time)
+      and (stall is not none)
+        == (reading.time > latest.time
           or 1 <= (Int(reading.sequence) - latest.sequence).floor_mod(65_536) <= 32_768)
+      and @may_be_stalled == (old @may_be_stalled or stall is not none)
   }
 
   // **Recovery.** It's declared by the first latest reading that's within five percent, is after
@@ -331,8 +335,9 @@ pub fn Well.file(edit self, reading: Reading, rule: Rule = :current) -> Filing {
   @filed.add(reading)
   if @hold > 0 { @timeline.add(reading.time, is_high(reading, @drawdown)) }
   if not is_newer and @latest is some(latest) {
-    if reading.time > latest.time or reading.is_numbered_after(latest) { @may_be_stalled = true }
-    return :older(latest)
+    stall = reading.stall_sign(latest)
+    if stall is not none { @may_be_stalled = true }
+    return :older(stall)
   }
 
   @may_be_stalled = false

@@ -8,7 +8,7 @@ fn taken(count: Size, level: Level = 10_000) -> Reading {
 test "a late reading is filed, and doesn't become the latest" {
   var well = Well.new()
   expect well.file(taken(65_537)) == :latest(none, :nothing_new)
-  expect well.file(taken(65_535)) == :older(taken(65_537))
+  expect well.file(taken(65_535)) == :older(none) and well.latest == taken(65_537)
   expect well.file(taken(65_538)) == :latest(taken(65_537), :nothing_new)
   expect well.status()
     == Status { drawdown: none, latest: taken(65_538), recovered_by: none, reading_count: 3 }
@@ -17,8 +17,8 @@ test "a late reading is filed, and doesn't become the latest" {
 test "a second reading with the latest one's number is filed as older" {
   var well = Well.new()
   _ = well.file(taken(5))
-  expect well.file(taken(5, level: 11_000)) == :older(taken(5))
-  expect well.filed.size == 2
+  expect well.file(taken(5, level: 11_000)) == :older(none)
+  expect well.latest == taken(5) and well.filed.size == 2
 }
 
 test "through three wraps, each reading is the latest once and a duplicate ever after" {
