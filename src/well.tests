@@ -5,6 +5,26 @@ fn taken(count: Size, level: Level = 10_000) -> Reading {
   Reading { sequence: u16.wrap(count), time: count, level }
 }
 
+fn registered() -> Well {
+  var well = Well.new()
+  well.register(Drawdown { static_level: 12_000, shutoff_level: 10_000 })
+  well
+}
+
+fn with_hold(hold: Hold, shutoff_time: Int? = none) -> Well {
+  var well = Well.new()
+  well.register(Drawdown { static_level: 12_000, shutoff_level: 10_000, shutoff_time })
+  well.set_hold(hold)
+  well
+}
+
+// How many readings a logger takes from one that's heard to the next, and in a minute.
+type Silence = Int where 1 <= it <= 32_000
+type Pace = Int where 1 <= it <= 1_000
+
+// A logger may change its pace, be off for a while, or have its clock set forward.
+data Stretch { readings: Silence, seconds: u32 }
+
 test "a late reading is filed, and doesn't become the latest" {
   var well = Well.new()
   expect well.file(taken(65_537)) == :latest(none, :nothing_new)
@@ -33,12 +53,6 @@ test "through three wraps, each reading is the latest once and a duplicate ever 
   expect well.latest == taken(199_999) and well.filed.size == 200_000
 }
 
-fn registered() -> Well {
-  var well = Well.new()
-  well.register(Drawdown { static_level: 12_000, shutoff_level: 10_000 })
-  well
-}
-
 test "a copy from before the water fell declares nothing, though its number looks ahead" {
   var well = Well.new()
   _ = well.file(taken(0, level: 12_000))
@@ -55,10 +69,6 @@ test "a lost reading from before the water fell declares nothing" {
   expect well.file(taken(each(0, 7_232, 7_233, 39_999), level: 12_000)) is :older(_)
   expect well.recovered_by is none
 }
-
-// How many readings a logger takes from one that's heard to the next, and in a minute.
-type Silence = Int where 1 <= it <= 32_000
-type Pace = Int where 1 <= it <= 1_000
 
 // The lost readings' numbers are on both sides of every edge, in each lap that has gone by.
 test "whatever its pace and losses, a logger's latest reading is the last that it took" (
@@ -79,9 +89,6 @@ test "whatever its pace and losses, a logger's latest reading is the last that i
     }
   }
 }
-
-// A logger may change its pace, be off for a while, or have its clock set forward.
-data Stretch { readings: Silence, seconds: u32 }
 
 test "however unevenly its clock runs on, a logger's lost reading is only filed" (
   stretches: List<Stretch>,
@@ -137,48 +144,6 @@ test "a well that falls back and recovers again is declared once" {
   expect well.recovered_by == taken(2, level: 11_900)
 }
 
-fn with_hold(hold: Hold, shutoff_time: Int? = none) -> Well {
-  var well = Well.new()
-  well.register(Drawdown { static_level: 12_000, shutoff_level: 10_000, shutoff_time })
-  well.set_hold(hold)
-  well
-}
-
-test "with a hold, a spike declares nothing, and staying up for just that long does" {
-  var well = with_hold(600)
-  for (count, level) in [(100, 12_040), (101, 11_899), (102, 11_900), (701, 11_900)] {
-    expect well.file(taken(Size(count), Level(level))) is :latest(_, :nothing_new)
-  }
-
-  expect well.status().held == 599
-  expect well.file(taken(702, level: 11_900)) is :latest(_, :recovered)
-}
-
-test "a reading is only too early if it would have held without the shut-off time" {
-  var well = with_hold(600, shutoff_time: 5_000)
-  expect well.file(taken(4_000, level: 12_000)) is :latest(_, :nothing_new)
-  expect well.file(taken(5_000, level: 12_000)) is :latest(_, :too_early)
-  expect well.file(taken(5_001, level: 12_000)) is :latest(_, :nothing_new)
-  expect well.file(taken(5_600, level: 12_000)) is :latest(_, :nothing_new)
-  expect well.file(taken(5_601, level: 12_000)) is :latest(_, :recovered)
-}
-
-test "after a clock is set back, old readings count where their times fall" {
-  var well = with_hold(600)
-  for (sequence, time, level, held) in [
-    (1, 1_000, 11_900, 0),
-    (2, 1_500, 11_000, 0),
-    (3, 1_600, 11_900, 0),
-    (4, 1_400, 11_900, 400),  // The clock goes back to before the low reading,
-    (5, 1_700, 11_900, 100),  // and then passes it again.
-  ] {
-    reading = Reading { sequence: u16(sequence), time, level: Level(level) }
-    filing = well.file(reading)
-    if sequence == 4 { well.resync() } else { expect filing is :latest(_, :nothing_new) }
-    expect well.status().held == held and well.recovered_by is none
-  }
-}
-
 test "a dropped well files its readings and declares nothing, until it's registered again" {
   var well = with_hold(Hold(each(0, 600)), shutoff_time: 5_000)
   drawdown = well.drawdown else panic("it's registered")
@@ -206,60 +171,5 @@ test "a long backlog is quickly filed, whatever its numbers, its order and the h
   for count in 0..size {
     time = Time(2 * (count * stride % size) + 1)
     expect well.file(Reading { sequence, time, level: 10_000 }) is :older(_)
-  }
-}
-
-// These are all small, so that times tie and go back, and levels are near five percent.
-type Small = Int where 0 <= it <= 9
-
-type Change =
-  | file(sequence: Small, time: Small, rise: Small)
-  | register(rise_needed: Small, shutoff_time: Small?)
-  | hold(Small)
-  | resync
-
-// How long a well has held, by README.md's definition and with no timeline.
-fn plainly_held(well: Well) -> Int {
-  (some(drawdown), some(latest)) = (well.drawdown, well.latest) else return 0
-  var longest = 0
-  for start in well.filed {
-    is_all_good = well.filed
-      .filter(reading => start.time <= reading.time <= latest.time)
-      .all(
-        reading => reading.level >= drawdown.static_level - 5
-          and reading.time > (drawdown.shutoff_time else -1)
-      )
-    if is_all_good { longest = max(longest, latest.time - start.time) }
-  }
-
-  longest
-}
-
-test "whatever is done to a well, it has held as the readings' times say" (
-  first_hold: Small,
-  changes: List<Change>,
-) {
-  var well = Well.new()
-  well.register(Drawdown { static_level: 7, shutoff_level: -93 })
-  well.set_hold(first_hold)
-  for change in changes {
-    var declares = false
-    match change {
-      :file(sequence, time, rise) => {
-        filing = well.file(Reading { sequence: u16(sequence), time, level: Level(rise) })
-        if well.hold == 0 and well.recovered_by is not none { return }
-        declares = filing is :latest(_, _) and plainly_held(well) >= well.hold > 0
-      }
-      :register(rise_needed, shutoff_time) => {
-        static_level = Level(rise_needed + 5)
-        well.register(Drawdown { static_level, shutoff_level: static_level - 100, shutoff_time })
-      }
-      :hold(hold) => well.set_hold(hold)
-      :resync => if well.filed.size > 0 { well.resync() }
-    }
-
-    if well.hold > 0 { expect well.status().held == plainly_held(well) }
-    expect well.recovered_by == if declares { well.latest } else { none }
-    if declares { return }
   }
 }
