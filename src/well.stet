@@ -1,7 +1,7 @@
 // One well's record, and the rules for changing it. Other modules can't write its fields.
 must not panic
 
-part well/hold
+part well/hold, well/status, well/waiting
 
 import ./drawdown { Drawdown, Level }
 import ./legacy
@@ -254,108 +254,4 @@ pub proof fn lost_reading_stays_in_the_past(well: Well, lost: Reading) {
 
   claim after_filing(well, lost).0.latest == well.latest
   claim after_filing(well, lost).0.recovered_by == well.recovered_by
-}
-
-// What a status query shows of a well.
-pub data Status {
-  drawdown: Drawdown?,
-  latest: Reading?,
-  recovered_by: Reading?,
-  reading_count: Size,
-  hold: Hold = 0,
-  held: Int = 0,  // This is only worked out if there's a hold.
-}
-
-pub spec fn Status.shows(self, well: Well) -> Bool {
-  @drawdown == well.drawdown
-    and @latest == well.latest
-    and @recovered_by == well.recovered_by
-    and @reading_count == well.filed.size
-    and @hold == well.hold
-    and (if well.hold > 0 { well.has_held_exactly(@held) })
-}
-
-pub fn Well.status(self) -> Status {
-  claim result.shows(self)
-
-  // The stage says that a well has recovered only if a reading on file bears that out.
-  claim (result.stage() is :recovered) == (@recovered_by is not none)
-  claim (result.stage() is :unregistered) == (@drawdown is none)
-
-  Status {
-    drawdown: @drawdown,
-    latest: @latest,
-    recovered_by: @recovered_by,
-    reading_count: @filed.size,
-    hold: @hold,
-    held: @held(),
-  }
-}
-
-pub type Stage = unregistered | recovering | recovered
-
-pub fn Status.stage(self) -> Stage {
-  if @drawdown is none { return :unregistered }
-  if @recovered_by is none { :recovering } else { :recovered }
-}
-
-// What keeps a well from being declared recovered.
-pub type Obstacle =
-  | unregistered
-  | no_readings
-  | check_logger
-  | before_shutoff
-  | rising(short: Int)
-  | holding(left: Int)
-  | next_reading
-
-// README.md's table, in which the first row that fits is the one that counts.
-pub spec fn Obstacle.explains(self, well: Well) -> Bool {
-  drawdown = well.drawdown else return self is :unregistered
-  if well.filed.size == 0 { return self is :no_readings }
-  latest = well.latest else return false
-  if well.may_be_stalled { return self is :check_logger }
-  if drawdown.shutoff_time is some(time) and latest.time <= time { return self is :before_shutoff }
-  if not drawdown.is_within_five_percent(latest.level) {
-    return self is :rising(short) and every level: Level {
-      drawdown.is_within_five_percent(level) == (level >= latest.level + short)
-    }
-  }
-
-  if has_held(well.filed, drawdown, latest.time, well.hold) { return self is :next_reading }
-  self is :holding(left) and well.has_held_exactly(well.hold - left)
-}
-
-// This is only meaningful for a well that hasn't recovered.
-pub fn Well.obstacle(self) -> Obstacle {
-  claim result.explains(self)
-
-  drawdown = @drawdown else return :unregistered
-  latest = @latest else return :no_readings
-  if @may_be_stalled { return :check_logger }
-  if not drawdown.is_after_shutoff(latest.time) { return :before_shutoff }
-  if not drawdown.is_recovered_at(latest.level) { return :rising(drawdown.shortfall(latest.level)) }
-  left = @hold - @held()
-  if left > 0 { :holding(left) } else { :next_reading }
-}
-
-// A logger that's still counting on, or whose clock is still running on, can't leave its well
-// standing still without the crew being told to check it.
-pub proof fn stall_is_shown(well: Well, reading: Reading, latest: Reading) {
-  require well.drawdown is not none and well.latest == latest and not well.filed.has(reading)
-  require reading.time > latest.time
-    or 1 <= (Int(reading.sequence) - latest.sequence).floor_mod(65_536) <= 32_768
-
-  spec after = after_filing(well, reading).0
-
-  claim (after.obstacle() is :check_logger) == (after.latest != reading)
-}
-
-// No late reading or copy hides that, and only a new latest reading ends it.
-pub proof fn stall_stays_shown(well: Well, reading: Reading) {
-  require well.obstacle() is :check_logger
-
-  spec after = after_filing(well, reading).0
-
-  claim (after.obstacle() is :check_logger) == (after.latest == well.latest)
 }
