@@ -343,14 +343,15 @@ fn Clerk.answer(edit self, request: Request) -> Reply fails Refusal {
 
   match request {
     :register(id, drawdown) => {
-      @site.check_registration(id, drawdown)
+      @site.check_register(id, drawdown)
+      @site.check_room_to_register(id)
       journal.append(:registered(id, drawdown))
       @site.register(id, drawdown)
       :done
     }
     :file(id, reading) => {
       if not @site.has_filed(id, reading) {
-        @site.check_logger(id)
+        @site.check_room_for_logger(id)
         if not config.has_memory_for_growth() { fail :out_of_memory }
         journal.append(:heard(id, reading))
       }
@@ -375,7 +376,7 @@ fn Clerk.answer(edit self, request: Request) -> Reply fails Refusal {
       :done
     }
     :drop(id) => {
-      if not @site.can_drop(id) { fail :unknown_well }
+      @site.check_drop(id)
       journal.append(:dropped(id))
       @site.drop(id)
       :done

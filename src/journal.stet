@@ -34,21 +34,21 @@ pub fn after_entry(site: Site, entry: Entry) -> Site? {
   var after = copy site
   match entry {
     :registered(id, drawdown) => {
-      if not after.can_register(id, drawdown) { return none }
+      after.check_register(id, drawdown) catch _ { return none }
       after.register(id, drawdown)
     }
     :heard(id, reading) => _ = after.file(id, reading)
     :legacy_filed(id, reading) => _ = after.file(id, reading, :legacy)
     :resynced(id) => {
-      if not after.can_resync(id) { return none }
+      after.check_resync(id) catch _ { return none }
       after.resync(id)
     }
     :hold_set(id, hold) => {
-      if not after.can_hold(id, hold) { return none }
+      after.check_hold(id, hold) catch _ { return none }
       after.set_hold(id, hold)
     }
     :dropped(id) => {
-      if not after.can_drop(id) { return none }
+      after.check_drop(id) catch _ { return none }
       after.drop(id)
     }
   }
@@ -68,21 +68,21 @@ fn replay(edit site: Site, record: [u8]) -> Bool {
 
   match bytes.try_decode<Entry>(record) else return false {
     :registered(id, drawdown) => {
-      if not site.can_register(id, drawdown) { return false }
+      site.check_register(id, drawdown) catch _ { return false }
       site.register(id, drawdown)
     }
     :heard(id, reading) => _ = site.file(id, reading)
     :legacy_filed(id, reading) => _ = site.file(id, reading, :legacy)
     :resynced(id) => {
-      if not site.can_resync(id) { return false }
+      site.check_resync(id) catch _ { return false }
       site.resync(id)
     }
     :hold_set(id, hold) => {
-      if not site.can_hold(id, hold) { return false }
+      site.check_hold(id, hold) catch _ { return false }
       site.set_hold(id, hold)
     }
     :dropped(id) => {
-      if not site.can_drop(id) { return false }
+      site.check_drop(id) catch _ { return false }
       site.drop(id)
     }
   }

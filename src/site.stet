@@ -78,31 +78,28 @@ pub spec fn Site.differs_only_at(self, id: WellId, was: Site) -> Bool {
   }
 }
 
-pub fn Site.can_register(self, id: WellId, drawdown: Drawdown) -> Bool {
-  claim result == (@record(id).recovered_by is none or @record(id).drawdown == drawdown)
+// ## Commands
+//
+// Each has a `can_` function that states its rule for claims, a `check_` function that applies the
+// rule and fails with the refusal, and the change itself. The clerk checks before it saves a
+// command, and a restart checks before it replays one.
 
-  if @wells.get(id) is some(well) { well.can_register(drawdown) } else { true }
+pub spec fn Site.can_register(self, id: WellId, drawdown: Drawdown) -> Bool {
+  @record(id).recovered_by is none or @record(id).drawdown == drawdown
 }
 
-// An announced well's registration can't change, and there's room for 2,000 wells.
-pub spec fn Site.takes_registration(self, id: WellId, drawdown: Drawdown) -> Bool {
-  well = @wells.get(id) else return @wells.size < 2_000
-  well.recovered_by is none or well.drawdown == drawdown
-}
+pub fn Site.check_register(self, id: WellId, drawdown: Drawdown) fails Refusal {
+  claim succeeds == @can_register(id, drawdown)
 
-pub fn Site.check_registration(self, id: WellId, drawdown: Drawdown) fails Refusal {
-  claim succeeds == @takes_registration(id, drawdown)
-
-  // The refusal of a known well gives the registration that it would take.
-  claim if fails and @wells.has(id) {
+  // The refusal gives the registration that the well would take.
+  claim if fails {
     fails :already_recovered(registered) and @takes_registration(id, registered)
   }
 
-  if not @can_register(id, drawdown) and @wells[id].drawdown is some(registered) {
+  well = @wells.get(id) else return
+  if not well.can_register(drawdown) and well.drawdown is some(registered) {
     fail :already_recovered(registered)
   }
-
-  if not @wells.has(id) and @wells.size >= max_wells { fail :too_many_wells }
 }
 
 pub fn Site.register(edit self, id: WellId, drawdown: Drawdown) {
@@ -122,23 +119,15 @@ pub fn Site.register(edit self, id: WellId, drawdown: Drawdown) {
   @wells.get_or_insert(id, Well.new()).register(drawdown)
 }
 
-pub fn Site.can_hold(self, id: WellId, hold: Hold) -> Bool {
-  claim result == (@has_well(id) and (@record(id).recovered_by is none or @record(id).hold == hold))
-
-  @find(id) is some(well) and well.can_hold(hold)
+pub spec fn Site.can_hold(self, id: WellId, hold: Hold) -> Bool {
+  @has_well(id) and (@record(id).recovered_by is none or @record(id).hold == hold)
 }
 
 pub fn Site.check_hold(self, id: WellId, hold: Hold) fails Refusal {
   claim succeeds == @can_hold(id, hold)
 
-  if @find(id) is none { fail :unknown_well }
-  if not @can_hold(id, hold) { fail :hold_is_settled }
-}
-
-pub fn Site.bytes_for_hold(self, id: WellId, hold: Hold) -> Int {
-  claim result == @record(id).bytes_for_hold(hold)
-
-  if @wells.get(id) is some(well) { well.bytes_for_hold(hold) } else { 0 }
+  well = @find(id) else fail :unknown_well
+  if not well.can_hold(hold) { fail :hold_is_settled }
 }
 
 pub fn Site.set_hold(edit self, id: WellId, hold: Hold) {
@@ -158,42 +147,15 @@ pub fn Site.set_hold(edit self, id: WellId, hold: Hold) {
   @wells[id].set_hold(hold)
 }
 
-pub fn Site.has_filed(self, id: WellId, reading: Reading) -> Bool {
-  claim result == @record(id).filed.has(reading)
-
-  @wells.get(id) is some(well) and well.filed.has(reading)
-}
-
-pub spec fn Site.takes_logger(self, id: WellId) -> Bool { @wells.has(id) or @wells.size < 1_000 }
-
-pub fn Site.check_logger(self, id: WellId) fails Refusal {
-  claim succeeds == @takes_logger(id)
-
-  if not @wells.has(id) and @wells.size >= max_wells_for_new_logger { fail :too_many_wells }
-}
-
-// Loggers report while the pump runs, so a well needn't be registered yet.
-pub fn Site.file(edit self, id: WellId, reading: Reading, rule: Rule = :current) -> Filing {
-  // The reading is judged by its own well's record, and changes no other.
-  claim @wells.get(id) is some(now)
-    and identical((now, result), after_filing((old self).record(id), reading, rule))
-  claim @differs_only_at(id, old self)
-  claim if (old self).has_filed(id, reading) { identical(self, old self) }
-
-  @wells.get_or_insert(id, Well.new()).file(reading, rule)
-}
-
-pub fn Site.can_resync(self, id: WellId) -> Bool {
-  claim result == (@has_well(id) and @record(id).filed.size > 0)
-
-  @find(id) is some(well) and well.filed.size > 0
+pub spec fn Site.can_resync(self, id: WellId) -> Bool {
+  @has_well(id) and @record(id).filed.size > 0
 }
 
 pub fn Site.check_resync(self, id: WellId) fails Refusal {
   claim succeeds == @can_resync(id)
 
-  if @find(id) is none { fail :unknown_well }
-  if not @can_resync(id) { fail :no_readings }
+  well = @find(id) else fail :unknown_well
+  if well.filed.size == 0 { fail :no_readings }
 }
 
 pub fn Site.resync(edit self, id: WellId) {
@@ -213,10 +175,12 @@ pub fn Site.resync(edit self, id: WellId) {
   @wells[id].resync()
 }
 
-pub fn Site.can_drop(self, id: WellId) -> Bool {
-  claim result == @has_well(id)
+pub spec fn Site.can_drop(self, id: WellId) -> Bool { @has_well(id) }
 
-  @find(id) is not none
+pub fn Site.check_drop(self, id: WellId) fails Refusal {
+  claim succeeds == @can_drop(id)
+
+  if @find(id) is none { fail :unknown_well }
 }
 
 pub fn Site.drop(edit self, id: WellId) {
@@ -238,6 +202,57 @@ pub fn Site.drop(edit self, id: WellId) {
 
   @wells[id].drop()
 }
+
+// ## Readings
+
+pub fn Site.has_filed(self, id: WellId, reading: Reading) -> Bool {
+  claim result == @record(id).filed.has(reading)
+
+  @wells.get(id) is some(well) and well.filed.has(reading)
+}
+
+// Loggers report while the pump runs, so a well needn't be registered yet.
+pub fn Site.file(edit self, id: WellId, reading: Reading, rule: Rule = :current) -> Filing {
+  // The reading is judged by its own well's record, and changes no other.
+  claim @wells.get(id) is some(now)
+    and identical((now, result), after_filing((old self).record(id), reading, rule))
+  claim @differs_only_at(id, old self)
+  claim if (old self).has_filed(id, reading) { identical(self, old self) }
+
+  @wells.get_or_insert(id, Well.new()).file(reading, rule)
+}
+
+// ## Room
+//
+// Only the clerk asks these, of a new request. A restart keeps whatever was saved.
+
+// An announced well's registration can't change, and there's room for 2,000 wells.
+pub spec fn Site.takes_registration(self, id: WellId, drawdown: Drawdown) -> Bool {
+  well = @wells.get(id) else return @wells.size < 2_000
+  well.recovered_by is none or well.drawdown == drawdown
+}
+
+pub fn Site.check_room_to_register(self, id: WellId) fails Refusal {
+  claim succeeds == (@wells.has(id) or @wells.size < 2_000)
+
+  if not @wells.has(id) and @wells.size >= max_wells { fail :too_many_wells }
+}
+
+pub spec fn Site.takes_logger(self, id: WellId) -> Bool { @wells.has(id) or @wells.size < 1_000 }
+
+pub fn Site.check_room_for_logger(self, id: WellId) fails Refusal {
+  claim succeeds == @takes_logger(id)
+
+  if not @wells.has(id) and @wells.size >= max_wells_for_new_logger { fail :too_many_wells }
+}
+
+pub fn Site.bytes_for_hold(self, id: WellId, hold: Hold) -> Int {
+  claim result == @record(id).bytes_for_hold(hold)
+
+  if @wells.get(id) is some(well) { well.bytes_for_hold(hold) } else { 0 }
+}
+
+// ## Queries
 
 pub fn Site.status(self, id: WellId) -> Status fails Refusal {
   claim if @has_well(id) { succeeds and result.shows(@record(id)) } else { fails }

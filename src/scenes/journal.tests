@@ -101,3 +101,17 @@ test "the server refuses a record that drops an unknown or a dropped well" {
     expect refused_start() == 4
   })
 }
+
+test "a restart keeps every well that was saved, even beyond the room for new ones" {
+  with_server(() => {
+    send_sigterm()
+    drawdown = Drawdown { static_level: 12_000, shutoff_level: 10_000 }
+    plant_records(
+      List.filled_by(2_001, number => bytes.encode(Entry.registered("OW{number}", drawdown)))
+    )
+    start([])
+    expect command("STATUS OW2000").starts_with("OK 1\n")
+    expect command("REGISTER OW2001 12000 10000")
+      == "ERR too_many_wells there's no room for another well\n"
+  })
+}
