@@ -105,15 +105,7 @@ pub fn Site.check_register(self, id: WellId, drawdown: Drawdown) fails Refusal {
 pub fn Site.register(edit self, id: WellId, drawdown: Drawdown) {
   proved require @can_register(id, drawdown)
 
-  spec was = (old self).record(id)
-
-  claim @wells.get(id) is some(now)
-    and now.drawdown == drawdown
-    and identical(now.filed, was.filed)
-    and now.latest == was.latest
-    and now.recovered_by == was.recovered_by
-    and now.hold == was.hold
-    and not now.is_dropped
+  claim @wells.get(id) is some(now) and now.is_after_register((old self).record(id), drawdown)
   claim @differs_only_at(id, old self)
 
   @wells.get_or_insert(id, Well.new()).register(drawdown)
@@ -133,15 +125,7 @@ pub fn Site.check_hold(self, id: WellId, hold: Hold) fails Refusal {
 pub fn Site.set_hold(edit self, id: WellId, hold: Hold) {
   proved require @can_hold(id, hold)
 
-  spec was = (old self).record(id)
-
-  claim @wells.get(id) is some(now)
-    and now.hold == hold
-    and identical(now.filed, was.filed)
-    and now.drawdown == was.drawdown
-    and now.latest == was.latest
-    and now.recovered_by == was.recovered_by
-    and not now.is_dropped
+  claim @wells.get(id) is some(now) and now.is_after_set_hold((old self).record(id), hold)
   claim @differs_only_at(id, old self)
 
   @wells[id].set_hold(hold)
@@ -161,15 +145,7 @@ pub fn Site.check_resync(self, id: WellId) fails Refusal {
 pub fn Site.resync(edit self, id: WellId) {
   proved require @can_resync(id)
 
-  spec was = (old self).record(id)
-
-  claim @wells.get(id) is some(now)
-    and now.latest == was.filed.keys().last()
-    and identical(now.filed, was.filed)
-    and now.drawdown == was.drawdown
-    and now.recovered_by == was.recovered_by
-    and now.hold == was.hold
-    and not now.is_dropped
+  claim @wells.get(id) is some(now) and now.is_after_resync((old self).record(id))
   claim @differs_only_at(id, old self)
 
   @wells[id].resync()
@@ -186,15 +162,7 @@ pub fn Site.check_drop(self, id: WellId) fails Refusal {
 pub fn Site.drop(edit self, id: WellId) {
   proved require @can_drop(id)
 
-  spec was = (old self).record(id)
-
-  claim @wells.get(id) is some(now)
-    and now.is_dropped
-    and identical(now.filed, was.filed)
-    and now.drawdown == was.drawdown
-    and now.latest == was.latest
-    and now.recovered_by == was.recovered_by
-    and now.hold == was.hold
+  claim @wells.get(id) is some(now) and now.is_after_drop((old self).record(id))
   claim @differs_only_at(id, old self)
 
   // It still counts toward the limits.

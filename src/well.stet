@@ -68,12 +68,16 @@ pub fn Well.can_register(self, drawdown: Drawdown) -> Bool {
   @recovered_by is none or @drawdown == drawdown
 }
 
+pub spec fn Well.is_after_register(self, was: Well, drawdown: Drawdown) -> Bool {
+  identical(self, Well { ..was, drawdown, is_dropped: false, timeline: @timeline })
+}
+
 // This never declares recovery, since a reading that's already on file and near the static level
 // may be from before the water fell.
 pub fn Well.register(edit self, drawdown: Drawdown) {
   require @can_register(drawdown)
 
-  claim identical(self, Well { ..old self, drawdown, is_dropped: false, timeline: @timeline })
+  claim @is_after_register(old self, drawdown)
 
   @is_dropped = false
   if @drawdown == drawdown { return }
@@ -81,25 +85,28 @@ pub fn Well.register(edit self, drawdown: Drawdown) {
   rebuild(edit @timeline, @hold, @filed, @drawdown)
 }
 
+// The last reading in the file becomes the latest, which ends any stall, and nothing else changes.
+pub spec fn Well.is_after_resync(self, was: Well) -> Bool {
+  identical(self, Well { ..was, latest: was.filed.keys().last(), may_be_stalled: false })
+}
+
 // A logger that has restarted looks just like late readings, so only the operator can ask for this.
 pub fn Well.resync(edit self) {
   proved require @filed.size > 0
 
-  // The last reading in the file becomes the latest, which ends any stall, and nothing else
-  // changes.
-  claim identical(self, Well {
-    ..old self,
-    latest: (old @filed).keys().last(),
-    may_be_stalled: false,
-  })
+  claim @is_after_resync(old self)
 
   @latest = @filed.key_at(@filed.size - 1)
   @may_be_stalled = false
 }
 
+pub spec fn Well.is_after_drop(self, was: Well) -> Bool {
+  identical(self, Well { ..was, is_dropped: true })
+}
+
 // The record is kept, and its readings are still filed, since the operator may want the well back.
 pub fn Well.drop(edit self) {
-  claim identical(self, Well { ..old self, is_dropped: true })
+  claim @is_after_drop(old self)
 
   @is_dropped = true
 }

@@ -66,11 +66,15 @@ pub fn Well.bytes_for_hold(self, hold: Hold) -> Int {
   if @hold == 0 and hold > 0 { @filed.size * timeline_bytes_per_reading } else { 0 }
 }
 
+pub spec fn Well.is_after_set_hold(self, was: Well, hold: Hold) -> Bool {
+  identical(self, Well { ..was, hold, timeline: @timeline })
+}
+
 // This never declares recovery, even if the well has already held for that long.
 pub fn Well.set_hold(edit self, hold: Hold) {
   require @can_hold(hold)
 
-  claim identical(self, Well { ..old self, hold, timeline: @timeline })
+  claim @is_after_set_hold(old self, hold)
 
   if @hold == 0 or hold == 0 { rebuild(edit @timeline, hold, @filed, @drawdown) }
   @hold = hold
