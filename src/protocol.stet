@@ -1,8 +1,10 @@
-// The text that goes in and out of the server. README.md describes it.
+// The text that goes in and out of the server, apart from the errors in src/errors.stet. README.md
+// describes it.
 import ./desk { Reply, Request }
 import ./drawdown { Drawdown, Level }
+import ./errors
 import ./reading { Reading, Time }
-import ./site { Refusal, WellId }
+import ./site { WellId }
 import ./well { Hold, Obstacle, Status }
 
 pub const max_message_size = 256
@@ -24,15 +26,14 @@ pub fn acknowledgment(id: WellId, reading: Reading) -> Text { "OK {id} {reading.
 
 // ## The operator
 
-pub table BadCommand | message: Str {
-  unknown_command    | "the commands are REGISTER id static shut-off [time], HOLD id seconds, RESYNC id, DROP id, STATUS [id], WAITING, READINGS id [skip]"
-  bad_id             | "an id is 1 to 32 letters, digits, dots, dashes or underscores"
-  bad_level          | "a level is a whole number of millimetres"
-  bad_time           | "a time is a whole number of seconds since 1970"
-  bad_hold           | "a hold is a whole number of seconds from 0 to 604800"
-  bad_skip           | "the number to skip is a whole number from 0"
-  no_drawdown        | "the level at shut-off has to be below the static level"
-}
+pub type BadCommand =
+  | unknown_command
+  | bad_id
+  | bad_level
+  | bad_time
+  | bad_hold
+  | bad_skip
+  | no_drawdown
 
 pub fn parse_command(line: [u8]) -> Request fails BadCommand {
   text = line.utf8() else fail :unknown_command
@@ -76,21 +77,14 @@ fn parse_drawdown(static_word: Str, shutoff_word: Str, time_word: Str?) -> Drawd
   Drawdown.between(static_level, shutoff_level, shutoff_time) else fail :no_drawdown
 }
 
-pub fn error_line(code: Str, message: Str) -> Text { "ERR {code} {message}\n" }
-
 pub fn reply_lines(reply: Reply) -> Text {
   match reply {
     :done => "OK\n"
     :statuses(wells) => listing(wells.map(((id, status)) => status_line(id, status)))
     :waiting(wells) => listing(wells.map(((id, obstacle)) => "{id} {reason(obstacle)}\n"))
     :readings(readings) => listing(readings.map(reading_line))
-    :refused(refusal) => error_line(refusal.code(), explanation(refusal))
+    :refused(refusal) => errors.line(:refused(refusal))
   }
-}
-
-fn explanation(refusal: Refusal) -> Text {
-  :already_recovered(registered) = refusal else return refusal.message
-  "{refusal.message} {registration(registered)}"
 }
 
 fn listing(lines: [Text]) -> Text { "OK {lines.size}\n{lines.join("")}" }
@@ -109,7 +103,7 @@ fn reason(obstacle: Obstacle) -> Text {
   }
 }
 
-fn registration(drawdown: Drawdown) -> Text {
+pub fn registration(drawdown: Drawdown) -> Text {
   levels = "static={drawdown.static_level} shutoff={drawdown.shutoff_level}"
   if drawdown.shutoff_time is some(time) { "{levels} shutoff_at={time}" } else { levels }
 }

@@ -21,26 +21,17 @@ pub fn is_well_id(text: Str) -> Bool {
   1 <= text.size <= max_id_size and text.bytes.all(byte => id_characters.has(byte))
 }
 
-pub table Refusal                         | message: Str {
-  unknown_well                            | "no such well"
-  no_wells                                | "no well has been registered or heard from"
-  all_dropped                             | "every well has been dropped"
-  no_readings                             | "that well has no readings yet"
-  too_many_wells                          | "there's no room for another well"
-  out_of_memory                           | "the server's memory is full"
-  already_recovered(registered: Drawdown) | "its levels can't change once it has been announced"
-  hold_is_settled                         | "its hold can't change once it has been announced"
-  unavailable                             | "the server is stopping, or can't save its data"
-}
-
-// Some refusals are the same error to the operator, and only differ in their explanation.
-pub fn Refusal.code(self) -> Str {
-  match self {
-    :hold_is_settled => "already_recovered"
-    :all_dropped => "no_wells"
-    else => @name
-  }
-}
+// Why a request is refused. src/errors.stet has what the operator is told.
+pub type Refusal =
+  | unknown_well
+  | no_wells
+  | all_dropped
+  | no_readings
+  | too_many_wells
+  | out_of_memory
+  | already_recovered(registered: Drawdown)
+  | hold_is_settled
+  | unavailable
 
 pub type Site { wells: Map<WellId, Well> = Map() }
   // Every well keeps its record, even if it's dropped, and none loses a reading or its recovery.
