@@ -1,10 +1,7 @@
 // Files a month of readings at one a second, kills the built server and starts it again. A week's
 // hold may at most double either time, and so may a backlog. README.md says how to run this.
-import exec
 import io
-import net
-import settings
-import /test/server { Server, send_readings }
+import /test/server { Server }
 
 const month = 30 * 86_400
 const week = 7 * 86_400
@@ -29,21 +26,20 @@ fn Arrival.place_of(self, count: Int) -> Int {
 
 data Times { filing: Duration, restart: Duration }
 
-fn time_month(port: net.Port, arrival: Arrival, hold: Int, recovered_at: Int) -> Times {
-  var server = Server.start(port)
-  :ok(logger) = Udp.connect("127.0.0.1", port) else panic("no socket for the logger")
+fn time_month(arrival: Arrival, hold: Int, recovered_at: Int) -> Times {
+  var server = Server.start()
   server.command("REGISTER OW1 12000 10000", ["OK"])
   server.command("HOLD OW1 {hold}", ["OK"])
   var counts = List.filled_by(month + 1, count => count)
   counts.sort_by_int(count => arrival.place_of(count))
   datagrams = counts.map(datagram)
   began = Clock.monotonic()
-  send_readings(logger, datagrams)
+  server.send_readings(datagrams)
   filing = Clock.monotonic() - began
 
-  _ = exec.stop(server.child, :kill, 10s)
+  server.kill()
   killed = Clock.monotonic()
-  server = Server.start(port)
+  server = Server.start()
   server.command("STATUS", [
     "OK 1",
     "OW1 recovered readings={month + 1} level=11900 sequence={month % 65_536} time={month}"
@@ -52,7 +48,7 @@ fn time_month(port: net.Port, arrival: Arrival, hold: Int, recovered_at: Int) ->
   ])
 
   restart = Clock.monotonic() - killed
-  _ = exec.stop(server.child, :term, 10s)
+  server.stop()
   io.rename("data", "data-{arrival.name}-{hold}")
   Console.print("{arrival.name}, hold={hold}: filing took {filing}, and the restart {restart}")
   Times { filing, restart }
@@ -65,23 +61,22 @@ fn check_at_most_doubled(cause: Str, without: Times, times: Times) {
 }
 
 fn main() {
-  port = settings.port("PORT") else panic("PORT isn't set")
   check_at_most_doubled(
     "a backlog",
-    time_month(port, :in_order, 0, recovered_at: 0),
-    time_month(port, :backlog, 0, recovered_at: 0),
+    time_month(:in_order, 0, recovered_at: 0),
+    time_month(:backlog, 0, recovered_at: 0),
   )
 
   // The low reading that begins the last week is still to be resent, so the span starts sooner.
   check_at_most_doubled(
     "a backlog with a hold",
-    time_month(port, :in_order, week, recovered_at: month),
-    time_month(port, :backlog, week, recovered_at: month - 2),
+    time_month(:in_order, week, recovered_at: month),
+    time_month(:backlog, week, recovered_at: month - 2),
   )
 
   check_at_most_doubled(
     "a hold",
-    time_month(port, :some_late, 0, recovered_at: 0),
-    time_month(port, :some_late, week, recovered_at: month),
+    time_month(:some_late, 0, recovered_at: 0),
+    time_month(:some_late, week, recovered_at: month),
   )
 }

@@ -4,21 +4,19 @@
 // and a well be dropped and brought back.
 import exec
 import io
-import net
-import settings
-import ./server { Server, burst_size, next_datagram, send_datagram }
+import ./server { Server, burst_size }
 
 const most_readings = 1_000_000  // This many can't fit in 16 MB.
 
 // Sends new readings and then a copy, and returns how many of the new ones were acknowledged. The
 // server takes them in order, so the copy's acknowledgment comes last.
-fn send_burst(logger: net.Socket, first: Int) -> Int {
-  for count in first..first + burst_size { send_datagram(logger, "OW1 {count % 65_536} {count} 5") }
+fn offer_readings(server: Server, first: Int) -> Int {
+  for count in first..first + burst_size { server.send_datagram("OW1 {count % 65_536} {count} 5") }
 
-  send_datagram(logger, "OW2 0 0 5")
+  server.send_datagram("OW2 0 0 5")
   var acknowledged = 0
   loop {
-    reply = next_datagram(logger)
+    reply = server.next_datagram()
     if reply == "OK OW2 0\n" { return acknowledged }
     if not reply.starts_with("OK OW1 ") { panic("a copy wasn't acknowledged") }
     acknowledged += 1
@@ -32,17 +30,14 @@ fn check_filed(edit server: Server, count: Int) {
 }
 
 fn main() {
-  port = settings.port("PORT") else panic("PORT isn't set")
   limit = [exec.EnvVar { name: "STET_MEMORY", value: "16M" }]
-  var server = Server.start(port, limit)
-  :ok(logger) = Udp.connect("127.0.0.1", port) else panic("no socket for the logger")
-  send_datagram(logger, "OW2 0 0 5")
-  if next_datagram(logger) != "OK OW2 0\n" { panic("the first reading wasn't acknowledged") }
+  var server = Server.start(limit)
+  server.send_readings(["OW2 0 0 5"])
   server.command("HOLD OW2 600", ["OK"])
 
   var filed = 0
   for first in 0..most_readings by burst_size {
-    acknowledged = send_burst(logger, first)
+    acknowledged = offer_readings(server, first)
     filed += acknowledged
     if acknowledged == 0 { break }
   }
@@ -60,10 +55,8 @@ fn main() {
 
   for line in ["DROP OW1", "REGISTER OW1 5 0"] { server.command(line, ["OK"]) }
 
-  _ = exec.stop(server.child, :kill, 10s)
-  server = Server.start(port, limit)
+  server.kill()
+  server = Server.start(limit)
   check_filed(edit server, filed)
-  if exec.stop(server.child, :term, 10s) is not :exited(0) {
-    panic("the server didn't stop cleanly")
-  }
+  server.stop()
 }

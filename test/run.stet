@@ -1,37 +1,26 @@
 // Runs the built server on real sockets and a real disk: a logger that wraps three times, a kill,
 // a resync, and then as many wells as the server allows, with holds, which are all dropped.
-import exec
-import net
-import settings
-import ./server { Server, burst_size, next_datagram, send_datagram }
+import ./server { Server }
 
 const reading_count = 200_000
 const no_room = "ERR too_many_wells there's no room for another well"
 
 // The water rises a millimetre with each reading.
-fn send_burst(logger: net.Socket, first: Int) {
-  for count in first..first + burst_size {
-    send_datagram(logger, "OW1 {count % 65_536} {count} {count}")
-  }
-
-  for _ in 0..burst_size {
-    if not next_datagram(logger).starts_with("OK OW1 ") { panic("a reading wasn't acknowledged") }
-  }
+fn readings(first: Int, count: Size) -> List<Text> {
+  List.filled_by(count, at => "OW1 {(first + at) % 65_536} {first + at} {first + at}")
 }
 
 fn main() {
-  port = settings.port("PORT") else panic("PORT isn't set")
-  var server = Server.start(port)
-  :ok(logger) = Udp.connect("127.0.0.1", port) else panic("no socket for the logger")
+  var server = Server.start()
   server.command("REGISTER OW1 200000 0 0", ["OK"])
-  for first in 0..reading_count by burst_size { send_burst(logger, first) }
+  server.send_readings(readings(0, reading_count))
 
   output = (Exec.stream(server.child, :output)?.next() else []).utf8_lossy()
   if output != "RECOVERED OW1 level=190000 time=190000\n" { panic("wrong announcement: {output}") }
 
-  _ = exec.stop(server.child, :kill, 10s)
-  server = Server.start(port)
-  for first in 0..reading_count by 10_000 { send_burst(logger, first) }
+  server.kill()
+  server = Server.start()
+  for first in 0..reading_count by 10_000 { server.send_readings(readings(first, 100)) }
 
   registration = "static=200000 shutoff=0 shutoff_at=0"
   server.command("STATUS", [
@@ -40,8 +29,7 @@ fn main() {
       + " {registration} residual=1 percent=99.9 recovered_at=190000",
   ])
 
-  send_datagram(logger, "OW1 0 200000 200000")
-  if next_datagram(logger) != "OK OW1 0\n" { panic("the restarted logger wasn't acknowledged") }
+  server.send_readings(["OW1 0 200000 200000"])
   server.command("RESYNC OW1", ["OK"])
   status = "OW1 recovered readings=200001 level=200000 sequence=0 time=200000"
     + " {registration} residual=0 percent=100.0 recovered_at=190000"
@@ -65,8 +53,8 @@ fn main() {
 
   server.command("WAITING", ["OK 0"])
   server.command("DROP OW1", ["OK"])
-  _ = exec.stop(server.child, :kill, 10s)
-  server = Server.start(port)
+  server.kill()
+  server = Server.start()
   server.command("STATUS", ["OK 0"])
   server.command("WAITING", ["ERR no_wells every well has been dropped"])
   server.command("REGISTER OW2 1 0", [no_room])
@@ -76,7 +64,5 @@ fn main() {
   server.command("REGISTER OW1 200000 0 0", ["OK"])
   server.command("STATUS", ["OK 1", status])
 
-  if exec.stop(server.child, :term, 10s) is not :exited(0) {
-    panic("the server didn't stop cleanly")
-  }
+  server.stop()
 }

@@ -1,27 +1,41 @@
 // Drives the built server, for the scripts in this folder.
 import exec
 import net
+import settings
 import streams
 import tasks
 
 pub const burst_size = 100  // This many datagrams fit in a socket's buffer.
 
-pub type Server { pub child: exec.Child, operator: net.Conn, replies: streams.LineReader }
+// A running server, with one operator's connection and one socket that every logger sends from.
+pub type Server {
+  pub child: exec.Child,
+  operator: net.Conn,
+  replies: streams.LineReader,
+  logger: net.Socket,
+}
 
-pub fn Server.start(
-  port: net.Port,
-  settings: [exec.EnvVar] = [],
-  output: exec.Stdio = :pipe,
-) -> Server {
+// Starts the program in PROGRAM on the port in PORT, with its data and its log in this folder.
+pub fn Server.start(variables: [exec.EnvVar] = [], output: exec.Stdio = :pipe) -> Server {
+  port = settings.port("PORT") else panic("PORT isn't set")
   program = Env.get("PROGRAM") else panic("PROGRAM isn't set")
   address = "127.0.0.1:{port}"
   command =
     exec.any_program(program, ["--data", "data", "--loggers", address, "--operator", address])
-  options = exec.Start { output, error: :file("log", :append), settings: copy settings }
+  options = exec.Start { output, error: :file("log", :append), settings: copy variables }
   :started(child) = exec.start(command, options) else panic("the server didn't start")
   if Exec.stream(child, :output)?.next() is none { panic("the server didn't start") }
-  Server { child, operator: net.connect("127.0.0.1", port), replies: streams.LineReader.new(256) }
+  operator = net.connect("127.0.0.1", port)
+  :ok(logger) = Udp.connect("127.0.0.1", port) else panic("no socket for the logger")
+  Server { child, operator, replies: streams.LineReader.new(256), logger }
 }
+
+// Sends SIGTERM, after which the server has to exit with 0.
+pub fn Server.stop(self) {
+  if exec.stop(@child, :term, 10s) is not :exited(0) { panic("the server didn't stop cleanly") }
+}
+
+pub fn Server.kill(self) { _ = exec.stop(@child, :kill, 10s) }
 
 pub fn Server.next_reply(edit self) -> Text {
   if not @operator.next_line(edit @replies) { panic("the server hung up") }
@@ -36,34 +50,35 @@ pub fn Server.command(edit self, line: Str, expected: [Str]) {
   }
 }
 
-pub fn send_datagram(logger: net.Socket, text: Str) {
-  if Udp.write(logger, text) is not :sent { panic("can't send") }
+pub fn Server.send_datagram(self, text: Str) {
+  if Udp.write(@logger, text) is not :sent { panic("can't send") }
 }
 
 // This is empty if nothing comes.
-pub fn next_datagram(logger: net.Socket) -> Text {
+pub fn Server.next_datagram(self) -> Text {
   var reply = List<u8>()
-  _ = tasks.limit_waits(30s, () => Udp.receive(logger, edit reply, 256))
+  _ = tasks.limit_waits(30s, () => Udp.receive(@logger, edit reply, 256))
   reply.utf8_lossy()
 }
 
-// Each of these has to be acknowledged.
-pub fn send_readings(logger: net.Socket, datagrams: [Text]) {
+// Each of these has to be acknowledged, with its id and sequence number.
+pub fn Server.send_readings(self, datagrams: [Text]) {
   for burst in datagrams.chunks(burst_size) {
-    for datagram in burst { send_datagram(logger, datagram) }
+    for datagram in burst { @send_datagram(datagram) }
 
-    for _ in burst {
-      if not next_datagram(logger).starts_with("OK ") { panic("a reading wasn't acknowledged") }
+    var awaited = burst.map(datagram => "OK {datagram.words().list()[..2].join(" ")}\n")
+    while not awaited.is_empty() {
+      at = awaited.find(@next_datagram()) else panic("a reading wasn't acknowledged")
+      awaited.remove(at)
     }
   }
 }
 
 // Has every well recover, and only then reads standard output, which has to announce each in order.
-pub fn Server.recover_before_reading(edit self, port: net.Port, ids: [Text]) {
-  :ok(logger) = Udp.connect("127.0.0.1", port) else panic("no socket for the logger")
+pub fn Server.recover_before_reading(edit self, ids: [Text]) {
   for id in ids { @command("REGISTER {id} 12000 10000", ["OK"]) }
 
-  send_readings(logger, ids.map(id => "{id} 1 1800000000 11900"))
+  @send_readings(ids.map(id => "{id} 1 1800000000 11900"))
 
   output = Exec.stream(@child, :output) else panic("there's no output")
   var lines = streams.LineReader.new(256)
