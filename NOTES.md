@@ -15,30 +15,25 @@ There are none.
 
 ## Other rules
 ### Readings and recovery
-- A level is a height, so a logger that measures depth to water has to send negative numbers. A registration whose shut-off level isn't below its static level is refused, since with the two swapped a well would be announced at once.
-- A copy has the same logger, sequence number, time and level.
-- A well may show over 95 percent, and have held long enough, and still be `recovering`, since it waits for the next reading after any command.
 - If two readings have the same time and one isn't good, no span that includes that time counts as held. A reading that's timed after the latest doesn't count until the latest has caught up with it.
-- Water above its static level counts as recovered. The percentage is rounded down to a tenth, and may be below 0 or above 100.
-- A recovered well stays recovered if its level falls again, or a late reading shows that it hadn't held, and its readings are still filed.
+- Water above its static level counts as recovered, and the percentage may be below 0 or above 100.
+- A recovered well stays recovered even if a late reading shows that it hadn't held.
 - Readings that come while a well is dropped are logged as usual, may become its latest, and count toward its hold. The log's list of wells at each start leaves out the dropped ones.
-- If a logger goes unheard for over 32,768 readings, its well stalls just as if its counter had restarted. Without a RESYNC, a stall lasts until a reading is both numbered ahead of the latest and not timed before it. The counter may take 9 hours to get there at one reading a second, or 22 days at one a minute, and a clock that was set back has to catch up too.
+- If a logger goes unheard for over 32,768 readings, its well stalls just as if its counter had restarted. Without a RESYNC, a stall lasts until the counter has passed the latest's number and the clock has reached its time. The counter alone may take 9 hours at one reading a second, or 22 days at one a minute.
 
 ### Connections and room
-- A line that gets `ERR unknown_command` closes the operator's connection. That includes a blank line, a command in lower case, and one with a word missing or a word too many. A line that's too long closes it too, and so does a day of silence.
-- There's room for 2,000 wells. Once there are 1,000, a new logger has to be registered before its readings are taken.
+- A blank line, a command in lower case, and one with a word missing or a word too many all get `ERR unknown_command`, and so close the operator's connection. A day of silence closes it too.
 - When memory or the disk is full, new readings get no reply, and the log says why. A month of readings from one logger, at one a second, takes about 100 MB of memory, and a hold adds about 40 MB.
-- Only a well that has readings and no hold can be refused a hold for lack of memory. A hold can always be changed or removed until the well is announced.
 - A registration, a hold or a RESYNC that's answered with `ERR unavailable` may have been saved. It's safe to send again. So is a DROP, which gets `ERR unknown_well` if the first was saved.
 
 ### Announcements
 - A recovery isn't announced until it's on disk. If the disk is slow or failing, or standard output is full or unread, the announcement comes about a second after that has caught up, even if nobody sends anything more or the well has been dropped meanwhile. While it waits for standard output, the log warns of it and the server goes on serving.
 - If an announcement is printed to a file whose disk fills partway through the line, the whole line follows the part once there's room. If a terminal stalls partway through one, the line is finished, but the exit code is later 101.
-- A crash may lose an announcement. If the server dies between saving a recovery and printing it, the well shows as recovered in its status and in the log at the next start, but isn't announced. That's about a millisecond, unless the disk or standard output is stalled. The same happens if it's stopped while one of them is, and that doesn't mend in the 5 s that a shutdown allows it. The log then names the well, and the exit code is 1. So check STATUS after any restart.
+- If the server dies between saving a recovery and printing it, the well shows as recovered in its status and in the log at the next start, but isn't announced. That's about a millisecond, unless the disk or standard output is stalled. The same happens if it's stopped while one of them is, and that doesn't mend in the 5 s that a shutdown allows it. The log then names the well, and the exit code is 1.
 
 ### Saved data
-- The server won't start on data that's in use (exit code 3), or on a journal that's damaged or has a record that it can't replay (exit code 4).
-- A journal that has lost its end after a crash still opens, since after a kill or a power failure that looks like an unfinished write, and so may damage to the last records that were synced. They're dropped, even if they were acknowledged, and the log says so if part of one was left. If the reading that declared a recovery is among them, the well can be announced a second time.
+- The server won't start on data that's in use (exit code 3), or on a journal that's damaged or has a record that it can't replay (exit code 4). It exits with 1 if a port is taken, and with 2 for a bad or missing option.
+- A journal that has lost its end after a crash still opens, since after a kill or a power failure that looks like an unfinished write, and so may damage to the last records that were synced. They're dropped, even if they were acknowledged, and the log says so if part of one was left. That breaks rule 5, and rule 4 too if one of them declared a recovery.
 - Readings that an earlier build filed keep the order of src/legacy.stet, which let one that was timed before the latest replace it. They count toward `check_logger` like any others. A backlog of them may make each start slow.
-- Builds from before that rule could announce a well from a reading that came a lap late. On their data, such a well is `recovering` again, and is announced a second time when it does recover.
+- Builds from before that rule could announce a well from a reading that came a lap late. On their data, such a well is `recovering` again, and is announced a second time when it does recover, despite rule 4.
 - An earlier build won't start on data that this one has filed a reading in (exit code 4).
